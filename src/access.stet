@@ -1,0 +1,62 @@
+// Who is calling, and which rows they may reach. A statement takes each table from one of these
+// functions, so a handler can only write to a table if it has the caller that the function asks
+// for.
+
+import json { Json }
+import keys
+import sql { Row }
+import server/auth
+import server/http { Staff }
+import server/tables
+import server/verbs
+
+// ## Callers
+// A handler's first parameter is a SignedIn (any role), a ClaimsStaff or an Admin.
+
+// In order of rank, since the library knows a role by its number.
+pub type Role = surveyor | claims | admin
+pub Role is Json
+pub Role is Row
+
+pub type ClaimsStaff = verbs.HasRole<Text, 1>  // Role.claims, or above
+pub type Admin = Staff<Text>
+
+// The first migration adds this account.
+const admin_id: Str = "1"
+
+data TokenOwner is Row { id: Int, role: Role }
+
+// The admin's token is a setting. Every other is stored, as its hash.
+pub fn sign_in(request: http.SignInRequest, admin_token: keys.Key) -> auth.SignIn<Text> {
+  proof = auth.verify_key("ADMIN_TOKEN", request.bearer(), admin_token) catch e {
+    return auth.key_unavailable(e)
+  }
+
+  if proof is not none {
+    return auth.by_proof_lookup(proof, _ => :found(copy admin_id, Int(Role.admin)))
+  }
+
+  auth.by_hash(request.bearer(), hash => {
+    owner = Accounts.whole().find_by_token<TokenOwner>("token_hash", hash) else return :unknown
+    :found("{owner.id}", Int(owner.role))
+  })
+}
+
+// ## Tables
+// One company uses the service, so its records have no owner, and anyone signed in may read them.
+
+pub type Accounts {}
+
+Accounts is tables.OfMember {
+  name = "account"
+  member_column = "id"
+}
+
+pub fn accounts_to_edit(admin: Admin) -> sql.Writable<Accounts, sql.Everyone> {
+  Accounts.whole().for_staff(admin)
+}
+
+pub type Vessels {}
+Vessels is tables.Shared { name = "vessel" }
+
+pub fn vessels_to_edit(_: ClaimsStaff) -> sql.Writable<Vessels, sql.Everyone> { Vessels.rows() }
