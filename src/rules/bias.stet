@@ -1,0 +1,104 @@
+// A vessel's habitual bias: how many liters her own gauges show for each liter that the shore
+// loads. The trade calls this the vessel experience factor.
+import json { Json }
+
+const window = 20  // how many of the latest reliable voyages are looked at
+const least_qualifying = 5
+const gross_error_per_thousand = 20  // from the shore's figure
+const scatter_per_thousand = 3       // from the vessel's average ratio
+
+pub type Ratio = Decimal(4)
+pub type BiasFactor = Ratio where 0.98 <= it <= 1.02  // since gross errors are left out
+pub type LoadedLiters = Int where it >= 1
+
+// What an earlier voyage loaded, by the ship's readings and by the shore's.
+pub data PastVoyage {
+  id: Int,
+  ship_liters: LoadedLiters,
+  shore_liters: LoadedLiters,
+  is_reliable: Bool,
+}
+
+pub type Verdict = qualifies | gross_error | far_from_average
+
+pub data Evidence { voyage_id: Int, ship_liters: Int, shore_liters: Int, verdict: Verdict }
+
+// There's no factor if the history is too short.
+pub data Bias { factor: BiasFactor? = none, evidence: List<Evidence> = [] }
+pub Bias is Json { writes_null = true }
+
+// `history` has the latest voyage first.
+pub fn Bias.from_history(history: [PastVoyage]) -> Bias {
+  claim if history.count(voyage => voyage.is_reliable) < 5 { result.factor is none }
+  claim (result.factor is none) == (result.evidence.count(item => item.verdict == :qualifies) < 5)
+
+  // Filter first, or an unreliable voyage could push a reliable one out of the window.
+  from_reliable(history.filter(voyage => voyage.is_reliable))
+}
+
+// Wherever an unreliable voyage is in the history, the bias is as if it had never been made.
+// Nothing calls this. It's here for its claim.
+pub fn unreliable_voyage_has_no_influence(
+  later: [PastVoyage],
+  marked: PastVoyage,
+  earlier: [PastVoyage],
+) -> Bool {
+  require not marked.is_reliable
+  claim result
+
+  Bias.from_history(later + [marked] + earlier) == Bias.from_history(later + earlier)
+}
+
+fn from_reliable(reliable: [PastVoyage]) -> Bias {
+  recent = reliable.first_items(window)
+  plausible = recent.filter(voyage => not voyage.has_gross_error())
+  ship_total = plausible.sum(voyage => voyage.ship_liters)
+  shore_total = plausible.sum(voyage => voyage.shore_liters)
+
+  evidence = recent.map(voyage => Evidence {
+    voyage_id: voyage.id,
+    ship_liters: voyage.ship_liters,
+    shore_liters: voyage.shore_liters,
+    verdict: voyage.verdict(ship_total, shore_total),
+  })
+
+  qualifying = evidence.filter(item => item.verdict == :qualifies)
+  if qualifying.size < least_qualifying { return Bias { factor: none, evidence } }
+
+  factor = Ratio.from_ratio(
+    qualifying.sum(item => item.ship_liters),
+    qualifying.sum(item => item.shore_liters),
+    :half_up,
+  ) else panic("each voyage loaded something, and its ratio is near 1")
+  Bias { factor, evidence }
+}
+
+fn PastVoyage.verdict(self, ship_total: Int, shore_total: Int) -> Verdict {
+  if @has_gross_error() { return :gross_error }
+  if @is_near(ship_total, shore_total, scatter_per_thousand) {
+    :qualifies
+  } else {
+    :far_from_average
+  }
+}
+
+fn PastVoyage.has_gross_error(self) -> Bool { not @is_near(1, 1, gross_error_per_thousand) }
+
+// Whether its ratio is within `per_thousand` of ship / shore. Nothing is rounded.
+fn PastVoyage.is_near(self, ship: Int, shore: Int, per_thousand: Int) -> Bool {
+  actual = i128(@ship_liters) * shore
+  expected = i128(@shore_liters) * ship
+  expected * (1000 - per_thousand) <= actual * 1000 <= expected * (1000 + per_thousand)
+}
+
+// Returns what the shore would have measured, where the ship measured `ship_liters`.
+pub fn Bias.correct(self, ship_liters: Int) -> Int {
+  claim if @factor is none { result == ship_liters }
+  claim if @factor is some(factor) {
+    2 * (result * factor.units - ship_liters * 10_000).abs() <= factor.units
+  }
+
+  factor = @factor else return ship_liters
+  one: Ratio = 1
+  ship_liters.mul_div(one.units, factor.units, :half_up) else panic("the factor is near 1")
+}
