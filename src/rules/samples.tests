@@ -1,7 +1,7 @@
 // Short ways to write the values that tests need.
 import ./correction { Celsius, Entry, Table }
 import ./gauging { Liters, Reading }
-import ./survey { Tank, Tanks }
+import ./survey { Call, Outturn, Tank, Tanks }
 
 // The volume changes by 0.1% for each degree.
 pub const crude: Table = [Entry { celsius: 5, factor: 1.01 }, Entry { celsius: 45, factor: 0.97 }]
@@ -14,4 +14,26 @@ pub fn one_tank(before: Liters, after: Liters, celsius: Celsius = 15) -> Tanks {
       after: Reading { liters: after, celsius },
     },
   ]
+}
+
+// `ship` is what's aboard before the transfer, and after it.
+pub fn loading(ship: (Int, Int), loaded_liters: Int) -> Call {
+  Call {
+    port: "Sullom Voe",
+    kind: :loading,
+    ship_before_liters: ship.0,
+    ship_after_liters: ship.1,
+    loaded_liters,
+  }
+}
+
+pub fn discharge(ship: (Int, Int), received: [(Str, Int)]) -> Call {
+  Call {
+    port: "Rotterdam",
+    kind: :discharge,
+    ship_before_liters: ship.0,
+    ship_after_liters: ship.1,
+    received_liters: received.sum(((_, liters)) => liters),
+    outturns: received.map(((receiver, liters)) => Outturn { receiver, liters }),
+  }
 }

@@ -34,12 +34,11 @@ pub data Call {
   ship_before_liters: Int,
   ship_after_liters: Int,
   loaded_liters: Int = 0,        // what left the shore tanks, at a loading
-  outturns: List<Outturn> = [],  // what reached them, at a discharge
+  received_liters: Int = 0,      // what reached them, at a discharge
+  outturns: List<Outturn> = [],  // the same, by receiver
 }
 
 pub Call is Json
-
-pub fn Call.received_liters(self) -> Int { @outturns.sum(outturn => outturn.liters) }
 
 // Cargo that moves the wrong way usually means that `before` and `after` were swapped.
 pub type Flaw = outside_table(Celsius) | ship_moved_wrong_way | shore_moved_wrong_way
@@ -65,12 +64,14 @@ pub fn Survey.measure(self, factors: Table) -> Call {
       (before, after) = totals(discharge.ship, factors)
       if after > before { fail Flaw.ship_moved_wrong_way }
 
+      outturns = discharge.deliveries.map(delivery => delivery.measure(factors))
       Call {
         port: discharge.port,
         kind: :discharge,
         ship_before_liters: before,
         ship_after_liters: after,
-        outturns: discharge.deliveries.map(delivery => delivery.measure(factors)),
+        received_liters: outturns.sum(outturn => outturn.liters),
+        outturns,
       }
     }
   }

@@ -21,8 +21,8 @@ test "tanks are added up, so oil may move between them" {
 }
 
 test "a receiver's outturn is what their tanks gained, and may be nothing" {
-  expect deliver(one_tank(1_000, 0), one_tank(200, 1_200, celsius: 25)).received_liters() == 990
-  expect deliver(one_tank(0, 0), one_tank(200, 200)).received_liters() == 0
+  expect deliver(one_tank(1_000, 0), one_tank(200, 1_200, celsius: 25)).received_liters == 990
+  expect deliver(one_tank(0, 0), one_tank(200, 200)).received_liters == 0
 }
 
 test "a temperature outside the table is refused" {

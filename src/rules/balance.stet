@@ -1,0 +1,58 @@
+// The account of a cargo, or of one receiver's part of it: what was loaded, what was received, and
+// the differences that explain the gap. A positive difference is a loss, and a negative one a gain.
+import json { Json }
+
+pub type Stage = loading | at_sea | discharge
+
+pub table Cause   | stage: Stage {
+  shore_to_ship   | :loading    // It left the shore tanks, and wasn't found aboard.
+  passage         | :at_sea     // It was aboard on sailing, and not on arrival.
+  ship_to_shore   | :discharge  // It left the ship, and wasn't found ashore.
+  residue         | :discharge  // It stayed aboard, beyond what was there before loading.
+  other_receivers | :discharge  // It was one receiver's, and went ashore to another.
+}
+
+// Calls are numbered from 1. A passage has the number of the call that it ends at.
+pub data Difference { cause: Cause, call: Int, liters: Int }
+
+pub data Stages { loading: Int = 0, at_sea: Int = 0, discharge: Int = 0 }
+
+pub Difference is Json
+pub Stages is Json
+
+pub type Balance {
+  pub readonly loaded: Int,
+  pub readonly received: Int,
+  pub readonly stages: Stages = Stages {},
+  pub readonly differences: List<Difference> = [],
+}
+  // Each stage's figure is supported, to the liter, by the differences that are listed.
+  claim @stages.loading == liters_at(@differences, :loading)
+  claim @stages.at_sea == liters_at(@differences, :at_sea)
+  claim @stages.discharge == liters_at(@differences, :discharge)
+
+pub spec fn liters_at(differences: [Difference], stage: Stage) -> Int {
+  differences.sum(difference => if difference.cause.stage == stage { difference.liters } else { 0 })
+}
+
+pub fn Balance.new(loaded: Int, received: Int) -> Balance { Balance { loaded, received } }
+
+pub fn Balance.shortage(self) -> Int { @loaded - @received }
+
+pub fn Balance.unexplained(self) -> Int {
+  @shortage() - @stages.loading - @stages.at_sea - @stages.discharge
+}
+
+pub spec fn Balance.adds_up(self) -> Bool {
+  @stages.loading + @stages.at_sea + @stages.discharge == @loaded - @received
+}
+
+pub fn Balance.record(edit self, cause: Cause, call: Int, liters: Int) {
+  match cause.stage {
+    :loading => @stages.loading += liters
+    :at_sea => @stages.at_sea += liters
+    :discharge => @stages.discharge += liters
+  }
+
+  if liters != 0 { @differences.push(Difference { cause, call, liters }) }
+}
