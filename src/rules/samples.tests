@@ -1,6 +1,8 @@
 // Short ways to write the values that tests need.
+import ./contract { BillLiters, Parcel }
 import ./correction { Celsius, Entry, Table }
 import ./gauging { Liters, Reading }
+import ./names { Name }
 import ./survey { Call, Outturn, Tank, Tanks }
 
 // The volume changes by 0.1% for each degree.
@@ -36,4 +38,8 @@ pub fn discharge(ship: (Int, Int), received: [(Str, Int)]) -> Call {
     received_liters: received.sum(((_, liters)) => liters),
     outturns: received.map(((receiver, liters)) => Outturn { receiver, liters }),
   }
+}
+
+pub fn parcel(receiver: Name, bill_of_lading_liters: BillLiters) -> Parcel {
+  Parcel { receiver, bill_of_lading_liters, allowance_percent: 0.5 }
 }

@@ -1,0 +1,43 @@
+// What each receiver was promised, and how much of a shortage the carrier should pay for.
+import json { Json }
+import ./gauging { Liters, Percent }
+import ./names { Name }
+
+pub type BillLiters = Liters where it >= 1
+
+// One receiver's part of the cargo.
+pub data Parcel {
+  receiver: Name,
+  bill_of_lading_liters: BillLiters,
+  allowance_percent: Percent,  // of the bill of lading
+}
+
+pub Parcel is Json
+
+pub const max_parcels = 100
+
+pub type Parcels = List<Parcel>
+  where 1 <= it.size <= max_parcels and names.are_distinct(it.map(parcel => parcel.receiver)),
+    "must list 1 to 100 receivers, and none twice"
+
+// It's rounded up, so that no part of a liter that's within the allowance is paid for.
+pub fn Parcel.allowance_liters(self) -> Int {
+  (@bill_of_lading_liters * @allowance_percent.units).ceil_div(gauging.units_in_100_percent)
+}
+
+pub fn Parcel.payable_liters(self, loaded: Int, received: Int) -> Int {
+  // These are exact, in hundred-thousandths of a liter.
+  spec allowance = @bill_of_lading_liters * @allowance_percent.units
+  spec loss = (loaded - received) * 100_000
+  spec short_of_bill = (@bill_of_lading_liters - received) * 100_000
+
+  // The carrier never pays for oil that arrived, was never loaded, isn't on the bill of lading or
+  // is within the allowance.
+  claim if result > 0 { result * 100_000 + allowance <= min(loss, short_of_bill) }
+
+  // The receiver is never charged, and never loses a whole liter that's beyond the allowance.
+  claim result >= 0 and (result + 1) * 100_000 + allowance > min(loss, short_of_bill)
+
+  due = min(loaded, @bill_of_lading_liters)
+  max(due - received - @allowance_liters(), 0)
+}
