@@ -59,4 +59,18 @@ pub fn accounts_to_edit(admin: Admin) -> sql.Writable<Accounts, sql.Everyone> {
 pub type Vessels {}
 Vessels is tables.Shared { name = "vessel" }
 
+pub fn vessels() -> sql.Rows<Vessels> { Vessels.rows().read_only() }
 pub fn vessels_to_edit(_: ClaimsStaff) -> sql.Writable<Vessels, sql.Everyone> { Vessels.rows() }
+
+pub type CorrectionTables {}
+
+CorrectionTables is tables.Shared {
+  name = "correction_table"
+  fixed = ["entries"]
+}
+
+pub fn correction_tables() -> sql.Rows<CorrectionTables> { CorrectionTables.rows().read_only() }
+
+pub fn correction_tables_to_edit(_: ClaimsStaff) -> sql.Writable<CorrectionTables, sql.Everyone> {
+  CorrectionTables.rows()
+}

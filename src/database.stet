@@ -28,5 +28,14 @@ pub Migrations is db.Schema {
       "create_vessel",
       "create table vessel (id bigserial primary key, name text not null unique)",
     ),
+    db.step(
+      "create_correction_table",
+      """
+        create table correction_table (
+          id bigserial primary key,
+          name text not null unique,
+          entries jsonb not null)
+        """,
+    ),
   ]
 }

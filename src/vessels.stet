@@ -1,14 +1,17 @@
 // The company's tankers.
 import error
 import json { Json }
-import server/db { Tx }
-import server/http { Created }
+import server/db { Page, Tx }
+import server/http { Created, SignedIn }
 import server/verbs { Verbs }
 import ./access { ClaimsStaff }
-import ./api { Added }
+import ./api { Added, Named, Paging }
 import ./rules/names { Name }
 
-pub fn add_routes(edit router: http.Router<Text>) { router.change("POST /vessels", add_vessel) }
+pub fn add_routes(edit router: http.Router<Text>) {
+  router.change("POST /vessels", add_vessel)
+  router.read("GET /vessels", list_vessels)
+}
 
 data NewVessel is Json { name: Name }
 
@@ -18,4 +21,8 @@ fn add_vessel(staff: ClaimsStaff, edit tx: Tx, new: NewVessel) -> Created<Added>
     on conflict (name) do nothing returning *
     """)
   Created(added else fail error.conflict("a vessel already has that name", code: "name_taken"))
+}
+
+fn list_vessels(_: SignedIn<Text>, paging: Paging) -> Page<Named> {
+  db.page<Named>(access.vessels(), "id", paging.page())
 }
