@@ -74,3 +74,15 @@ pub fn correction_tables() -> sql.Rows<CorrectionTables> { CorrectionTables.rows
 pub fn correction_tables_to_edit(_: ClaimsStaff) -> sql.Writable<CorrectionTables, sql.Everyone> {
   CorrectionTables.rows()
 }
+
+pub type Voyages {}
+Voyages is tables.Shared { name = "voyage" }
+
+pub fn voyages() -> sql.Rows<Voyages> { Voyages.rows().read_only() }
+pub fn voyages_to_edit(_: ClaimsStaff) -> sql.Writable<Voyages, sql.Everyone> { Voyages.rows() }
+
+pub type Parcels {}
+Parcels is tables.Shared { name = "parcel" }
+
+pub fn parcels() -> sql.Rows<Parcels> { Parcels.rows().read_only() }
+pub fn parcels_to_edit(_: ClaimsStaff) -> sql.Writable<Parcels, sql.Everyone> { Parcels.rows() }

@@ -37,5 +37,26 @@ pub Migrations is db.Schema {
           entries jsonb not null)
         """,
     ),
+    db.step(
+      "create_voyage",
+      """
+        create table voyage (
+          id bigserial primary key,
+          vessel_id bigint not null references vessel,
+          reference text not null,
+          started_on date not null,
+          table_id bigint not null references correction_table,
+          unreliable_because text,
+          unique (vessel_id, reference));
+        create table parcel (
+          voyage_id bigint not null references voyage,
+          position bigint not null,
+          receiver text not null,
+          bill_of_lading_liters bigint not null check (bill_of_lading_liters > 0),
+          allowance_percent numeric(6, 3) not null check (allowance_percent between 0 and 100),
+          primary key (voyage_id, position),
+          unique (voyage_id, receiver))
+        """,
+    ),
   ]
 }

@@ -16,11 +16,13 @@ import ./accounts
 import ./correction_tables
 import ./database
 import ./vessels
+import ./voyages
 
 fn add_routes(edit router: http.Router<Text>) {
   accounts.add_routes(edit router)
   vessels.add_routes(edit router)
   correction_tables.add_routes(edit router)
+  voyages.add_routes(edit router)
   router.health("/healthz", () => true)
 }
 

@@ -2,7 +2,8 @@
 import json
 import server/scenarios { TestClient, as_user }
 import ./access { Role }
-import ./rules/samples
+import ./rules/contract { Parcel }
+import ./rules/samples { parcel }
 
 pub const admin_token: Str = "the admin's token for tests"
 
@@ -25,4 +26,23 @@ pub fn add_vessel(desk: TestClient, name: Str) -> Int {
 pub fn add_table(desk: TestClient, name: Str) -> Int {
   body = json.object().put("name", name).put("entries", samples.crude).finish()
   desk.post("/tables", body).int_at("id")
+}
+
+// Returns one of the claims staff and a surveyor, with vessel 1 and table 1 already added.
+pub fn set_up() -> (TestClient, TestClient) {
+  desk = add_account("ann", :claims)
+  expect add_vessel(desk, "Tern") == 1 and add_table(desk, "Brent") == 1
+  (desk, add_account("sam", :surveyor))
+}
+
+pub data SentTerms is json.Json {
+  vessel_id: Int = 1,
+  reference: Text = "V1",
+  started_on: Text = "2027-02-01",
+  table_id: Int = 1,
+  parcels: List<Parcel> = [parcel("Acme", 1_000_000)],
+}
+
+pub fn add_voyage(desk: TestClient, terms: SentTerms = SentTerms {}) -> Int {
+  desk.post("/voyages", json.encode(terms)).int_at("id")
 }

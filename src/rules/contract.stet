@@ -1,5 +1,6 @@
 // What each receiver was promised, and how much of a shortage the carrier should pay for.
 import json { Json }
+import sql { Row }
 import ./gauging { Liters, Percent }
 import ./names { Name }
 
@@ -13,6 +14,7 @@ pub data Parcel {
 }
 
 pub Parcel is Json
+pub Parcel is Row
 
 pub const max_parcels = 100
 
