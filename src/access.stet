@@ -6,7 +6,7 @@ import json { Json }
 import keys
 import sql { Row }
 import server/auth
-import server/http { Staff }
+import server/http { SignedIn, Staff }
 import server/tables
 import server/verbs
 
@@ -40,6 +40,10 @@ pub fn sign_in(request: http.SignInRequest, admin_token: keys.Key) -> auth.SignI
     owner = Accounts.whole().find_by_token<TokenOwner>("token_hash", hash) else return :unknown
     :found("{owner.id}", Int(owner.role))
   })
+}
+
+pub fn account_id(caller: SignedIn<Text>) -> Int {
+  caller.id.to_int() else panic("sign_in names each caller by their account's id")
 }
 
 // ## Tables
@@ -86,3 +90,12 @@ Parcels is tables.Shared { name = "parcel" }
 
 pub fn parcels() -> sql.Rows<Parcels> { Parcels.rows().read_only() }
 pub fn parcels_to_edit(_: ClaimsStaff) -> sql.Writable<Parcels, sql.Everyone> { Parcels.rows() }
+
+pub type PortCalls {}
+PortCalls is tables.Shared { name = "port_call" }
+
+pub fn port_calls() -> sql.Rows<PortCalls> { PortCalls.rows().read_only() }
+
+pub fn port_calls_to_edit(_: SignedIn<Text>) -> sql.Writable<PortCalls, sql.Everyone> {
+  PortCalls.rows()
+}

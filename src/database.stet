@@ -58,5 +58,17 @@ pub Migrations is db.Schema {
           unique (voyage_id, receiver))
         """,
     ),
+    db.step(
+      "create_port_call",
+      """
+        create table port_call (
+          voyage_id bigint not null references voyage,
+          number bigint not null,
+          survey jsonb not null,
+          entered_by bigint not null references account,
+          entered_at timestamptz not null,
+          primary key (voyage_id, number))
+        """,
+    ),
   ]
 }

@@ -15,6 +15,7 @@ import ./access { Role }
 import ./accounts
 import ./correction_tables
 import ./database
+import ./port_calls
 import ./vessels
 import ./voyages
 
@@ -23,6 +24,7 @@ fn add_routes(edit router: http.Router<Text>) {
   vessels.add_routes(edit router)
   correction_tables.add_routes(edit router)
   voyages.add_routes(edit router)
+  port_calls.add_routes(edit router)
   router.health("/healthz", () => true)
 }
 

@@ -3,7 +3,10 @@ import json
 import server/scenarios { TestClient, as_user }
 import ./access { Role }
 import ./rules/contract { Parcel }
-import ./rules/samples { parcel }
+import ./rules/gauging { Liters }
+import ./rules/names { Name }
+import ./rules/samples { one_tank, parcel }
+import ./rules/survey { Deliveries, Delivery, Discharge, Loading, Survey }
 
 pub const admin_token: Str = "the admin's token for tests"
 
@@ -45,4 +48,26 @@ pub data SentTerms is json.Json {
 
 pub fn add_voyage(desk: TestClient, terms: SentTerms = SentTerms {}) -> Int {
   desk.post("/voyages", json.encode(terms)).int_at("id")
+}
+
+// These two are surveys of a ship that's empty before she loads, and after she discharges.
+pub fn loading(ship: Liters = 1_000_000, shore: Liters = 1_000_000) -> Text {
+  json.encode(Survey.loading(Loading {
+    port: "Sullom Voe",
+    ship: one_tank(0, ship),
+    shore: one_tank(shore, 0),
+  }))
+}
+
+pub fn discharge(
+  ship: Liters = 1_000_000,
+  shore: Liters = 1_000_000,
+  receiver: Name = "Acme",
+) -> Text {
+  deliveries: Deliveries = [Delivery { receiver, shore: one_tank(0, shore) }]
+  json.encode(Survey.discharge(Discharge {
+    port: "Rotterdam",
+    ship: one_tank(ship, 0),
+    deliveries,
+  }))
 }

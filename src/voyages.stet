@@ -10,7 +10,9 @@ import server/row
 import server/verbs { Verbs }
 import ./access { ClaimsStaff }
 import ./api { Added, Named, Paging }
+import ./correction_tables
 import ./rules/contract { Parcel, Parcels }
+import ./rules/correction { Table }
 import ./rules/names { Name }
 
 pub fn add_routes(edit router: http.Router<Text>) {
@@ -37,6 +39,11 @@ pub fn Voyage.parcels(self, edit tx: Tx) -> Parcels {
   Parcels.of(
     tx.all<Parcel>("select * from {access.parcels()} where voyage_id = {@id} order by position")
   ) else panic("a voyage's parcels were checked when they were saved")
+}
+
+pub fn Voyage.factors(self, edit tx: Tx) -> Table {
+  stored = correction_tables.find(edit tx, @table_id) else panic("a foreign key keeps the table")
+  stored.entries.value
 }
 
 data Terms is Json {
