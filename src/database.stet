@@ -70,5 +70,18 @@ pub Migrations is db.Schema {
           primary key (voyage_id, number))
         """,
     ),
+    // The totals are kept so that a bias doesn't have to read every earlier survey.
+    db.step(
+      "close_voyages",
+      """
+        alter table voyage
+          add is_closed boolean not null default false,
+          add ship_loaded_liters bigint check (ship_loaded_liters > 0),
+          add shore_loaded_liters bigint check (shore_loaded_liters > 0),
+          add constraint totals_while_closed check (
+            is_closed = (ship_loaded_liters is not null)
+            and is_closed = (shore_loaded_liters is not null))
+        """,
+    ),
   ]
 }

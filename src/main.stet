@@ -13,6 +13,7 @@ import server/db { Db, Tx }
 import server/http
 import ./access { Role }
 import ./accounts
+import ./closing
 import ./correction_tables
 import ./database
 import ./port_calls
@@ -25,6 +26,7 @@ fn add_routes(edit router: http.Router<Text>) {
   correction_tables.add_routes(edit router)
   voyages.add_routes(edit router)
   port_calls.add_routes(edit router)
+  closing.add_routes(edit router)
   router.health("/healthz", () => true)
 }
 

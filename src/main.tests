@@ -2,12 +2,13 @@
 import json
 import keys { FakeKeys }
 import tasks
+import tasks
 import server/db { Schema }
 import server/scenarios { anonymous }
 import server/test_db
 import ./requests {
   SentTerms, add_account, add_table, add_vessel, add_voyage, admin, admin_token, discharge, loading,
-  set_up,
+  sail, set_up,
 }
 import ./rules/samples { parcel }
 
@@ -173,5 +174,62 @@ test "a survey that can't be right is refused as it's entered" {
 
     expect surveyor.put("/voyages/9/calls/1", loading()).status() == 404
     expect surveyor.get(calls).int_at("items.size") == 0
+  })
+}
+
+test "a voyage can't be closed until it's complete" {
+  with_server(() => {
+    (desk, surveyor) = set_up()
+    path = "/voyages/{add_voyage(desk)}"
+    expect desk.post("{path}/close", "").text_at("code") == "missing_call"
+    _ = surveyor.put("{path}/calls/1", loading())
+    expect desk.post("{path}/close", "").text_at("code") == "no_delivery"
+    _ = surveyor.put("{path}/calls/2", discharge())
+
+    // The surveys were good when they were entered, but the terms have changed since.
+    _ = desk.put(path, json.encode(SentTerms { parcels: [parcel("Borealis", 9)] }))
+    expect desk.post("{path}/close", "").text_at("code") == "unknown_receiver"
+    _ = desk.post("/tables", `{"name":"Bitumen","entries":[{"celsius":150,"factor":0.92}]}`)
+    _ = desk.put(path, json.encode(SentTerms { table_id: 2 }))
+    expect desk.post("{path}/close", "").text_at("code") == "outside_table"
+  })
+}
+
+test "a closed voyage can't change until it's reopened" {
+  with_server(() => {
+    (desk, surveyor) = set_up()
+    path = sail(desk, SentTerms {}, [loading(), discharge()])
+    for refusal in [
+      surveyor.put("{path}/calls/1", loading(ship: 9)),
+      surveyor.put("{path}/calls/3", discharge()),
+      surveyor.delete("{path}/calls/2"),
+      desk.put(path, json.encode(SentTerms {})),
+    ] {
+      expect refusal.status() == 409 and refusal.text_at("code") == "voyage_closed"
+    }
+
+    expect desk.post("{path}/reopen", "").status() == 204
+    expect surveyor.put("{path}/calls/1", loading(ship: 9)).status() == 204
+  })
+}
+
+test "a survey that races with the closing is either counted or refused" {
+  with_server(() => {
+    (desk, surveyor) = set_up()
+    path = sail(desk, SentTerms {}, [loading(ship: 1_000), discharge()])
+    _ = desk.post("{path}/reopen", "")
+
+    replies = simulate(only: [], () => tasks.map_index(2, i => {
+      if i == 0 {
+        desk.post("{path}/close", "")
+      } else {
+        surveyor.put("{path}/calls/1", loading(ship: 2_000))
+      }
+    }))
+
+    expect replies[0].status() == 204 and replies[1].status() is 204 | 409
+    kept = if replies[1].status() == 204 { 2_000 } else { 1_000 }
+    expect surveyor.get("{path}/calls/1").body == loading(ship: kept)
+    expect test_db.rows("select ship_loaded_liters from voyage")[0][0] == "{kept}"
   })
 }

@@ -30,19 +30,15 @@ pub fn surveys_of(edit tx: Tx, voyage_id: Int) -> List<NumberedSurvey> {
 }
 
 fn enter_survey(caller: SignedIn<Text>, edit tx: Tx, id: Int, number: Int, survey: Survey) {
-  voyage = voyages.get(edit tx, id)
+  voyage = voyages.get_open(edit tx, id)
   if not 1 <= number <= max_calls {
     fail error.bad_request("calls are numbered from 1 to {max_calls}")
   }
 
   factors = voyage.factors(edit tx)
   parcels = voyage.parcels(edit tx)
-  _ = completion.check_call(NumberedSurvey { number, survey }, factors, parcels) catch e {
-    fail match e {
-      Flaw(flaw) => refusals.of_flaw(flaw)
-      Gap(gap) => refusals.of_gap(gap)
-    }
-  }
+  entered = NumberedSurvey { number, survey }
+  _ = refusals.explain(() => completion.check_call(entered, factors, parcels))
 
   tx.execute("""
     insert into {access.port_calls_to_edit(caller)} (voyage_id, number, survey, entered_by, entered_at)
@@ -53,7 +49,7 @@ fn enter_survey(caller: SignedIn<Text>, edit tx: Tx, id: Int, number: Int, surve
 }
 
 fn remove_survey(caller: SignedIn<Text>, edit tx: Tx, id: Int, number: Int) {
-  voyage = voyages.get(edit tx, id)
+  voyage = voyages.get_open(edit tx, id)
   calls = access.port_calls_to_edit(caller)
   tx.must_change("delete from {calls} where voyage_id = {voyage.id} and number = {number}")
 }

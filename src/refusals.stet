@@ -3,7 +3,18 @@ import error
 import ./rules/completion { Gap }
 import ./rules/survey { Flaw }
 
-pub fn of_flaw(flaw: Flaw) -> error.Error {
+// Runs `work`, and turns a Flaw or a Gap into a 422.
+pub fn explain<T>(work: fn() -> T fails Flaw | Gap | error.Error) -> T {
+  work() catch e {
+    fail match e {
+      Flaw(flaw) => of_flaw(flaw)
+      Gap(gap) => of_gap(gap)
+      error.Error(other) => other
+    }
+  }
+}
+
+fn of_flaw(flaw: Flaw) -> error.Error {
   match flaw {
     :outside_table(celsius) =>
       error.new(422, "the voyage's table doesn't cover {celsius} °C", code: "outside_table")
@@ -20,7 +31,7 @@ pub fn of_flaw(flaw: Flaw) -> error.Error {
   }
 }
 
-pub fn of_gap(gap: Gap) -> error.Error {
+fn of_gap(gap: Gap) -> error.Error {
   match gap {
     :missing_call(call) => error.new(422, "call {call} has no survey", code: "missing_call")
     :starts_with_discharge =>

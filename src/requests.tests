@@ -71,3 +71,14 @@ pub fn discharge(
     deliveries,
   }))
 }
+
+// Adds a voyage with these surveys, and closes it. Returns its path.
+pub fn sail(desk: TestClient, terms: SentTerms, surveys: [Text]) -> Text {
+  path = "/voyages/{add_voyage(desk, terms)}"
+  for index, body in surveys {
+    expect desk.put("{path}/calls/{index + 1}", body).status() == 204
+  }
+
+  expect desk.post("{path}/close", "").status() == 204
+  path
+}

@@ -30,10 +30,21 @@ pub data Voyage is Json, Row {
   reference: Text,
   started_on: Date,
   table_id: Int,
+  is_closed: Bool,
   unreliable_because: Text?,
 }
 
 pub fn get(edit tx: Tx, id: Int) -> Voyage { error.found(tx.find<Voyage>(access.voyages(), id)) }
+
+// Each change to a voyage's terms or surveys starts here.
+pub fn get_open(edit tx: Tx, id: Int) -> Voyage {
+  voyage = get(edit tx, id)
+  if voyage.is_closed {
+    fail error.conflict("the voyage is closed", code: "voyage_closed")
+  }
+
+  voyage
+}
 
 pub fn Voyage.parcels(self, edit tx: Tx) -> Parcels {
   Parcels.of(
@@ -66,7 +77,7 @@ fn add_voyage(staff: ClaimsStaff, edit tx: Tx, terms: Terms) -> Created<Added> {
 }
 
 fn replace_terms(staff: ClaimsStaff, edit tx: Tx, id: Int, terms: Terms) {
-  voyage = get(edit tx, id)
+  voyage = get_open(edit tx, id)
   check_terms(edit tx, terms, replacing: voyage.id)
   tx.must_change("""
     update {access.voyages_to_edit(staff)}

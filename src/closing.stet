@@ -1,0 +1,41 @@
+// Claims staff close a voyage once all of its surveys are in. That freezes its terms and readings,
+// and adds it to the vessel's history. To correct it, they reopen it.
+import server/db { Tx }
+import server/http
+import server/verbs { Verbs }
+import ./access { ClaimsStaff }
+import ./port_calls
+import ./refusals
+import ./rules/completion { CompleteVoyage, Gap }
+import ./voyages { Voyage }
+
+pub fn add_routes(edit router: http.Router<Text>) {
+  router.change("POST /voyages/:id/close", close)
+  router.change("POST /voyages/:id/reopen", reopen)
+}
+
+// Fails with a Gap or a Flaw.
+pub fn load_complete(edit tx: Tx, voyage: Voyage) -> CompleteVoyage {
+  surveys = port_calls.surveys_of(edit tx, voyage.id)
+  factors = voyage.factors(edit tx)
+  completion.check_voyage(surveys, factors, voyage.parcels(edit tx))
+}
+
+fn close(staff: ClaimsStaff, edit tx: Tx, id: Int) {
+  voyage = voyages.get_open(edit tx, id)
+  complete = refusals.explain(() => load_complete(edit tx, voyage))
+  tx.must_change("""
+    update {access.voyages_to_edit(staff)}
+    set is_closed = true, ship_loaded_liters = {complete.ship_loaded()},
+      shore_loaded_liters = {complete.shore_loaded()}
+    where id = {id}
+    """)
+}
+
+fn reopen(staff: ClaimsStaff, edit tx: Tx, id: Int) {
+  tx.must_change("""
+    update {access.voyages_to_edit(staff)}
+    set is_closed = false, ship_loaded_liters = null, shore_loaded_liters = null
+    where id = {id}
+    """)
+}
