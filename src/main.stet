@@ -17,6 +17,7 @@ import ./closing
 import ./correction_tables
 import ./database
 import ./port_calls
+import ./reports
 import ./vessels
 import ./voyages
 
@@ -27,6 +28,7 @@ fn add_routes(edit router: http.Router<Text>) {
   voyages.add_routes(edit router)
   port_calls.add_routes(edit router)
   closing.add_routes(edit router)
+  reports.add_routes(edit router)
   router.health("/healthz", () => true)
 }
 

@@ -4,12 +4,13 @@ import keys { FakeKeys }
 import tasks
 import tasks
 import server/db { Schema }
-import server/scenarios { anonymous }
+import server/scenarios { TestClient, anonymous, kill, start }
 import server/test_db
 import ./requests {
   SentTerms, add_account, add_table, add_vessel, add_voyage, admin, admin_token, discharge, loading,
   sail, set_up,
 }
+import ./rules/contract { Parcel }
 import ./rules/samples { parcel }
 
 with scenarios
@@ -231,5 +232,83 @@ test "a survey that races with the closing is either counted or refused" {
     kept = if replies[1].status() == 204 { 2_000 } else { 1_000 }
     expect surveyor.get("{path}/calls/1").body == loading(ship: kept)
     expect test_db.rows("select ship_loaded_liters from voyage")[0][0] == "{kept}"
+  })
+}
+
+test "each receiver gets their own figure, even after a restart" {
+  with_server(() => {
+    (desk, _) = set_up()
+    borealis = Parcel { ..parcel("Borealis", 400_000), allowance_percent: 0.3 }
+    path = sail(desk, SentTerms { parcels: [parcel("Acme", 600_000), borealis] }, [
+      loading(ship: 999_000),
+      discharge(ship: 998_000, left: 399_200, shore: 598_500),
+      discharge(ship: 398_200, left: 500, shore: 397_000, receiver: "Borealis"),
+    ])
+
+    kill()
+    start([])
+    report = desk.get("{path}/report")
+    expect report.int_at("overall.shortage_liters") == 4_500
+    expect report.json_at("overall.stages") == `{"loading":1000,"at_sea":2000,"discharge":1500}`
+    expect report.json_at("receivers.0.figures.stages")
+      == `{"loading":600,"at_sea":600,"discharge":300}`
+    expect report.json_at("receivers.1.figures.stages")
+      == `{"loading":400,"at_sea":1400,"discharge":1200}`
+    expect report.int_at("receivers.0.payable_liters") == 0
+    expect report.int_at("receivers.1.payable_liters") == 1_800
+
+    _ = desk.post("{path}/reopen", "")
+    expect desk.get("{path}/report").text_at("code") == "voyage_open"
+  })
+}
+
+// On this voyage the ship reads 0.2% high, and nothing is lost.
+fn sail_reading_high(desk: TestClient, started_on: Text, vessel_id: Int = 1) -> Text {
+  terms = SentTerms { vessel_id, reference: started_on, started_on }
+  sail(desk, terms, [loading(ship: 1_002_000), discharge(ship: 1_002_000)])
+}
+
+test "a bias needs five of the vessel's own voyages that are earlier, closed and reliable" {
+  with_server(() => {
+    (desk, _) = set_up()
+    report = "{sail(desk, SentTerms {}, [loading(), discharge(shore: 998_004)])}/report"
+    uncorrected = `{"loading":0,"at_sea":0,"discharge":1996}`
+    corrected = `{"loading":1996,"at_sea":0,"discharge":0}`
+
+    for day in 1..=4 { _ = sail_reading_high(desk, "2027-01-0{day}") }
+    _ = sail_reading_high(desk, "2027-02-01")  // the same day
+    _ = sail_reading_high(desk, "9999-12-31")
+    _ = sail_reading_high(desk, "2027-01-05", add_vessel(desk, "Skua"))
+    expect desk.get(report).json_at("bias.factor") == "null"
+    expect desk.get(report).json_at("overall.stages") == uncorrected
+
+    fifth = sail_reading_high(desk, "2027-01-31")
+    expect desk.get(report).json_at("bias.factor") == "1.0020"
+    expect desk.get(report).json_at("overall.stages") == corrected
+
+    _ = desk.put("{fifth}/unreliable", `{"reason":"heavy swell"}`)
+    expect desk.get(report).json_at("overall.stages") == uncorrected
+    _ = desk.delete("{fifth}/unreliable")
+    expect desk.get(report).json_at("overall.stages") == corrected
+    _ = desk.post("{fifth}/reopen", "")
+    expect desk.get(report).json_at("overall.stages") == uncorrected
+  })
+}
+
+test "a vessel's bias lists her reliable voyages by date, and a mark outlasts a reopening" {
+  with_server(() => {
+    (desk, _) = set_up()
+    expect desk.get("/vessels/1/bias").body == `{"factor":null,"evidence":[]}`
+    expect desk.get("/vessels/9/bias").status() == 404
+
+    for day in [2, 3, 1, 4] { _ = sail_reading_high(desk, "2027-01-0{day}") }
+    _ = desk.put("/voyages/4/unreliable", `{"reason":"heavy swell"}`)
+    for action in ["reopen", "close"] {
+      expect desk.post("/voyages/4/{action}", "").status() == 204
+    }
+
+    shown = desk.get("/vessels/1/bias")
+    expect shown.int_at("evidence.size") == 3
+    expect List.filled_by(3, i => shown.int_at("evidence.{i}.voyage_id")) == [2, 1, 3]
   })
 }

@@ -50,7 +50,7 @@ pub fn add_voyage(desk: TestClient, terms: SentTerms = SentTerms {}) -> Int {
   desk.post("/voyages", json.encode(terms)).int_at("id")
 }
 
-// These two are surveys of a ship that's empty before she loads, and after she discharges.
+// `ship` is what's aboard after the loading, or before the discharge.
 pub fn loading(ship: Liters = 1_000_000, shore: Liters = 1_000_000) -> Text {
   json.encode(Survey.loading(Loading {
     port: "Sullom Voe",
@@ -61,13 +61,14 @@ pub fn loading(ship: Liters = 1_000_000, shore: Liters = 1_000_000) -> Text {
 
 pub fn discharge(
   ship: Liters = 1_000_000,
+  left: Liters = 0,
   shore: Liters = 1_000_000,
   receiver: Name = "Acme",
 ) -> Text {
   deliveries: Deliveries = [Delivery { receiver, shore: one_tank(0, shore) }]
   json.encode(Survey.discharge(Discharge {
     port: "Rotterdam",
-    ship: one_tank(ship, 0),
+    ship: one_tank(ship, left),
     deliveries,
   }))
 }

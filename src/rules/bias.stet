@@ -1,6 +1,7 @@
 // A vessel's habitual bias: how many liters her own gauges show for each liter that the shore
 // loads. The trade calls this the vessel experience factor.
 import json { Json }
+import sql { Row }
 
 const window = 20  // how many of the latest reliable voyages are looked at
 const least_qualifying = 5
@@ -18,6 +19,8 @@ pub data PastVoyage {
   shore_liters: LoadedLiters,
   is_reliable: Bool,
 }
+
+pub PastVoyage is Row
 
 pub type Verdict = qualifies | gross_error | far_from_average
 

@@ -1,0 +1,47 @@
+// A voyage's report, and a vessel's bias. Neither is stored, so marking a voyage unreliable takes
+// effect everywhere at once.
+import error
+import time { Date }
+import server/db { Tx }
+import server/http
+import server/verbs { Verbs }
+import ./access { ClaimsStaff }
+import ./api { Named }
+import ./closing
+import ./refusals
+import ./rules/bias { Bias, PastVoyage }
+import ./rules/report { Report }
+import ./voyages
+
+pub fn add_routes(edit router: http.Router<Text>) {
+  router.query("GET /voyages/:id/report", show_report)
+  router.query("GET /vessels/:id/bias", show_bias)
+}
+
+fn show_report(_: ClaimsStaff, edit tx: Tx, id: Int) -> Report {
+  voyage = voyages.get(edit tx, id)
+  if not voyage.is_closed {
+    fail error.conflict("the voyage isn't closed", code: "voyage_open")
+  }
+
+  ship_bias = bias_of(edit tx, voyage.vessel_id, before: voyage.started_on)
+  Report(refusals.explain(() => closing.load_complete(edit tx, voyage)), ship_bias)
+}
+
+fn show_bias(_: ClaimsStaff, edit tx: Tx, id: Int) -> Bias {
+  vessel = error.found(tx.find<Named>(access.vessels(), id))
+  bias_of(edit tx, vessel.id, before: none)
+}
+
+// This reads the unreliable voyages too, since Bias.from_history is proved to leave them out.
+fn bias_of(edit tx: Tx, vessel_id: Int, before: Date?) -> Bias {
+  var history = access.voyages().where("vessel_id = {vessel_id} and is_closed")
+  if before is some(day) { history = history.where("started_on < {day}") }
+
+  Bias.from_history(tx.all<PastVoyage>("""
+    select id, ship_loaded_liters as ship_liters, shore_loaded_liters as shore_liters,
+      unreliable_because is null as is_reliable
+    from {history} where ship_loaded_liters is not null and shore_loaded_liters is not null
+    order by started_on desc, id desc
+    """))
+}
