@@ -3,7 +3,9 @@ import json
 import keys { FakeKeys }
 import tasks
 import tasks
+import server/access_test { Customer }
 import server/db { Schema }
+import server/request_search
 import server/scenarios { TestClient, anonymous, kill, start }
 import server/test_db
 import ./requests {
@@ -311,4 +313,38 @@ test "a vessel's bias lists her reliable voyages by date, and a mark outlasts a 
     expect shown.int_at("evidence.size") == 3
     expect List.filled_by(3, i => shown.int_at("evidence.{i}.voyage_id")) == [2, 1, 3]
   })
+}
+
+fn set_up_desk(name: Str) -> Customer {
+  (desk, surveyor) = (add_account(name, :claims), add_account("{name}'s surveyor", :surveyor))
+  terms = SentTerms { vessel_id: add_vessel(desk, name), table_id: add_table(desk, name) }
+  closed = sail(desk, terms, [loading(), discharge()])
+  _ = desk.get("{closed}/report")
+
+  open_terms = SentTerms { ..terms, reference: "V2" }
+  open = sail(desk, open_terms, [loading(), discharge()])
+  _ = desk.post("{open}/reopen", "")
+  _ = desk.put(open, json.encode(open_terms))
+  _ = desk.put("{open}/unreliable", `{"reason":"heavy swell"}`)
+
+  Customer {
+    people: [admin(), desk, surveyor],
+    refused: [
+      (surveyor, "POST PUT PATCH DELETE /* except /voyages/:id/calls/*"),
+      (surveyor, "GET /voyages/:id/report"),
+      (surveyor, "GET /vessels/:id/bias"),
+      (desk, "/accounts/*"),
+    ],
+  }
+}
+
+// This finds each route by itself, including any that's added later.
+test "each route refuses the roles that may not use it" {
+  set_time_limit(5m)
+  access_test.run(with_server, set_up_desk, [:shared("/*")])
+}
+
+test "no generated request makes the server panic" (seed: request_search.Seed) {
+  set_time_limit(5m)
+  request_search.run(with_server, seed, set_up_desk)
 }
