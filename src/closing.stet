@@ -4,13 +4,14 @@ import server/db { Tx }
 import server/http
 import server/verbs { Verbs }
 import ./access { ClaimsStaff }
+import ./api
 import ./port_calls
 import ./refusals
 import ./rules/completion { CompleteVoyage, Gap }
 import ./voyages { Voyage }
 
 pub fn add_routes(edit router: http.Router<Text>) {
-  router.change("POST /voyages/:id/close", close)
+  router.with(api.whole_voyage_limits(), group => group.change("POST /voyages/:id/close", close))
   router.change("POST /voyages/:id/reopen", reopen)
 }
 

@@ -14,7 +14,10 @@ import ./rules/report { Report }
 import ./voyages
 
 pub fn add_routes(edit router: http.Router<Text>) {
-  router.query("GET /voyages/:id/report", show_report)
+  router.with(
+    api.whole_voyage_limits(),
+    group => group.query("GET /voyages/:id/report", show_report),
+  )
   router.query("GET /vessels/:id/bias", show_bias)
 }
 

@@ -1,0 +1,93 @@
+#!/usr/bin/env python3
+"""Runs the largest voyage that the limits allow through the built server."""
+import json
+import os
+import subprocess
+import time
+import urllib.error
+import urllib.request
+
+TOKEN = "the-admin-token-of-this-script"
+MAX_BODY, MAX_CALLS, MAX_PARCELS, MAX_LITERS = 256 << 10, 50, 100, 10**9
+SHIP_TANKS, TANKS_PER_RECEIVER = 1300, 12  # as many as fit in a body
+RECEIVERS = [f"{n:>100}" for n in range(MAX_PARCELS)]
+
+
+def send(method, path, body=None, expected=200):
+    data = None if body is None else json.dumps(body, separators=(",", ":")).encode()
+    headers = {"authorization": f"Bearer {TOKEN}", "content-type": "application/json"}
+    request = urllib.request.Request(os.environ["URL"] + path, data, headers, method=method)
+    try:
+        reply = urllib.request.urlopen(request, timeout=60)
+    except urllib.error.HTTPError as refusal:
+        reply = refusal
+    text = reply.read()
+    assert reply.status == expected, (method, path, reply.status, text[:500])
+    return json.loads(text) if text else None
+
+
+def wait_until_up():
+    for _ in range(600):
+        try:
+            return send("GET", "/vessels")
+        except OSError:
+            time.sleep(0.1)
+    raise TimeoutError("the server didn't start")
+
+
+def tanks(count, before, after):
+    return [
+        {"name": str(n), "before": {"liters": before, "celsius": 15}, "after": {"liters": after, "celsius": 15}}
+        for n in range(count)
+    ]
+
+
+def enter_voyage():
+    send("POST", "/vessels", {"name": "Tern"}, 201)
+    entries = [{"celsius": n / 100, "factor": 2} for n in range(9000)]
+    send("POST", "/tables", {"name": "Brent", "entries": entries}, 201)
+    parcels = [
+        {"receiver": name, "bill_of_lading_liters": MAX_LITERS, "allowance_percent": 0.5} for name in RECEIVERS
+    ]
+    terms = {"vessel_id": 1, "reference": "V1", "started_on": "2027-02-01", "table_id": 1, "parcels": parcels}
+    send("POST", "/voyages", terms, 201)
+
+    ship, shore = tanks(SHIP_TANKS, 0, MAX_LITERS - 1), tanks(SHIP_TANKS, MAX_LITERS, 0)
+    send("PUT", "/voyages/1/calls/1", {"kind": "loading", "port": "A", "ship": ship, "shore": shore}, 204)
+
+    # Each of the ship's tanks loses a liter on each passage.
+    aboard = MAX_LITERS - 1
+    deliveries = [{"receiver": name, "shore": tanks(TANKS_PER_RECEIVER, 0, 1000)} for name in RECEIVERS]
+    for number in range(2, MAX_CALLS + 1):
+        ship = tanks(SHIP_TANKS, aboard - 1, aboard - 20_000_000)
+        aboard -= 20_000_000
+        survey = {"kind": "discharge", "port": "B", "ship": ship, "deliveries": deliveries}
+        send("PUT", f"/voyages/1/calls/{number}", survey, 204)
+
+
+def check_report():
+    started = time.monotonic()
+    send("POST", "/voyages/1/close", expected=204)
+    report = send("GET", "/voyages/1/report")
+    print(f"closed and reported in {time.monotonic() - started:.1f} s")
+
+    received = 2 * 1000 * TANKS_PER_RECEIVER * (MAX_CALLS - 1)
+    stages = report["overall"]["stages"]
+    assert stages["loading"] == 2 * SHIP_TANKS
+    assert stages["at_sea"] == 2 * SHIP_TANKS * (MAX_CALLS - 1)
+    assert sum(stages.values()) == 2 * SHIP_TANKS * MAX_LITERS - MAX_PARCELS * received
+    for stage, liters in stages.items():
+        assert sum(item["figures"]["stages"][stage] for item in report["receivers"]) == liters
+    payable = [item["payable_liters"] for item in report["receivers"]]
+    assert payable == [MAX_LITERS - received - 5_000_000] * MAX_PARCELS
+
+
+server = subprocess.Popen([os.environ["PROGRAM"]], env={**os.environ, "ADMIN_TOKEN": TOKEN})
+try:
+    wait_until_up()
+    enter_voyage()
+    check_report()
+    send("POST", "/vessels", {"name": "x" * MAX_BODY}, 413)
+finally:
+    server.terminate()
+    server.wait()
