@@ -30,7 +30,16 @@ pub fn Report.new(voyage: CompleteVoyage, ship_bias: Bias) -> Report {
   claim result.overall.add_up()
   claim result.receivers.size == voyage.parcels.size
   claim every i in 0..voyage.parcels.size { result.receivers[i].parcel == voyage.parcels[i] }
-  claim every item in result.receivers { item.figures.add_up() and item.respects_allowance() }
+  claim every item in result.receivers {
+    item.figures.add_up() and item.respects_allowance() and item.pays_exactly()
+  }
+
+  // The receivers' figures add up to the voyage's.
+  claim result.receivers.sum(item => item.figures.loaded_liters) == result.overall.loaded_liters
+  claim result.receivers.sum(item => item.figures.stages.loading) == result.overall.stages.loading
+  claim result.receivers.sum(item => item.figures.stages.at_sea) == result.overall.stages.at_sea
+  claim result.receivers.sum(item => item.figures.stages.discharge)
+    == result.overall.stages.discharge
 
   cargo = stages.divide(voyage.calls, ship_bias)
   parts = receivers.apportion(cargo, voyage.calls, voyage.parcels)
@@ -45,10 +54,20 @@ pub fn Report.new(voyage: CompleteVoyage, ship_bias: Bias) -> Report {
 spec fn Figures.add_up(self) -> Bool {
   @shortage_liters == @loaded_liters - @received_liters
     and @shortage_liters == @stages.loading + @stages.at_sea + @stages.discharge
+    and @stages.loading == balance.liters_at(@differences, :loading)
+    and @stages.at_sea == balance.liters_at(@differences, :at_sea)
+    and @stages.discharge == balance.liters_at(@differences, :discharge)
 }
 
 spec fn Recommendation.respects_allowance(self) -> Bool {
   0 <= @payable_liters <= max(@figures.shortage_liters - @allowance_liters, 0)
+}
+
+spec fn Recommendation.pays_exactly(self) -> Bool {
+  bill = @parcel.bill_of_lading_liters
+  loss = min(@figures.loaded_liters, bill) - @figures.received_liters
+  beyond = (loss * 100_000 - bill * @parcel.allowance_percent.units).floor_div(100_000)
+  @payable_liters == max(beyond, 0)
 }
 
 fn figures_of(part: Balance) -> Figures {
