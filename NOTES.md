@@ -25,3 +25,26 @@
 6. No figure rests on a guess. A temperature outside the table is refused, an incomplete voyage has
    no report, and a closed voyage's readings can't change until it's reopened.
 7. A surveyor can't change a contract, a table or a voyage's standing, or see a report.
+
+## Other rules
+- One company uses the service, and anyone who's signed in sees all of its voyages and surveys.
+- A voyage is earlier only if it started on an earlier day. Among earlier voyages of the same day,
+  the one entered last counts as the latest.
+- A voyage that's marked unreliable still has a report of its own.
+- The bias comes from loadings alone, and applies to all of the ship's figures, including residue.
+- A survey is refused with 422 if cargo moves the wrong way, a loading moves none, or a receiver has
+  no parcel. Entering a call again replaces it, and the earlier survey isn't kept.
+- To be closed, a voyage needs calls numbered from 1 with no gap, the same ship's tanks at each, and
+  a delivery for every parcel. A receiver who got nothing needs a delivery of zero.
+- Every reading needs a temperature that the table covers, even for an empty tank.
+- A table can't be changed. To correct one, add another and move the voyages to it.
+- The allowance is a percentage of the bill of lading, rounded up to a whole liter. One receiver's
+  gain isn't set against another's shortage.
+- When a difference is shared, odd liters go to the largest remainders, and in a tie to the receiver
+  who is listed first. A receiver who shares in it has a weight of at least one liter.
+- Names are compared exactly. A vessel's or a table's is unique, and so is a voyage's reference for
+  its vessel.
+- Temperatures have up to 2 decimal places, percentages 3 and a table's factors 5. More are refused.
+  An interpolated factor is rounded to 5, and a bias to 4.
+- The limits are 256 KiB for a request, 50 calls and 100 receivers for a voyage, and a billion liters
+  for a tank or a bill. A table's factors are above 0 and at most 2, at up to 1,000 °C.

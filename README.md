@@ -1,3 +1,84 @@
 # Where the Cargo Went Missing
 
-An HTTP service on Postgres that compares shore and ship measurements of liquid cargo, corrects for each tanker's habitual bias, and places a shortage at loading, at sea or at discharge.
+An HTTP service on Postgres that compares shore and ship measurements of liquid cargo, corrects for each tanker's habitual bias, and places a shortage at loading, at sea or at discharge. It gives claims staff a figure for each receiver, with the differences that support it.
+
+## Running it
+Build it with `stet build`. It needs Postgres 14 or later, and creates its own tables.
+
+    export ADMIN_TOKEN=$(openssl rand -hex 16)
+    kit/bin/with-database tmp/main
+
+That serves http://127.0.0.1:8080 (or `HOST` and `PORT`) on a development database. To use your own, set `DATABASE_URL`. Then, with the same `ADMIN_TOKEN`:
+
+```sh
+api() { curl -s -X "$1" "127.0.0.1:8080$2" -H "Authorization: Bearer $ADMIN_TOKEN" ${3:+--json "$3"}; }
+
+api POST /vessels '{"name": "Tern"}'
+api POST /tables '{"name": "Brent", "entries": [
+  {"celsius": 5, "factor": 1.01}, {"celsius": 45, "factor": 0.97}]}'
+api POST /voyages '{"vessel_id": 1, "reference": "V1", "started_on": "2027-01-02", "table_id": 1,
+  "parcels": [{"receiver": "Acme", "bill_of_lading_liters": 980000, "allowance_percent": 0.5}]}'
+
+api PUT /voyages/1/calls/1 '{"kind": "loading", "port": "Sullom Voe",
+  "shore": [{"name": "T7", "before": {"liters": 1500000, "celsius": 35}, "after": {"liters": 500000, "celsius": 35}}],
+  "ship": [{"name": "1C", "before": {"liters": 0, "celsius": 15}, "after": {"liters": 989000, "celsius": 25}}]}'
+api PUT /voyages/1/calls/2 '{"kind": "discharge", "port": "Rotterdam",
+  "ship": [{"name": "1C", "before": {"liters": 978500, "free_water_liters": 1500, "celsius": 15},
+    "after": {"liters": 2000, "residue_liters": 2000, "celsius": 15}}],
+  "deliveries": [{"receiver": "Acme", "shore": [{"name": "A1", "before": {"liters": 0, "celsius": 15},
+    "after": {"liters": 975000, "celsius": 15, "water_percent": 0.1}}]}]}'
+
+api POST /voyages/1/close
+api GET /voyages/1/report
+```
+
+The report shows a shortage of 5,975 liters: 890 at loading, 2,110 at sea and 2,975 at discharge. The allowance is 4,900, so 1,075 are payable.
+
+## Routes
+The roles are `surveyor`, `claims` and `admin`, and each may do all that the ones before it may.
+
+| Route | Role | What it does |
+|-|-|-|
+| `POST /accounts` | admin | Adds an account, with a `name` and a `role` |
+| `POST /accounts/:id/token` | admin | Returns a new bearer token, and ends the last |
+| `POST /vessels`, `/tables`, `/voyages` | claims | Adds one, and returns its `id` |
+| `GET /vessels`, `/tables`, `/voyages` | surveyor | Lists them, by `limit` and `after`. Voyages also take `vessel_id` |
+| `GET /tables/:id`, `/voyages/:id` | surveyor | Shows one |
+| `PUT /voyages/:id` | claims | Replaces an open voyage's terms |
+| `PUT`, `GET`, `DELETE /voyages/:id/calls/:number` | surveyor | One port call's survey. Calls are numbered from 1, in sailing order |
+| `GET /voyages/:id/calls` | surveyor | Lists the calls, with who entered each and when |
+| `POST /voyages/:id/close`, `/reopen` | claims | Freezes a complete voyage, or allows corrections again |
+| `PUT`, `DELETE /voyages/:id/unreliable` | claims | Marks a voyage with a `reason`, or removes the mark |
+| `GET /voyages/:id/report` | claims | A closed voyage's figures, overall and for each receiver |
+| `GET /vessels/:id/bias` | claims | The vessel's bias now, and the voyages behind it |
+| `GET /healthz` | anyone | Says whether it's ready |
+
+## How the figures are made
+**One basis.** Each reading becomes net standard liters: `(liters − free water − residue) × factor × (1 − water percent) + residue`, to the nearest liter. The factor is interpolated from the voyage's table.
+
+**Bias.** Take the vessel's latest 20 voyages that are earlier, closed and not marked unreliable, and for each the ratio of what the ship loaded to what the shore did. Drop those that are over 2% from 1, and then those that are over 0.3% from the ratio of the rest's totals. If five or more remain, the ratio of their totals is the bias, and each of the ship's figures is divided by it.
+
+**Stages.** A positive figure is a loss, and a negative one is a gain.
+
+| Stage | Cause | The difference between | It's shared among |
+|-|-|-|-|
+| `loading` | `shore_to_ship` | What left the shore, and what came aboard | All receivers, by bill of lading |
+| `at_sea` | `passage` | What sailed, and what arrived | Those with a delivery still to come, by what's left of their bill |
+| `discharge` | `ship_to_shore` | What left the ship, and what came ashore | Those at that call, by what each received |
+| `discharge` | `residue` | What's aboard at the end, and before loading | Those at the last call, as for the last passage |
+| `discharge` | `other_receivers` | A receiver's part after all of the above, and what they got | Nobody: over all receivers, it adds up to zero |
+
+**Payment.** A receiver is due their share of what was loaded, up to their bill of lading. What they didn't receive of that, less the allowance, is payable.
+
+## What's proved, and what isn't
+These are proved of the calculation, whenever it returns a result:
+- The three stages add up exactly to the shortage, for the voyage and for each receiver, and each stage is the sum of its listed differences.
+- The receivers' shares of what was loaded, and of each stage, add up to the voyage's.
+- An unreliable voyage, anywhere in a history, leaves the bias as it would be without that voyage.
+- There's a bias exactly when five or more voyages are listed as qualifying, and never with fewer than five reliable ones. Without one, correcting a ship's figure leaves it as it is.
+- The payable figure is the whole liters of loss beyond the allowance: no more, and no fewer.
+- A reading's net liters follow the formula above for a given factor, and a table gives a factor only within its range.
+
+That the receivers' deliveries add up to the voyage's is checked on every report.
+
+The rest is only tested: which stage and which receiver a difference goes to, the interpolation, the totals of a survey, which voyages qualify and the bias's value, finding a vessel's earlier voyages and their marks in the database, refusing an incomplete voyage, freezing a closed one, and the roles.
