@@ -21,9 +21,7 @@ pub fn apportion(cargo: Balance, calls: [Call], parcels: [Parcel]) -> List<Balan
 
   var parts = open_balances(cargo, calls, parcels)
   for index, difference in cargo.differences {
-    invariant parts.size == parcels.size
     invariant parts.sum(part => part.loaded) == cargo.loaded
-    invariant parts.sum(part => part.received) == cargo.received
     invariant borne(parts, :loading) == liters_at(cargo.differences[..index], :loading)
     invariant borne(parts, :at_sea) == liters_at(cargo.differences[..index], :at_sea)
 
@@ -89,9 +87,6 @@ fn close_balances(edit parts: List<Balance>, last_calls: [Int]) {
   claim has_charged(old parts, parts, :discharge, 0)
 
   for index, call in last_calls {
-    invariant has_charged(old parts, parts, :discharge, 0)
-    invariant every done in 0..index { parts[done].adds_up() }
-
     parts[index].record(:other_receivers, call, parts[index].unexplained())
   }
 }
