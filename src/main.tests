@@ -344,7 +344,10 @@ test "each route refuses the roles that may not use it" {
   access_test.run(with_server, set_up_desk, [:shared("/*")])
 }
 
-test "no generated request makes the server panic" (seed: request_search.Seed) {
+// Each seed is a whole search, which takes about 20 seconds.
+type SearchSeed = request_search.Seed where it < 4
+
+test "no generated request makes the server panic" (seed: SearchSeed) {
   set_time_limit(5m)
   request_search.run(with_server, seed, set_up_desk)
 }
