@@ -60,6 +60,41 @@ test "an odd liter goes to the receiver who is listed first" {
     == [Stages { at_sea: 1 }, Stages {}]
 }
 
+test "an odd liter goes to the largest remainder, in a loss and in a gain" {
+  sign = each(1, -1)
+  parcels = [parcel("Acme", 500), parcel("Borealis", 300), parcel("Cygnus", 200)]
+  deliveries = [("Acme", 500), ("Borealis", 300), ("Cygnus", 200)]
+  calls = [loading((0, 1_000), 1_000), discharge((1_000 - sign * 9, 0), deliveries)]
+
+  // The exact shares are 4.5, 2.7 and 1.8.
+  expect stages_by_receiver(calls, parcels).map(part => sign * part.at_sea) == [4, 3, 2]
+}
+
+test "an odd liter of a gain goes to the receiver who is listed first" {
+  calls = [loading((0, 200), 200), discharge((203, 0), [("Borealis", 101), ("Acme", 102)])]
+  expect stages_by_receiver(calls, [parcel("Acme", 100), parcel("Borealis", 100)])
+    == [Stages { at_sea: -2 }, Stages { at_sea: -1 }]
+}
+
+test "a residue is shared among those at the last call, by what was left of their bills" {
+  calls = [
+    loading((0, 12_000), 12_000),
+    discharge((12_000, 5_000), [("Acme", 5_000), ("Cygnus", 2_000)]),
+    discharge((5_000, 100), [("Acme", 1_500), ("Borealis", 3_400)]),
+  ]
+  parts =
+    apportion(stages.divide(calls, Bias {}), calls, acme_and_borealis + [parcel("Cygnus", 2_000)])
+  expect parts[0].differences == [
+    Difference { cause: :residue, call: 3, liters: 20 },
+    Difference { cause: :other_receivers, call: 3, liters: -520 },
+  ]
+  expect parts[1].differences == [
+    Difference { cause: :residue, call: 3, liters: 80 },
+    Difference { cause: :other_receivers, call: 3, liters: 520 },
+  ]
+  expect parts[2].differences.is_empty()
+}
+
 test "a cargo that leaves the ship and never reaches the shore is all lost at discharge" {
   expect stages_by_receiver([
     loading((0, 10_000), 10_000),

@@ -1,4 +1,5 @@
 // These run on generated voyages, whose readings needn't agree with each other at all.
+import ./balance { Cause }
 import ./bias { BiasFactor }
 import ./completion { NumberedSurvey }
 import ./contract { BillLiters }
@@ -35,8 +36,7 @@ fn Plan.voyage(self) -> CompleteVoyage {
 
   surveys = loads + discharges
   numbered = List.filled_by(surveys.size, i => NumberedSurvey { number: i + 1, survey: surveys[i] })
-  served = Receiver.all.filter(to => @discharges.any(stop => stop.outturns.has(to)))
-  completion.check_voyage(numbered, crude, served.map(to => parcel(to.name, @bills[Int(to)])))
+  completion.check_voyage(numbered, crude, @served().map(to => parcel(to.name, @bills[Int(to)])))
 }
 
 // The textbook's way, from the voyage's totals and not call by call.
@@ -58,6 +58,123 @@ fn unbiased(liters: Int, units: Int) -> Int { (liters * 20_000 + units) / (units
 test "the stages agree with a plain model" (plan: Plan, factor: BiasFactor?) {
   expect Report(plan.voyage(), Bias { factor }).overall.stages == plan.model(factor)
 }
+
+// ## Who bears each difference
+// This follows README.md's table of stages, and calls none of the code that it checks.
+
+fn Plan.served(self) -> List<Receiver> {
+  Receiver.all.filter(to => @discharges.any(stop => stop.outturns.has(to)))
+}
+
+fn Plan.bill(self, to: Receiver) -> Int { @bills[Int(to)] }
+
+fn Plan.delivered(self, to: Receiver, stops: Size) -> Int {
+  @discharges[..stops].filter_map(stop => stop.outturns.get(to)).sum()
+}
+
+// What's left of each bill on the way to a discharge, for those with a delivery still to come.
+fn Plan.still_aboard(self, stop: Size) -> List<Int> {
+  @served().map(to => {
+    if not @discharges[stop..].any(later => later.outturns.has(to)) { return 0 }
+    max(@bill(to) - @delivered(to, stop), 1)
+  })
+}
+
+data Shared { difference: Difference, weights: List<Int> }
+
+fn shared(cause: Cause, call: Int, liters: Int, weights: [Int]) -> Shared {
+  Shared { difference: Difference { cause, call, liters }, weights }
+}
+
+fn Plan.differences(self, factor: BiasFactor?) -> List<Shared> {
+  units = factor?.units else 10_000
+  bills = @served().map(to => @bill(to))
+  at_first = unbiased(@loads[0].ship.low, units)
+  var found = List<Shared>(), sailed = at_first, call = 0
+
+  for load in @loads {
+    call += 1
+    arrived = unbiased(load.ship.low, units)
+    found.push(shared(:passage, call, sailed - arrived, bills))
+    sailed = unbiased(load.ship.high, units)
+    found.push(shared(:shore_to_ship, call, load.shore - (sailed - arrived), bills))
+  }
+
+  for index, stop in @discharges {
+    call += 1
+    arrived = unbiased(stop.ship.high, units)
+    found.push(shared(:passage, call, sailed - arrived, @still_aboard(index)))
+    sailed = unbiased(stop.ship.low, units)
+    taken = @served().map(to => stop.outturns.get(to).map(liters => max(Int(liters), 1)) else 0)
+    found.push(shared(:ship_to_shore, call, arrived - sailed - stop.outturns.values().sum(), taken))
+  }
+
+  found + [shared(:residue, call, sailed - at_first, @still_aboard(@discharges.size - 1))]
+}
+
+// A share gets an odd liter if there are more of those than there are shares ahead of it.
+fn share_of(liters: Int, weights: [Int], mine: Size) -> Int {
+  whole = weights.sum()
+  exact = weights.map(weight => i128(liters.abs()) * weight)
+  odd_liters = liters.abs() - exact.sum(part => Int(part / whole))
+  var ahead = 0
+  for other, part in exact {
+    (theirs, own) = (part % whole, exact[mine] % whole)
+    if theirs > own or (theirs == own and other < mine) { ahead += 1 }
+  }
+
+  liters.sign() * (Int(exact[mine] / whole) + if ahead < odd_liters { 1 } else { 0 })
+}
+
+fn Plan.expected_figures(self, factor: BiasFactor?, position: Size) -> Figures {
+  to = @served()[position]
+  loaded = share_of(@loads.sum(load => load.shore), @served().map(each => @bill(each)), position)
+  received = @delivered(to, @discharges.size)
+
+  var borne = @differences(factor).map(item => Difference {
+    ..item.difference,
+    liters: share_of(item.difference.liters, item.weights, position),
+  })
+
+  last = @discharges.find_last_where(stop => stop.outturns.has(to)) else panic("they were served")
+  rest = loaded - received - borne.sum(item => item.liters)
+  borne.push(Difference { cause: :other_receivers, call: @loads.size + last + 1, liters: rest })
+
+  loading = borne.filter(item => item.cause == :shore_to_ship).sum(item => item.liters)
+  at_sea = borne.filter(item => item.cause == :passage).sum(item => item.liters)
+  Figures {
+    loaded_liters: loaded,
+    received_liters: received,
+    shortage_liters: loaded - received,
+    stages: Stages { loading, at_sea, discharge: loaded - received - loading - at_sea },
+    differences: borne.filter(item => item.liters != 0),
+  }
+}
+
+fn expect_model(plan: Plan, factor: BiasFactor?) {
+  report = Report(plan.voyage(), Bias { factor })
+  expect report.overall.differences
+    == plan.differences(factor).map(item => item.difference).filter(item => item.liters != 0)
+  expect report.receivers.map(item => item.figures)
+    == List.filled_by(plan.served().size, position => plan.expected_figures(factor, position))
+}
+
+test "each receiver bears what a plain model says" (plan: Plan, factor: BiasFactor?) {
+  expect_model(plan, factor)
+}
+
+// With so few liters there are many ties, empty deliveries, and bills that run out early.
+test "each receiver bears what a plain model says, on a tiny cargo" (plan: Plan) {
+  var tiny = copy plan
+  for edit bill in tiny.bills { bill = bill % 3 + 1 }
+  for edit stop in tiny.discharges {
+    stop.outturns = Map.of_pairs(stop.outturns.map((to, liters) => (to, Liters(liters % 3))))
+  }
+
+  expect_model(tiny, none)
+}
+
+// ## Rules about every report
 
 test "the receivers' figures add up to the voyage's" (plan: Plan, factor: BiasFactor?) {
   report = Report(plan.voyage(), Bias { factor })
