@@ -24,7 +24,12 @@ pub PastVoyage is Row
 
 pub type Verdict = qualifies | gross_error | far_from_average
 
-pub data Evidence { voyage_id: Int, ship_liters: Int, shore_liters: Int, verdict: Verdict }
+pub data Evidence {
+  voyage_id: Int,
+  ship_liters: LoadedLiters,
+  shore_liters: LoadedLiters,
+  verdict: Verdict,
+}
 
 // There's no factor if the history is too short.
 pub data Bias { factor: BiasFactor? = none, evidence: List<Evidence> = [] }
@@ -35,8 +40,54 @@ pub fn Bias.from_history(history: [PastVoyage]) -> Bias {
   claim if history.count(voyage => voyage.is_reliable) < 5 { result.factor is none }
   claim (result.factor is none) == (result.evidence.count(item => item.verdict == :qualifies) < 5)
 
+  // The evidence is the latest twenty reliable voyages, each with the verdict that it deserves.
+  spec recent = history.filter(voyage => voyage.is_reliable).first_items(20)
+  claim result.evidence.size == recent.size
+  claim every i in 0..recent.size { result.evidence[i].is_about(recent[i]) }
+  claim every i in 0..recent.size { result.evidence[i].verdict == deserved(recent[i], recent) }
+
+  // The factor is the ratio of the qualifying voyages' totals, to the nearest 0.0001.
+  claim if result.factor is some(factor) { is_ratio_of(factor.units, result.qualifying()) }
+
+  // A ship is never taken to read high, or low, unless a qualifying voyage shows it.
+  claim if result.factor is some(factor) and factor > 1 {
+    result.qualifying().any(item => item.ship_liters > item.shore_liters)
+  }
+
+  claim if result.factor is some(factor) and factor < 1 {
+    result.qualifying().any(item => item.ship_liters < item.shore_liters)
+  }
+
   // Filter first, or an unreliable voyage could push a reliable one out of the window.
   from_reliable(history.filter(voyage => voyage.is_reliable))
+}
+
+// These restate README.md with numbers of their own, so that a slip in a constant can't change
+// both.
+spec fn Evidence.is_about(self, voyage: PastVoyage) -> Bool {
+  @voyage_id == voyage.id
+    and @ship_liters == voyage.ship_liters
+    and @shore_liters == voyage.shore_liters
+}
+
+spec fn is_plausible(voyage: PastVoyage) -> Bool {
+  100 * (voyage.ship_liters - voyage.shore_liters).abs() <= 2 * voyage.shore_liters
+}
+
+spec fn deserved(voyage: PastVoyage, recent: [PastVoyage]) -> Verdict {
+  if not is_plausible(voyage) { return :gross_error }
+
+  others = recent.filter(each => is_plausible(each))
+  actual = voyage.ship_liters * others.sum(each => each.shore_liters)
+  average = voyage.shore_liters * others.sum(each => each.ship_liters)
+  if 1000 * (actual - average).abs() <= 3 * average { :qualifies } else { :far_from_average }
+}
+
+spec fn Bias.qualifying(self) -> [Evidence] { @evidence.filter(item => item.verdict == :qualifies) }
+
+spec fn is_ratio_of(ten_thousandths: Int, voyages: [Evidence]) -> Bool {
+  shore = voyages.sum(item => item.shore_liters)
+  -shore < 2 * (ten_thousandths * shore - 10_000 * voyages.sum(item => item.ship_liters)) <= shore
 }
 
 // Wherever an unreliable voyage is in the history, the bias is as if it had never been made.
@@ -53,27 +104,42 @@ pub fn unreliable_voyage_has_no_influence(
 }
 
 fn from_reliable(reliable: [PastVoyage]) -> Bias {
-  recent = reliable.first_items(window)
+  evidence = judge(reliable.first_items(window))
+  qualifying = evidence.filter(item => item.verdict == :qualifies)
+  if qualifying.size < least_qualifying { return Bias { factor: none, evidence } }
+  Bias { factor: overall_ratio(qualifying), evidence }
+}
+
+fn judge(recent: [PastVoyage]) -> List<Evidence> {
+  claim result.size == recent.size
+  claim every i in 0..recent.size { result[i].is_about(recent[i]) }
+  claim every i in 0..recent.size { result[i].verdict == deserved(recent[i], recent) }
+
   plausible = recent.filter(voyage => not voyage.has_gross_error())
+  prove plausible == recent.filter(each => is_plausible(each))
   ship_total = plausible.sum(voyage => voyage.ship_liters)
   shore_total = plausible.sum(voyage => voyage.shore_liters)
 
-  evidence = recent.map(voyage => Evidence {
+  recent.map(voyage => Evidence {
     voyage_id: voyage.id,
     ship_liters: voyage.ship_liters,
     shore_liters: voyage.shore_liters,
     verdict: voyage.verdict(ship_total, shore_total),
   })
+}
 
-  qualifying = evidence.filter(item => item.verdict == :qualifies)
-  if qualifying.size < least_qualifying { return Bias { factor: none, evidence } }
+fn overall_ratio(voyages: [Evidence]) -> Ratio {
+  require not voyages.is_empty()
 
-  factor = Ratio.from_ratio(
-    qualifying.sum(item => item.ship_liters),
-    qualifying.sum(item => item.shore_liters),
+  claim is_ratio_of(result.units, voyages)
+  claim if result > 1 { voyages.any(item => item.ship_liters > item.shore_liters) }
+  claim if result < 1 { voyages.any(item => item.ship_liters < item.shore_liters) }
+
+  Ratio.from_ratio(
+    voyages.sum(item => item.ship_liters),
+    voyages.sum(item => item.shore_liters),
     :half_up,
   ) else panic("each voyage loaded something, and its ratio is near 1")
-  Bias { factor, evidence }
 }
 
 fn PastVoyage.verdict(self, ship_total: Int, shore_total: Int) -> Verdict {
