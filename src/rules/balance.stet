@@ -12,6 +12,12 @@ pub table Cause   | stage: Stage {
   other_receivers | :discharge  // It was one receiver's, and went ashore to another.
 }
 
+// Only what's lost in loading is placed at loading, and only what's lost on a passage at sea.
+claim every cause: Cause {
+  (cause.stage == :loading) == (cause == :shore_to_ship)
+    and (cause.stage == :at_sea) == (cause == :passage)
+}
+
 // Calls are numbered from 1. A passage has the number of the call that it ends at.
 pub data Difference { cause: Cause, call: Int, liters: Int }
 
@@ -35,6 +41,11 @@ pub spec fn liters_at(differences: [Difference], stage: Stage) -> Int {
   differences.sum(difference => if difference.cause.stage == stage { difference.liters } else { 0 })
 }
 
+// What's listed for one cause at one call, which is 0 if nothing is.
+pub spec fn listed(differences: [Difference], cause: Cause, call: Int) -> Int {
+  differences.sum(item => if item.cause == cause and item.call == call { item.liters } else { 0 })
+}
+
 pub fn Balance.new(loaded: Int, received: Int) -> Balance { Balance { loaded, received } }
 
 pub fn Balance.shortage(self) -> Int { @loaded - @received }
@@ -48,6 +59,12 @@ pub spec fn Balance.adds_up(self) -> Bool {
 }
 
 pub fn Balance.record(edit self, cause: Cause, call: Int, liters: Int) {
+  claim every other: Cause, number: Int {
+    listed(@differences, other, number)
+      == listed(old @differences, other, number)
+        + (if other == cause and number == call { liters } else { 0 })
+  }
+
   match cause.stage {
     :loading => @stages.loading += liters
     :at_sea => @stages.at_sea += liters

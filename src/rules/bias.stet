@@ -167,7 +167,17 @@ pub fn Bias.correct(self, ship_liters: Int) -> Int {
     2 * (result * factor.units - ship_liters * 10_000).abs() <= factor.units
   }
 
+  claim result == @unbiased(ship_liters)
+
   factor = @factor else return ship_liters
   one: Ratio = 1
   ship_liters.mul_div(one.units, factor.units, :half_up) else panic("the factor is near 1")
+}
+
+// The ship's figure divided by the factor, to the nearest liter.
+pub spec fn Bias.unbiased(self, ship_liters: Int) -> Int {
+  opaque
+  factor = @factor else return ship_liters
+  rounded = (ship_liters.abs() * 20_000 + factor.units) / (2 * factor.units)
+  if ship_liters < 0 { -rounded } else { rounded }
 }

@@ -1,6 +1,6 @@
 // What claims staff are told about a voyage, with all that supports it.
 import json { Json }
-import ./balance { Balance, Difference, Stages }
+import ./balance { Balance, Cause, Difference, Stages, listed }
 import ./bias { Bias }
 import ./completion { CompleteVoyage }
 import ./contract { Parcel }
@@ -27,15 +27,30 @@ pub data Report { overall: Figures, receivers: List<Recommendation>, bias: Bias,
 pub Report is Json
 
 pub fn Report.new(voyage: CompleteVoyage, ship_bias: Bias) -> Report {
+  // The voyage's figures are those that its calls show, with the bias that's reported.
+  claim result.calls == voyage.calls and result.bias == ship_bias
+  claim result.overall.loaded_liters == voyage.calls.sum(call => call.loaded_liters)
+  claim result.overall.received_liters == voyage.calls.sum(call => call.received_liters)
+  claim stages.are_measured(result.overall.stages, voyage.calls, ship_bias)
+  claim every cause: Cause, number: Int {
+    listed(result.overall.differences, cause, number)
+      == stages.measured(voyage.calls, ship_bias, cause, number)
+  }
+
   claim result.overall.add_up()
+
   claim result.receivers.size == voyage.parcels.size
   claim every i in 0..voyage.parcels.size { result.receivers[i].parcel == voyage.parcels[i] }
   claim every item in result.receivers {
-    item.figures.add_up() and item.respects_allowance() and item.pays_exactly()
+    item.figures.add_up()
+      and item.shows_allowance()
+      and item.respects_allowance()
+      and item.pays_exactly()
   }
 
   // The receivers' figures add up to the voyage's.
   claim result.receivers.sum(item => item.figures.loaded_liters) == result.overall.loaded_liters
+  claim result.receivers.sum(item => item.figures.received_liters) == result.overall.received_liters
   claim result.receivers.sum(item => item.figures.stages.loading) == result.overall.stages.loading
   claim result.receivers.sum(item => item.figures.stages.at_sea) == result.overall.stages.at_sea
   claim result.receivers.sum(item => item.figures.stages.discharge)
@@ -57,6 +72,12 @@ spec fn Figures.add_up(self) -> Bool {
     and @stages.loading == balance.liters_at(@differences, :loading)
     and @stages.at_sea == balance.liters_at(@differences, :at_sea)
     and @stages.discharge == balance.liters_at(@differences, :discharge)
+}
+
+// It's the contract's percentage of the bill of lading, rounded up to a whole liter.
+spec fn Recommendation.shows_allowance(self) -> Bool {
+  exact = @parcel.bill_of_lading_liters * @parcel.allowance_percent.units
+  (@allowance_liters - 1) * 100_000 < exact <= @allowance_liters * 100_000
 }
 
 spec fn Recommendation.respects_allowance(self) -> Bool {
