@@ -46,6 +46,12 @@ pub spec fn listed(differences: [Difference], cause: Cause, call: Int) -> Int {
   differences.sum(item => if item.cause == cause and item.call == call { item.liters } else { 0 })
 }
 
+pub spec fn has_no_repeats(differences: [Difference]) -> Bool {
+  every i in 0..differences.size {
+    listed(differences[..i], differences[i].cause, differences[i].call) == 0
+  }
+}
+
 pub fn Balance.new(loaded: Int, received: Int) -> Balance { Balance { loaded, received } }
 
 pub fn Balance.shortage(self) -> Int { @loaded - @received }
@@ -63,6 +69,10 @@ pub fn Balance.record(edit self, cause: Cause, call: Int, liters: Int) {
     listed(@differences, other, number)
       == listed(old @differences, other, number)
         + (if other == cause and number == call { liters } else { 0 })
+  }
+
+  claim if has_no_repeats(old @differences) and listed(old @differences, cause, call) == 0 {
+    has_no_repeats(@differences)
   }
 
   match cause.stage {

@@ -1,14 +1,23 @@
 // Shares a cargo's differences among its receivers.
-import ./balance { Balance, Difference, Stage, liters_at }
+part proofs/receivers
+
+import ./balance { Balance, Cause, Difference, Stage, listed, liters_at }
 import ./contract { Parcel }
+import ./exposure
 import ./survey { Call }
 
 type WholeLiters = Decimal(0)
 
 // Returns a balance for each parcel, in the same order. The voyage has to be complete.
 pub fn apportion(cargo: Balance, calls: [Call], parcels: [Parcel]) -> List<Balance> {
+  proved require balance.has_no_repeats(cargo.differences)
+
   claim result.size == parcels.size
   claim every part in result { part.adds_up() }
+
+  // Each receiver has their own deliveries, and their fair share of all the rest.
+  claim are_opened(result, cargo.loaded, calls, parcels)
+  claim are_fair(result, cargo.differences, calls, parcels)
 
   // No liter is counted twice or dropped.
   claim result.sum(part => part.loaded) == cargo.loaded
@@ -19,14 +28,22 @@ pub fn apportion(cargo: Balance, calls: [Call], parcels: [Parcel]) -> List<Balan
     result.sum(part => part.stages.discharge) == cargo.stages.discharge
   }
 
+  claim are_all_shared(result, cargo.differences)
+
   var parts = open_balances(cargo, calls, parcels)
   for index, difference in cargo.differences {
     invariant parts.sum(part => part.loaded) == cargo.loaded
     invariant borne(parts, :loading) == liters_at(cargo.differences[..index], :loading)
     invariant borne(parts, :at_sea) == liters_at(cargo.differences[..index], :at_sea)
+    invariant are_opened(parts, cargo.loaded, calls, parcels)
+    invariant are_fair(parts, cargo.differences[..index], calls, parcels)
+    invariant are_all_shared(parts, cargo.differences[..index])
 
-    weights = parcels.map(parcel => weight(parcel, difference, calls))
-    charge(edit parts, difference, split(difference.liters, weights))
+    shares = shares_of(difference, calls, parcels)
+    spec before = parts
+    charge(edit parts, difference, shares)
+    proof stays_fair(before, parts, shares, cargo.differences[..index], difference, calls, parcels)
+    prove cargo.differences[..index] + [difference] == cargo.differences[..index + 1]
   }
 
   close_balances(edit parts, parcels.map(parcel => last_call(parcel, calls)))
@@ -34,25 +51,30 @@ pub fn apportion(cargo: Balance, calls: [Call], parcels: [Parcel]) -> List<Balan
   parts
 }
 
-spec fn borne(parts: [Balance], stage: Stage) -> Int {
-  match stage {
-    :loading => parts.sum(part => part.stages.loading)
-    :at_sea => parts.sum(part => part.stages.at_sea)
-    :discharge => parts.sum(part => part.stages.discharge)
+spec fn are_opened(parts: [Balance], loaded: Int, calls: [Call], parcels: [Parcel]) -> Bool {
+  parts.size == parcels.size and every i in 0..parcels.size {
+    parts[i].received == exposure.delivered(parcels[i], calls)
+      and exposure.is_loaded_fairly(parts[i].loaded, loaded, parcels[i], parcels)
   }
 }
 
-proof fn totals_add_up(parts: [Balance]) {
-  require every part in parts { part.adds_up() }
+spec fn are_fair(parts: [Balance], cargo: [Difference], calls: [Call], parcels: [Parcel]) -> Bool {
+  parts.size == parcels.size and every i in 0..parcels.size {
+    exposure.bears_all_fairly(parts[i].differences, cargo, parcels[i], parcels, calls)
+  }
+}
 
-  claim borne(parts, :loading) + borne(parts, :at_sea) + borne(parts, :discharge)
-    == parts.sum(part => part.loaded) - parts.sum(part => part.received)
-
-  if not parts.is_empty() { totals_add_up(parts[..parts.size - 1]) }
+spec fn are_all_shared(parts: [Balance], cargo: [Difference]) -> Bool {
+  every cause: Cause, number: Int {
+    if cause != :other_receivers {
+      all_listed(parts, cause, number) == listed(cargo, cause, number)
+    }
+  }
 }
 
 fn open_balances(cargo: Balance, calls: [Call], parcels: [Parcel]) -> List<Balance> {
-  claim result.size == parcels.size
+  claim are_opened(result, cargo.loaded, calls, parcels)
+  claim every part in result { part.differences.is_empty() }
   claim result.sum(part => part.loaded) == cargo.loaded
   claim result.sum(part => part.received) == cargo.received
   claim borne(result, :loading) == 0 and borne(result, :at_sea) == 0
@@ -71,9 +93,12 @@ fn charge(edit parts: List<Balance>, difference: Difference, shares: [Int]) {
   require shares.size == parts.size
 
   claim has_charged(old parts, parts, difference.cause.stage, shares.sum())
+  claim has_recorded(old parts, parts, difference, shares)
+  claim has_listed(old parts, parts, difference, shares.sum())
 
   for index, share in shares {
     invariant has_charged(old parts, parts, difference.cause.stage, shares[..index].sum())
+    invariant has_listed(old parts, parts, difference, shares[..index].sum())
 
     parts[index].record(difference.cause, difference.call, share)
   }
@@ -85,26 +110,24 @@ fn close_balances(edit parts: List<Balance>, last_calls: [Int]) {
 
   claim every part in parts { part.adds_up() }
   claim has_charged(old parts, parts, :discharge, 0)
+  claim has_only_settled(old parts, parts)
 
   for index, call in last_calls {
     parts[index].record(:other_receivers, call, parts[index].unexplained())
   }
 }
 
-// It leaves out the total at discharge, which follows from the others once each part adds up.
-spec fn has_charged(before: [Balance], after: [Balance], stage: Stage, liters: Int) -> Bool {
-  after.size == before.size
-    and after.sum(part => part.loaded) == before.sum(part => part.loaded)
-    and after.sum(part => part.received) == before.sum(part => part.received)
-    and borne(after, :loading)
-      == borne(before, :loading) + (if stage == :loading { liters } else { 0 })
-    and borne(after, :at_sea)
-      == borne(before, :at_sea) + (if stage == :at_sea { liters } else { 0 })
+fn shares_of(difference: Difference, calls: [Call], parcels: [Parcel]) -> List<Int> {
+  claim result.sum() == difference.liters and are_fair_shares(result, difference, calls, parcels)
+
+  split(difference.liters, parcels.map(parcel => weight(parcel, difference, calls)))
 }
 
 // How many of a parcel's liters were exposed to a difference. A parcel that was there counts for at
 // least one, so that somebody bears the difference even if nothing came ashore.
 fn weight(parcel: Parcel, difference: Difference, calls: [Call]) -> Int {
+  claim result == exposure.of(parcel, difference.cause, difference.call, calls)
+
   index = difference.call - 1
   match difference.cause {
     :shore_to_ship => parcel.bill_of_lading_liters
@@ -122,7 +145,9 @@ fn outturn(parcel: Parcel, call: Call) -> Int? {
 }
 
 fn received(parcel: Parcel, calls: [Call]) -> Int {
-  calls.filter_map(call => outturn(parcel, call)).sum()
+  claim result == exposure.delivered(parcel, calls)
+
+  calls.sum(call => outturn(parcel, call) else 0)
 }
 
 // The number of the call at which the last of a parcel went ashore.
@@ -134,6 +159,9 @@ fn last_call(parcel: Parcel, calls: [Call]) -> Int {
 
 fn split(liters: Int, weights: [Int]) -> List<Int> {
   claim result.size == weights.size and result.sum() == liters
+  claim every i in 0..weights.size {
+    exposure.is_fair(result[i], liters, weights[i], weights.sum())
+  }
 
   shares = WholeLiters.units(liters).split_by_weights(weights)
     else panic("on a complete voyage, some parcel is exposed to each difference")

@@ -4,6 +4,7 @@ import ./balance { Balance, Cause, Difference, Stages, listed }
 import ./bias { Bias }
 import ./completion { CompleteVoyage }
 import ./contract { Parcel }
+import ./exposure
 import ./receivers
 import ./stages
 import ./survey { Call }
@@ -48,6 +49,11 @@ pub fn Report.new(voyage: CompleteVoyage, ship_bias: Bias) -> Report {
       and item.pays_exactly()
   }
 
+  // Each has their own deliveries, and their share of what was loaded and of each difference.
+  claim every item in result.receivers {
+    item.is_fair_part_of(result.overall, voyage.calls, voyage.parcels)
+  }
+
   // The receivers' figures add up to the voyage's.
   claim result.receivers.sum(item => item.figures.loaded_liters) == result.overall.loaded_liters
   claim result.receivers.sum(item => item.figures.received_liters) == result.overall.received_liters
@@ -55,12 +61,18 @@ pub fn Report.new(voyage: CompleteVoyage, ship_bias: Bias) -> Report {
   claim result.receivers.sum(item => item.figures.stages.at_sea) == result.overall.stages.at_sea
   claim result.receivers.sum(item => item.figures.stages.discharge)
     == result.overall.stages.discharge
+  claim every cause: Cause, number: Int {
+    if cause != :other_receivers {
+      result.receivers.sum(item => listed(item.figures.differences, cause, number))
+        == listed(result.overall.differences, cause, number)
+    }
+  }
 
   cargo = stages.divide(voyage.calls, ship_bias)
   parts = receivers.apportion(cargo, voyage.calls, voyage.parcels)
   Report {
     overall: figures_of(cargo),
-    receivers: List.filled_by(parts.size, i => recommend(voyage.parcels[i], parts[i])),
+    receivers: recommend_all(voyage.parcels, parts),
     bias: ship_bias,
     calls: voyage.calls,
   }
@@ -72,6 +84,19 @@ spec fn Figures.add_up(self) -> Bool {
     and @stages.loading == balance.liters_at(@differences, :loading)
     and @stages.at_sea == balance.liters_at(@differences, :at_sea)
     and @stages.discharge == balance.liters_at(@differences, :discharge)
+}
+
+spec fn Recommendation.is_fair_part_of(
+  self,
+  overall: Figures,
+  calls: [Call],
+  parcels: [Parcel],
+) -> Bool {
+  @figures.received_liters == exposure.delivered(@parcel, calls)
+    and exposure.is_loaded_fairly(@figures.loaded_liters, overall.loaded_liters, @parcel, parcels)
+    and exposure.bears_all_fairly(
+      @figures.differences, overall.differences, @parcel, parcels, calls,
+    )
 }
 
 // It's the contract's percentage of the bill of lading, rounded up to a whole liter.
@@ -99,6 +124,22 @@ fn figures_of(part: Balance) -> Figures {
     stages: part.stages,
     differences: part.differences,
   }
+}
+
+fn recommend_all(parcels: [Parcel], parts: [Balance]) -> List<Recommendation> {
+  // These are quick to prove here, away from all that's known of the voyage.
+  claim result.sum(item => item.figures.loaded_liters) == parts.sum(part => part.loaded)
+  claim result.sum(item => item.figures.received_liters) == parts.sum(part => part.received)
+  claim result.sum(item => item.figures.stages.loading) == parts.sum(part => part.stages.loading)
+  claim result.sum(item => item.figures.stages.at_sea) == parts.sum(part => part.stages.at_sea)
+  claim result.sum(item => item.figures.stages.discharge)
+    == parts.sum(part => part.stages.discharge)
+  claim every cause: Cause, number: Int {
+    result.sum(item => listed(item.figures.differences, cause, number))
+      == parts.sum(part => listed(part.differences, cause, number))
+  }
+
+  List.filled_by(parts.size, i => recommend(parcels[i], parts[i]))
 }
 
 fn recommend(parcel: Parcel, part: Balance) -> Recommendation {

@@ -20,6 +20,7 @@ pub fn divide(calls: [Call], ship_bias: Bias) -> Balance {
   }
 
   claim are_measured(result.stages, calls, ship_bias)
+  claim balance.has_no_repeats(result.differences)
 
   var cargo =
     Balance(calls.sum(call => call.loaded_liters), calls.sum(call => call.received_liters))
@@ -45,6 +46,7 @@ pub fn divide(calls: [Call], ship_bias: Bias) -> Balance {
 
     invariant cargo.stages.loading == lost_in(calls[..index], ship_bias, :loading)
     invariant cargo.stages.discharge == lost_in(calls[..index], ship_bias, :discharge)
+    invariant balance.has_no_repeats(cargo.differences)
     invariant every cause: Cause, number: Int {
       listed(cargo.differences, cause, number)
         == if number <= index and cause != :residue {
