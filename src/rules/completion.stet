@@ -21,6 +21,36 @@ pub check CompleteVoyage { pub calls: List<Call>, pub parcels: Parcels }
 
 // `surveys` are in order of number. It fails with a Gap, or with a survey's Flaw.
 pub fn check_voyage(surveys: [NumberedSurvey], factors: Table, parcels: Parcels) -> CompleteVoyage {
+  // Each call is the survey of that number, and they all cover the same ship's tanks.
+  claim if succeeds {
+    result.parcels == parcels and result.calls.size == surveys.size
+  }
+
+  claim if succeeds {
+    every i in 0..surveys.size { surveys[i].number == i + 1 }
+  }
+
+  claim if succeeds {
+    every i in 0..surveys.size { result.calls[i] == surveys[i].survey.measure(factors) }
+  }
+
+  claim if succeeds {
+    every entered in surveys { tank_names(entered.survey) == tank_names(surveys[0].survey) }
+  }
+
+  claim if succeeds { loads_first(result.calls) and not result.calls.is_empty() }
+
+  // Each delivery has a parcel, and each parcel a delivery.
+  claim if succeeds {
+    every call in result.calls { has_known_receivers(call, parcels) }
+  }
+
+  claim if succeeds {
+    every parcel in parcels {
+      any call in result.calls { call.outturns.any(item => item.receiver == parcel.receiver) }
+    }
+  }
+
   if surveys.is_empty() { fail Gap.missing_call(1) }
 
   ship_tanks = tank_names(surveys[0].survey)
@@ -46,8 +76,26 @@ pub fn check_voyage(surveys: [NumberedSurvey], factors: Table, parcels: Parcels)
   CompleteVoyage { calls, parcels }
 }
 
+spec fn loads_first(calls: [Call]) -> Bool {
+  every i in 0..calls.size {
+    if i == 0 {
+      calls[i].kind == :loading
+    } else {
+      calls[i].kind == :discharge or calls[i - 1].kind == :loading
+    }
+  }
+}
+
+spec fn has_known_receivers(call: Call, parcels: [Parcel]) -> Bool {
+  every item in call.outturns { parcels.any(parcel => parcel.receiver == item.receiver) }
+}
+
 // The checks that one survey can pass before the others are in.
 pub fn check_call(entered: NumberedSurvey, factors: Table, parcels: [Parcel]) -> Call {
+  claim if succeeds {
+    result == entered.survey.measure(factors) and has_known_receivers(result, parcels)
+  }
+
   call = entered.survey.measure(factors)
   for outturn in call.outturns {
     if not parcels.any(parcel => parcel.receiver == outturn.receiver) {

@@ -28,10 +28,24 @@ pub fn factor_at(entries: Table, celsius: Celsius) -> Factor? {
 
   claim if entries[0].celsius <= celsius <= entries[entries.size - 1].celsius { result is not none }
 
+  // It's a listed factor, or it's on the line between the two entries around the temperature.
+  claim if result is some(factor) {
+    entries.has(Entry { celsius, factor })
+      or any i in 1..entries.size { is_between(entries[i - 1], entries[i], celsius, factor) }
+  }
+
   at = entries.partition_point(entry => entry.celsius < celsius)
   warmer = try entries.get(at)
   if warmer.celsius == celsius { return warmer.factor }
   interpolate(try entries.get(at - 1), warmer, celsius)
+}
+
+// The factor is rounded to the nearest 0.00001.
+spec fn is_between(colder: Entry, warmer: Entry, celsius: Celsius, factor: Factor) -> Bool {
+  span = warmer.celsius.units - colder.celsius.units
+  exact_rise = (warmer.factor.units - colder.factor.units) * (celsius.units - colder.celsius.units)
+  colder.celsius < celsius < warmer.celsius
+    and -span < 2 * ((factor.units - colder.factor.units) * span - exact_rise) <= span
 }
 
 fn interpolate(colder: Entry, warmer: Entry, celsius: Celsius) -> Factor {

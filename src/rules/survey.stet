@@ -44,6 +44,29 @@ pub Call is Json
 pub type Flaw = outside_table(Celsius) | ship_moved_wrong_way | shore_moved_wrong_way
 
 pub fn Survey.measure(self, factors: Table) -> Call {
+  claim if succeeds and self is :loading(loading) {
+    result.kind == :loading
+      and result.has_aboard(loading.ship, factors)
+      and result.ship_after_liters > result.ship_before_liters
+      and are_covered(loading.shore, factors)
+      and result.loaded_liters == -gain(loading.shore, factors)
+      and result.loaded_liters > 0
+      and result.received_liters == 0
+      and result.outturns.is_empty()
+  }
+
+  claim if succeeds and self is :discharge(discharge) {
+    result.kind == :discharge
+      and result.has_aboard(discharge.ship, factors)
+      and result.ship_after_liters <= result.ship_before_liters
+      and result.loaded_liters == 0
+      and result.received_liters == result.outturns.sum(outturn => outturn.liters)
+      and result.outturns.size == discharge.deliveries.size
+      and every i in 0..result.outturns.size {
+        result.outturns[i].is_of(discharge.deliveries[i], factors)
+      }
+  }
+
   match self {
     :loading(loading) => {
       (before, after) = totals(loading.ship, factors)
@@ -79,6 +102,8 @@ pub fn Survey.measure(self, factors: Table) -> Call {
 
 // It may be zero, as when the ship has run dry before a receiver's turn.
 fn Delivery.measure(self, factors: Table) -> Outturn {
+  claim if succeeds { result.is_of(self, factors) }
+
   (before, after) = totals(@shore, factors)
   if after < before { fail Flaw.shore_moved_wrong_way }
   Outturn { receiver: @receiver, liters: after - before }
@@ -86,13 +111,56 @@ fn Delivery.measure(self, factors: Table) -> Outturn {
 
 // Returns what the tanks held before the transfer, and after it.
 fn totals(tanks: [Tank], factors: Table) -> (Int, Int) {
+  claim if succeeds { are_covered(tanks, factors) }
+  claim if succeeds { result.0 == tanks.sum(tank => net(tank.before, factors)) }
+  claim if succeeds { result.1 == tanks.sum(tank => net(tank.after, factors)) }
+
   before = tanks.map(tank => net_liters(tank.before, factors))
   after = tanks.map(tank => net_liters(tank.after, factors))
   (before.sum(), after.sum())
 }
 
 fn net_liters(reading: Reading, factors: Table) -> Int {
+  claim if succeeds {
+    is_covered(reading, factors) and result == net(reading, factors)
+  }
+
   factor =
     correction.factor_at(factors, reading.celsius) else fail Flaw.outside_table(reading.celsius)
   reading.net_liters(factor)
+}
+
+// ## Terms for the claims
+// `factor_at` and `Reading.net_liters` have claims of their own.
+
+spec fn is_covered(reading: Reading, factors: Table) -> Bool {
+  correction.factor_at(factors, reading.celsius) is not none
+}
+
+spec fn are_covered(tanks: [Tank], factors: Table) -> Bool {
+  every tank in tanks {
+    is_covered(tank.before, factors) and is_covered(tank.after, factors)
+  }
+}
+
+spec fn net(reading: Reading, factors: Table) -> Int {
+  factor = correction.factor_at(factors, reading.celsius) else return 0
+  reading.net_liters(factor)
+}
+
+spec fn gain(tanks: [Tank], factors: Table) -> Int {
+  tanks.sum(tank => net(tank.after, factors)) - tanks.sum(tank => net(tank.before, factors))
+}
+
+spec fn Call.has_aboard(self, ship: [Tank], factors: Table) -> Bool {
+  are_covered(ship, factors)
+    and @ship_before_liters == ship.sum(tank => net(tank.before, factors))
+    and @ship_after_liters == ship.sum(tank => net(tank.after, factors))
+}
+
+spec fn Outturn.is_of(self, delivery: Delivery, factors: Table) -> Bool {
+  are_covered(delivery.shore, factors)
+    and @receiver == delivery.receiver
+    and @liters == gain(delivery.shore, factors)
+    and @liters >= 0
 }
