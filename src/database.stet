@@ -1,5 +1,6 @@
 // The tables. `stet test` checks every statement in the program against them.
 import server/db
+import server/db_rules
 import server/idempotency_sql
 
 pub type Migrations {}
@@ -83,5 +84,63 @@ pub Migrations is db.Schema {
             and is_closed = (shore_loaded_liters is not null))
         """,
     ),
+
+    // A closed voyage is frozen. Handlers refuse first, with 409, so these have no message. They
+    // see the voyage as it is at the commit, so one transaction can't both correct and close it.
+    db_rules.on_insert(
+      "call_added_while_open",
+      "port_call",
+      """
+        not exists (select 1 from voyage where voyage.id = new.voyage_id and voyage.is_closed)
+        """,
+    ),
+    db_rules.on_update(
+      "call_changed_while_open",
+      "port_call",
+      """
+        not exists (select 1 from voyage where voyage.id = old.voyage_id and voyage.is_closed)
+        and not exists (select 1 from voyage where voyage.id = new.voyage_id and voyage.is_closed)
+        """,
+    ),
+    db_rules.on_delete(
+      "call_removed_while_open",
+      "port_call",
+      """
+        not exists (select 1 from voyage where voyage.id = old.voyage_id and voyage.is_closed)
+        """,
+    ),
+    db_rules.on_insert(
+      "parcel_added_while_open",
+      "parcel",
+      """
+        not exists (select 1 from voyage where voyage.id = new.voyage_id and voyage.is_closed)
+        """,
+    ),
+    db_rules.on_update(
+      "parcel_changed_while_open",
+      "parcel",
+      """
+        not exists (select 1 from voyage where voyage.id = old.voyage_id and voyage.is_closed)
+        and not exists (select 1 from voyage where voyage.id = new.voyage_id and voyage.is_closed)
+        """,
+    ),
+    db_rules.on_delete(
+      "parcel_removed_while_open",
+      "parcel",
+      """
+        not exists (select 1 from voyage where voyage.id = old.voyage_id and voyage.is_closed)
+        """,
+    ),
+    db_rules.on_update(
+      "terms_changed_while_open",
+      "voyage",
+      """
+        (new.vessel_id, new.reference, new.started_on, new.table_id)
+          = (old.vessel_id, old.reference, old.started_on, old.table_id)
+        or not exists (select 1 from voyage where voyage.id = new.id and voyage.is_closed)
+        """,
+    ),
+    db_rules.on_delete("voyage_removed_while_open", "voyage", "not old.is_closed"),
+    db_rules.on_update("table_is_final", "correction_table", "new.entries = old.entries"),
   ]
 }

@@ -1,0 +1,106 @@
+// These send statements straight to the database, as a route that forgot a check would.
+import fake_net
+import json
+import sql
+import server/test_db
+import ./requests { loading }
+import ./rules/samples
+
+with fake_net.Network = test_db.network(),
+  Net = fake_net.FakeNet {},
+  test_db.TestDb = test_db.new(Migrations.steps)
+
+// Runs the statements in one transaction. Returns why it was refused, or none if it was committed.
+fn refusal_of(statements: [Sql]) -> Text? {
+  test_db.connect(connection => with db.Pool = db.new_pool(), db.Db = connection {
+    db.transaction(tx => {
+      for statement in statements { tx.execute(db.unchecked(statement)) }
+    }) catch e {
+      return "{e.detail()}"
+    }
+
+    none
+  })
+}
+
+fn broken(rule: Str) -> Text? { "it broke the rule {rule}" }
+
+fn close(ship: Int = 1_002, shore: Int = 1_000) -> Sql {
+  """
+    update voyage set is_closed = true, ship_loaded_liters = {ship}, shore_loaded_liters = {shore}
+    where id = 1
+    """
+}
+
+fn reopen() -> Sql {
+  """
+    update voyage set is_closed = false, ship_loaded_liters = null, shore_loaded_liters = null
+    where id = 1
+    """
+}
+
+// Voyage 1 has a parcel and a loading. Voyage 2 has one of each that could be moved to it.
+fn add_open_voyages() {
+  (entries, survey) = (json.encode(samples.crude), loading(ship: 1_002, shore: 1_000))
+  expect refusal_of([
+    "insert into vessel (name) values ('Tern'), ('Skua')",
+    "insert into correction_table (name, entries) values ('Brent', {entries}::text::jsonb)",
+    "insert into correction_table (name, entries) values ('Urals', {entries}::text::jsonb)",
+    """
+      insert into voyage (vessel_id, reference, started_on, table_id)
+      values (1, 'V1', '2027-02-01', 1), (1, 'V2', '2027-02-01', 1)
+      """,
+    "insert into parcel values (1, 0, 'Acme', 1000, 0.5), (2, 1, 'Borealis', 1000, 0.5)",
+    "insert into port_call select id, id, {survey}::text::jsonb, 1, now() from voyage",
+  ]) is none
+}
+
+// Each way to change voyage 1, with the rule that forbids it once she's closed.
+fn changes() -> List<(Sql, Text)> {
+  [
+    ("insert into port_call values (1, 2, '\{}', 1, now())", "call_added_while_open"),
+    (
+      `update port_call set survey = survey || '{"port":"Hamble"}' where voyage_id = 1`,
+      "call_changed_while_open",
+    ),
+    ("update port_call set number = 3 where voyage_id = 1", "call_changed_while_open"),
+    ("update port_call set voyage_id = 2 where voyage_id = 1", "call_changed_while_open"),
+    ("update port_call set voyage_id = 1 where voyage_id = 2", "call_changed_while_open"),
+    ("delete from port_call where voyage_id = 1", "call_removed_while_open"),
+    ("insert into parcel values (1, 1, 'Cygnus', 9, 0)", "parcel_added_while_open"),
+    ("update parcel set allowance_percent = 0 where voyage_id = 1", "parcel_changed_while_open"),
+    ("update parcel set voyage_id = 2 where voyage_id = 1", "parcel_changed_while_open"),
+    ("update parcel set voyage_id = 1 where voyage_id = 2", "parcel_changed_while_open"),
+    ("delete from parcel where voyage_id = 1", "parcel_removed_while_open"),
+    ("update voyage set vessel_id = 2 where id = 1", "terms_changed_while_open"),
+    ("update voyage set reference = 'V9' where id = 1", "terms_changed_while_open"),
+    ("update voyage set started_on = '2027-01-01' where id = 1", "terms_changed_while_open"),
+    ("update voyage set table_id = 2 where id = 1", "terms_changed_while_open"),
+  ]
+}
+
+test "the database refuses each change to a closed voyage, and allows it once she's reopened" {
+  (change, rule) = changes()[each(0..changes().size)]
+  add_open_voyages()
+  expect refusal_of([close()]) is none
+
+  expect refusal_of([change]) == broken(rule)
+  expect refusal_of([reopen(), change, close()]) == broken(rule)
+
+  expect refusal_of([reopen()]) is none
+  expect refusal_of([change]) is none
+}
+
+test "a closed voyage can be marked, but not removed" {
+  add_open_voyages()
+  expect refusal_of([close()]) is none
+  expect refusal_of(["update voyage set unreliable_because = 'heavy swell'"]) is none
+  expect refusal_of(["delete from port_call", "delete from parcel", "delete from voyage"])
+    == broken("voyage_removed_while_open")
+}
+
+test "the database refuses a change to a table's factors" {
+  add_open_voyages()
+  expect refusal_of(["update correction_table set entries = entries - 0"])
+    == broken("table_is_final")
+}
