@@ -1,7 +1,10 @@
 // The tables. `stet test` checks every statement in the program against them.
+import sql
 import server/db
 import server/db_rules
 import server/idempotency_sql
+
+const check_totals: Sql = embed "check_totals.sql"
 
 pub type Migrations {}
 
@@ -142,5 +145,11 @@ pub Migrations is db.Schema {
     ),
     db_rules.on_delete("voyage_removed_while_open", "voyage", "not old.is_closed"),
     db_rules.on_update("table_is_final", "correction_table", "new.entries = old.entries"),
+
+    // Later voyages' biases rest on the stored totals, so the database works them out again from
+    // the readings whenever they're written. The rules above then keep the readings as they were.
+    // It's a plain trigger because db_rules, given a rule that reads both surveys and tables, makes
+    // the writers of all voyages take turns.
+    db.step("check_totals", check_totals),
   ]
 }

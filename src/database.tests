@@ -3,8 +3,12 @@ import fake_net
 import json
 import sql
 import server/test_db
-import ./requests { loading }
+import ./requests { discharge, loading }
+import ./rules/completion { NumberedSurvey }
+import ./rules/correction { Celsius, Entry, Factor, Table }
+import ./rules/gauging { Liters, Percent, Reading }
 import ./rules/samples
+import ./rules/survey { Loading, Survey, Tank }
 
 with fake_net.Network = test_db.network(),
   Net = fake_net.FakeNet {},
@@ -103,4 +107,86 @@ test "the database refuses a change to a table's factors" {
   add_open_voyages()
   expect refusal_of(["update correction_table set entries = entries - 0"])
     == broken("table_is_final")
+}
+
+// ## Stored totals
+
+test "the database refuses totals that aren't those of the surveys" {
+  add_open_voyages()
+  wrong = each(close(ship: 1_001), close(shore: 1_001), close(ship: 1_000, shore: 1_002))
+  expect refusal_of([wrong]) == broken("totals_match_surveys")
+
+  expect refusal_of([close()]) is none
+  expect refusal_of([wrong]) == broken("totals_match_surveys")
+  expect refusal_of(["update voyage set ship_loaded_liters = 9 where id = 1"])
+    == broken("totals_match_surveys")
+}
+
+test "no totals match a voyage that has no loading, or a reading outside its table" {
+  add_open_voyages()
+  too_warm = loading().replace("15.00", "45.01")
+  change: Sql = if each(true, false) {
+    "delete from port_call"
+  } else {
+    "insert into port_call values (1, 2, {too_warm}::text::jsonb, 1, now())"
+  }
+
+  expect refusal_of([change]) is none
+  expect refusal_of([close()]) == broken("totals_match_surveys")
+}
+
+test "a voyage can't be added as closed" {
+  add_open_voyages()
+  expect refusal_of(["insert into voyage values (9, 1, 'V9', '2027-01-01', 1, null, true, 9, 9)"])
+    == broken("totals_match_surveys")
+}
+
+type Covered = Celsius where -5 <= it <= 45
+data Drawn { oil: Liters, free_water: u8, residue: u8, celsius: Covered, water_percent: Percent }
+
+// It's small enough that a loading made of it always moves cargo the right way.
+fn Drawn.reading(self) -> Reading {
+  Reading {
+    liters: @oil / 4 + @free_water + @residue,
+    free_water_liters: @free_water,
+    residue_liters: @residue,
+    celsius: @celsius,
+    water_percent: @water_percent,
+  }
+}
+
+// If the two ever differed by a liter, a good voyage couldn't be closed.
+test "the database's totals agree with the program's" (
+  first: (Drawn, Drawn),
+  more: List<(Drawn, Drawn)>,
+  factors: [Factor; 3],
+) {
+  entries: Table = [
+    Entry { celsius: -5, factor: factors[0] },
+    Entry { celsius: 0.02, factor: factors[1] },
+    Entry { celsius: 45, factor: factors[2] },
+  ]
+
+  full = Reading { liters: 1_000_000_000, residue_liters: 1_000_000_000, celsius: 0 }
+  loadings = ([first] + more).map(((aboard, ashore)) => Survey.loading(Loading {
+    port: "Sullom Voe",
+    ship: [Tank { name: "1", before: aboard.reading(), after: full }],
+    shore: [Tank { name: "T7", before: full, after: ashore.reading() }],
+  }))
+
+  surveys = loadings + [json.decode<Survey>(discharge())]
+  numbered = List.filled_by(surveys.size, i => NumberedSurvey { number: i + 1, survey: surveys[i] })
+  voyage = completion.check_voyage(numbered, entries, [samples.parcel("Acme", 1_000)])
+
+  add_open_voyages()
+  expect refusal_of([
+    "insert into correction_table (name, entries) values ('Drawn', {json.encode(entries)}::text::jsonb)",
+    "update voyage set table_id = 3",
+    "delete from port_call",
+    """
+      insert into port_call select 1, number, survey, 1, now()
+      from jsonb_array_elements({json.encode(surveys)}::text::jsonb) with ordinality as sent (survey, number)
+      """,
+  ]) is none
+  expect refusal_of([close(voyage.ship_loaded(), voyage.shore_loaded())]) is none
 }

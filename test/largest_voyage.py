@@ -82,11 +82,34 @@ def check_report():
     assert payable == [MAX_LITERS - received - 5_000_000] * MAX_PARCELS
 
 
+def check_most_loadings():
+    """The database works out every loading's readings again as a voyage is closed."""
+    parcels = [{"receiver": "Acme", "bill_of_lading_liters": MAX_LITERS, "allowance_percent": 0.5}]
+    terms = {"vessel_id": 1, "reference": "V2", "started_on": "2027-03-01", "table_id": 1, "parcels": parcels}
+    send("POST", "/voyages", terms, 201)
+
+    ship, shore = tanks(SHIP_TANKS, 0, MAX_LITERS - 1), tanks(SHIP_TANKS, MAX_LITERS, 0)
+    for number in range(1, MAX_CALLS):
+        send("PUT", f"/voyages/2/calls/{number}", {"kind": "loading", "port": "A", "ship": ship, "shore": shore}, 204)
+    deliveries = [{"receiver": "Acme", "shore": tanks(1, 0, 1000)}]
+    survey = {"kind": "discharge", "port": "B", "ship": shore, "deliveries": deliveries}
+    send("PUT", f"/voyages/2/calls/{MAX_CALLS}", survey, 204)
+
+    started = time.monotonic()
+    send("POST", "/voyages/2/close", expected=204)
+    print(f"closed the most loadings in {time.monotonic() - started:.1f} s")
+
+    latest = send("GET", "/vessels/1/bias")["evidence"][0]
+    assert latest["ship_liters"] == 2 * SHIP_TANKS * (MAX_LITERS - 1) * (MAX_CALLS - 1)
+    assert latest["shore_liters"] == 2 * SHIP_TANKS * MAX_LITERS * (MAX_CALLS - 1)
+
+
 server = subprocess.Popen([os.environ["PROGRAM"]], env={**os.environ, "ADMIN_TOKEN": TOKEN})
 try:
     wait_until_up()
     enter_voyage()
     check_report()
+    check_most_loadings()
     send("POST", "/vessels", {"name": "x" * MAX_BODY}, 413)
 finally:
     server.terminate()
