@@ -1,12 +1,13 @@
 // These tests run the real server beside an empty database, on a simulated network and clock.
 import json
 import keys { FakeKeys }
+import sql
 import tasks
 import tasks
 import server/access_test { Customer }
 import server/db { Schema }
 import server/request_search
-import server/scenarios { TestClient, anonymous, kill, start }
+import server/scenarios { Reply, TestClient, anonymous, kill, set_peer, start }
 import server/test_db
 import ./requests {
   SentTerms, add_account, add_table, add_vessel, add_voyage, admin, admin_token, discharge, loading,
@@ -216,24 +217,124 @@ test "a closed voyage can't change until it's reopened" {
   })
 }
 
-test "a survey that races with the closing is either counted or refused" {
-  with_server(() => {
-    (desk, surveyor) = set_up()
-    path = sail(desk, SentTerms {}, [loading(ship: 1_000), discharge()])
-    _ = desk.post("{path}/reopen", "")
+// Starts with voyage 1 complete and open. It makes no requests, so that a simulation has time for
+// many orders. Table 2 halves each volume.
+fn with_complete_voyage(scene: fn()) {
+  (brent, halving) = (json.encode(samples.crude), `[{"celsius":15,"factor":0.5}]`)
+  inserts: List<Sql> = [
+    "insert into vessel (name) values ('Tern')",
+    """
+      insert into correction_table (name, entries)
+      values ('Brent', {brent}::text::jsonb), ('Halving', {halving}::text::jsonb)
+      """,
+    "insert into voyage (vessel_id, reference, started_on, table_id) values (1, 'V1', '2027-02-01', 1)",
+    "insert into parcel values (1, 0, 'Acme', 1000000, 0.5)",
+    """
+      insert into port_call
+      values (1, 1, {loading()}::text::jsonb, 1, now()), (1, 2, {discharge()}::text::jsonb, 1, now())
+      """,
+  ]
+  test_db.run(main, database.Migrations.steps, inserts: inserts, scene)
+}
 
+test "a survey that races with the closing is either counted or refused" {
+  with_complete_voyage(() => {
     replies = simulate(only: [], () => tasks.map_index(2, i => {
       if i == 0 {
-        desk.post("{path}/close", "")
+        admin().post("/voyages/1/close", "")
       } else {
-        surveyor.put("{path}/calls/1", loading(ship: 2_000))
+        admin().put("/voyages/1/calls/1", loading(ship: 2_000))
       }
     }))
 
     expect replies[0].status() == 204 and replies[1].status() is 204 | 409
-    kept = if replies[1].status() == 204 { 2_000 } else { 1_000 }
-    expect surveyor.get("{path}/calls/1").body == loading(ship: kept)
+    kept = if replies[1].status() == 204 { 2_000 } else { 1_000_000 }
+    expect admin().get("/voyages/1/calls/1").body == loading(ship: kept)
     expect test_db.rows("select ship_loaded_liters from voyage")[0][0] == "{kept}"
+  })
+}
+
+// What a closing that comes just after each rival replies, and the ship's total that's then stored.
+table Rival     | closing: Int | ship_liters: Str {
+  replace_call  | 204          | "2000"
+  add_call      | 422          | "open"
+  remove_call   | 422          | "open"
+  change_parcel | 422          | "open"
+  change_table  | 204          | "500000"
+  close_too     | 409          | "1000000"
+}
+
+fn Rival.send(self) -> Reply {
+  match self {
+    :replace_call => admin().put("/voyages/1/calls/1", loading(ship: 2_000))
+    :add_call => admin().put("/voyages/1/calls/3", loading())
+    :remove_call => admin().delete("/voyages/1/calls/2")
+    :change_parcel =>
+      admin().put("/voyages/1", json.encode(SentTerms { parcels: [parcel("Borealis", 9)] }))
+    :change_table => admin().put("/voyages/1", json.encode(SentTerms { table_id: 2 }))
+    :close_too => admin().post("/voyages/1/close", "")
+  }
+}
+
+// With a negative head start, the closing has it.
+fn Rival.race(self, head_start: Duration = 0ms) -> List<Reply> {
+  tasks.map_index(2, i => {
+    _ = tasks.sleep(max(if i == 0 { head_start } else { head_start * -1 }, 0ms))
+    if i == 0 { admin().post("/voyages/1/close", "") } else { @send() }
+  })
+}
+
+// Returns whether the rival came first.
+fn Rival.expect_one_order(self, replies: [Reply]) -> Bool {
+  stored = test_db.rows("select ship_loaded_liters from voyage")[0][0] else "open"
+  if replies[1].status() == 204 {
+    expect replies[0].status() == @closing and stored == @ship_liters
+    return true
+  }
+
+  expect replies[1].status() == 409 and replies[1].text_at("code") == "voyage_closed"
+  expect replies[0].status() == 204 and stored == "1000000"
+  expect admin().get("/voyages/1/report").int_at("overall.shortage_liters") == 0
+  false
+}
+
+test "any change that races with the closing comes wholly before it, or is refused" {
+  rival = each(Rival.all)
+  with_complete_voyage(() => {
+    _ = rival.expect_one_order(simulate(only: [], () => rival.race()))
+  })
+}
+
+// A simulation tries few orders on Postgres. Here each trip to the database takes 10 ms, and the
+// head start moves one request past each of the other's statements in turn.
+test "a change may start between any two statements of the closing, or the reverse" {
+  (rival, trips) = (each(Rival.all), each(-26..26))
+  with_complete_voyage(() => {
+    set_peer("sql", :slow(10ms))
+    replies = rival.race(head_start: 10ms * trips + 5ms)
+    set_peer("sql", :ok)
+
+    // At each end, one has finished before the other starts.
+    came_first = rival.expect_one_order(replies)
+    if trips is -26 | 25 { expect came_first == (trips > 0) }
+  })
+}
+
+test "a report that races with a correction is of the voyage as she was closed, or is refused" {
+  with_complete_voyage(() => {
+    expect admin().post("/voyages/1/close", "").status() == 204
+    replies = simulate(only: [], () => tasks.map_index(2, i => {
+      if i == 0 { return admin().get("/voyages/1/report") }
+      expect admin().post("/voyages/1/reopen", "").status() == 204
+      admin().put("/voyages/1/calls/2", discharge(shore: 9))
+    }))
+
+    expect replies[1].status() == 204
+    if replies[0].status() == 200 {
+      expect replies[0].int_at("overall.shortage_liters") == 0
+    } else {
+      expect replies[0].text_at("code") == "voyage_open"
+    }
   })
 }
 
