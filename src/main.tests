@@ -14,6 +14,7 @@ import ./requests {
   sail, set_up,
 }
 import ./rules/contract { Parcel }
+import ./rules/gauging { Liters }
 import ./rules/samples { parcel }
 
 with scenarios
@@ -415,6 +416,146 @@ test "a vessel's bias lists her reliable voyages by date, and a mark outlasts a 
     expect List.filled_by(3, i => shown.int_at("evidence.{i}.voyage_id")) == [2, 1, 3]
   })
 }
+
+fn evidence_ids(reply: Reply, at: Str) -> List<Int> {
+  List.filled_by(reply.int_at("{at}.size"), i => reply.int_at("{at}.{i}.voyage_id"))
+}
+
+test "among voyages of one day, the one entered first is the first to leave the latest twenty" {
+  with_server(() => {
+    (desk, _) = set_up()
+    for n in 1..=21 {
+      terms = SentTerms { reference: "{100 - n}", started_on: "2027-01-01" }
+      _ = sail(desk, terms, [
+        loading(ship: if n == 1 { 1_004_000 } else { 1_002_000 }),
+        discharge(),
+      ])
+    }
+
+    // The order of closing doesn't count.
+    for action in ["reopen", "close"] {
+      expect desk.post("/voyages/1/{action}", "").status() == 204
+    }
+
+    report = desk.get("{sail(desk, SentTerms {}, [loading(), discharge()])}/report")
+    expect evidence_ids(report, "bias.evidence") == List.filled_by(20, i => 21 - i)
+    expect report.json_at("bias.factor") == "1.0020"
+  })
+}
+
+test "a voyage that's marked unreliable keeps its own report, with the bias of the others" {
+  with_server(() => {
+    (desk, _) = set_up()
+    for day in 1..=5 { _ = sail_reading_high(desk, "2027-01-0{day}") }
+    path = sail(desk, SentTerms {}, [loading(), discharge(shore: 990_000)])
+    unmarked = desk.get("{path}/report")
+    expect unmarked.json_at("bias.factor") == "1.0020"
+    expect unmarked.int_at("receivers.0.payable_liters") == 5_000
+
+    expect desk.put("{path}/unreliable", `{"reason":"heavy swell"}`).status() == 204
+    expect desk.get("{path}/report").body == unmarked.body
+    expect evidence_ids(desk.get("/vessels/1/bias"), "evidence") == [5, 4, 3, 2, 1]
+  })
+}
+
+// ## A vessel's history, against a plain list
+// With so few vessels and days, voyages often share them.
+type VoyageId = Int where 1 <= it <= 4
+type VesselId = Int where 1 <= it <= 2
+type Day = Int where 1 <= it <= 3
+
+type Action = mark | unmark | reopen | close | move(VesselId, Day) | correct(extra_liters: u8)
+
+type Actions = List<(VoyageId, Action)> where it.size <= 12
+
+data Sailed {
+  id: Int,
+  vessel_id: Int = 1,
+  day: Int,
+  ship_liters: Liters = 1_000_000,
+  is_closed: Bool = true,
+  is_marked: Bool = false,
+}
+
+fn Sailed.terms(self) -> SentTerms {
+  SentTerms { vessel_id: @vessel_id, reference: "V{@id}", started_on: "2027-01-0{@day}" }
+}
+
+// Takes an action on the server and in the model. A change is made by reopening the voyage.
+fn Action.apply(self, desk: TestClient, edit voyage: Sailed) {
+  path = "/voyages/{voyage.id}"
+  if self is :reopen | :move(_, _) | :correct(_) {
+    expect desk.post("{path}/reopen", "").status() == 204
+    voyage.is_closed = false
+  }
+
+  match self {
+    :mark => {
+      expect desk.put("{path}/unreliable", `{"reason":"heavy swell"}`).status() == 204
+      voyage.is_marked = true
+    }
+    :unmark => {
+      expect desk.delete("{path}/unreliable").status() == 204
+      voyage.is_marked = false
+    }
+    :move(vessel_id, day) => {
+      voyage = Sailed { ..voyage, vessel_id, day }
+      expect desk.put(path, json.encode(voyage.terms())).status() == 204
+    }
+    :correct(extra_liters) => {
+      voyage.ship_liters = 1_000_000 + Int(extra_liters)
+      expect desk.put("{path}/calls/1", loading(ship: voyage.ship_liters)).status() == 204
+    }
+    :reopen | :close => {}
+  }
+
+  if self is :close | :move(_, _) | :correct(_) {
+    expect desk.post("{path}/close", "").status() == if voyage.is_closed { 409 } else { 204 }
+    voyage.is_closed = true
+  }
+}
+
+fn expect_history(reply: Reply, at: Str, model: [Sailed], vessel_id: Int, before_day: Int) {
+  counted = model
+    .filter(voyage => voyage.vessel_id == vessel_id and voyage.day < before_day)
+    .filter(voyage => voyage.is_closed and not voyage.is_marked)
+    .sorted_by(voyage => (-voyage.day, -voyage.id))
+  expect evidence_ids(reply, at) == counted.map(voyage => voyage.id)
+  for i, voyage in counted {
+    expect reply.int_at("{at}.{i}.ship_liters") == voyage.ship_liters
+  }
+}
+
+test "the voyages behind each bias agree with a plain list" (actions: Actions) {
+  with_server(() => {
+    (desk, _) = set_up()
+    _ = add_vessel(desk, "Skua")
+    var model: List<Sailed> = [
+      Sailed { id: 1, day: 2 },
+      Sailed { id: 2, day: 1 },
+      Sailed { id: 3, day: 2 },
+      Sailed { id: 4, day: 3 },
+    ]
+    for voyage in model { _ = sail(desk, voyage.terms(), [loading(), discharge()]) }
+
+    for (id, action) in actions {
+      action.apply(desk, edit model[id - 1])
+      for vessel_id in 1..=2 {
+        expect_history(desk.get("/vessels/{vessel_id}/bias"), "evidence", model, vessel_id, 4)
+      }
+    }
+
+    for voyage in model {
+      report = desk.get("/voyages/{voyage.id}/report")
+      expect report.status() == if voyage.is_closed { 200 } else { 409 }
+      if voyage.is_closed {
+        expect_history(report, "bias.evidence", model, voyage.vessel_id, voyage.day)
+      }
+    }
+  })
+}
+
+// ## Every route
 
 fn set_up_desk(name: Str) -> Customer {
   (desk, surveyor) = (add_account(name, :claims), add_account("{name}'s surveyor", :surveyor))
