@@ -13,6 +13,7 @@ import ./requests {
   SentTerms, add_account, add_table, add_vessel, add_voyage, admin, admin_token, discharge, loading,
   sail, set_up,
 }
+import ./rules/balance { Difference }
 import ./rules/contract { Parcel }
 import ./rules/gauging { Liters }
 import ./rules/samples { parcel }
@@ -363,6 +364,67 @@ test "each receiver gets their own figure, even after a restart" {
 
     _ = desk.post("{path}/reopen", "")
     expect desk.get("{path}/report").text_at("code") == "voyage_open"
+  })
+}
+
+fn reading(liters: Int, free_water: Int, residue: Int, celsius: Str, water_percent: Str) -> Text {
+  """
+    \{"liters":{liters},"free_water_liters":{free_water},"residue_liters":{residue},
+      "celsius":{celsius},"water_percent":{water_percent}}
+    """
+}
+
+fn tank(before: Str, after: Str) -> Text {
+  """
+    [\{"name":"1","before":{before},"after":{after}}]
+    """
+}
+
+// The net liters were worked out apart from the program. No temperature is listed in the table.
+test "water, residue and interpolated factors reach the report and the vessel's history" {
+  with_server(() => {
+    (desk, _) = set_up()
+    loaded_from = tank(
+      reading(1_500_000, 20_000, 5_000, "33.33", "0.25"),  // 1,449,343
+      reading(500_000, 20_000, 5_000, "31.07", "0.25"),    // 471,198
+    )
+    loaded_into = tank(
+      reading(900, 100, 800, "12.5", "0"),           // 800
+      reading(990_000, 300, 800, "27.41", "0.125"),  // 976,207
+    )
+    pumped_from = tank(
+      reading(980_000, 1_500, 800, "18.2", "0.05"),  // 974,884
+      reading(3_000, 200, 2_500, "18.2", "0.05"),    // 2,799
+    )
+    pumped_into = tank(
+      reading(40_000, 1_000, 0, "9.99", "0.3"),      // 39,078
+      reading(1_012_000, 1_700, 0, "17.76", "0.1"),  // 1,006,504
+    )
+
+    path = sail(desk, SentTerms { parcels: [parcel("Acme", 980_000)] }, [
+      """
+        \{"kind":"loading","port":"Sullom Voe","ship":{loaded_into},"shore":{loaded_from}}
+        """,
+      """
+        \{"kind":"discharge","port":"Rotterdam","ship":{pumped_from},
+          "deliveries":[\{"receiver":"Acme","shore":{pumped_into}}]}
+        """,
+    ])
+
+    report = desk.get("{path}/report")
+    expect report.int_at("overall.loaded_liters") == 978_145
+    expect report.int_at("overall.received_liters") == 967_426
+    expect report.json_at("overall.differences") == json.encode([
+      Difference { cause: :shore_to_ship, call: 1, liters: 2_738 },
+      Difference { cause: :passage, call: 2, liters: 1_323 },
+      Difference { cause: :ship_to_shore, call: 2, liters: 4_659 },
+      Difference { cause: :residue, call: 2, liters: 1_999 },
+    ])
+    expect report.int_at("receivers.0.allowance_liters") == 4_900
+    expect report.int_at("receivers.0.payable_liters") == 5_819
+
+    expect desk.get("/vessels/1/bias").json_at("evidence.0")
+      == `{"voyage_id":1,"ship_liters":975407,"shore_liters":978145,"verdict":"qualifies"}`
   })
 }
 

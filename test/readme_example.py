@@ -1,0 +1,51 @@
+#!/usr/bin/env python3
+"""Runs README.md's example as it's written, and checks the figures that it goes on to quote."""
+import json
+import os
+import pathlib
+import re
+import subprocess
+import time
+import urllib.request
+
+README = (pathlib.Path(__file__).resolve().parent.parent / "README.md").read_text()
+ENVIRONMENT = {**os.environ, "ADMIN_TOKEN": "the-admin-token-of-this-script"}
+
+
+def wait_until_up():
+    for _ in range(600):
+        try:
+            return urllib.request.urlopen(os.environ["URL"] + "/healthz", timeout=60)
+        except OSError:
+            time.sleep(0.1)
+    raise TimeoutError("the server didn't start")
+
+
+def run_example():
+    """Returns the last reply, which is the report."""
+    example = re.search(r"```sh\n(.*?)```", README, re.DOTALL)[1]
+    example = example.replace("127.0.0.1:8080", os.environ["URL"])
+
+    # A refusal stops the example, and each reply ends its line.
+    strict = 'curl() { command curl --fail-with-body -w "\\n" "$@"; }\n'
+    done = subprocess.run(
+        ["bash", "-e", "-c", strict + example], env=ENVIRONMENT, capture_output=True, text=True, timeout=120
+    )
+    assert done.returncode == 0, done.stdout + done.stderr
+    return json.loads(done.stdout.splitlines()[-1])
+
+
+server = subprocess.Popen([os.environ["PROGRAM"]], env=ENVIRONMENT)
+try:
+    wait_until_up()
+    report = run_example()
+finally:
+    server.terminate()
+    server.wait()
+
+overall, [acme] = report["overall"], report["receivers"]
+sentence = (
+    "The report shows a shortage of {shortage_liters:,} liters: {loading:,} at loading, {at_sea:,} at sea "
+    "and {discharge:,} at discharge. The allowance is {allowance_liters:,}, so {payable_liters:,} are payable."
+).format(**overall, **overall["stages"], **acme)
+assert sentence in README, sentence
