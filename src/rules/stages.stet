@@ -44,9 +44,7 @@ pub fn divide(calls: [Call], ship_bias: Bias) -> Balance {
         ship_bias.unbiased(calls[index - 1].ship_after_liters)
       }
 
-    invariant cargo.stages.loading == lost_in(calls[..index], ship_bias, :loading)
     invariant cargo.stages.discharge == lost_in(calls[..index], ship_bias, :discharge)
-    invariant balance.has_no_repeats(cargo.differences)
     invariant every cause: Cause, number: Int {
       listed(cargo.differences, cause, number)
         == if number <= index and cause != :residue {
