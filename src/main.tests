@@ -201,6 +201,21 @@ test "a voyage can't be closed until it's complete" {
   })
 }
 
+test "a voyage can't be closed with calls out of order, or a ship's tank left out" {
+  (first, second, code) = each(
+    (discharge(), loading(), "starts_with_discharge"),
+    (loading(), discharge().replace(`"name":"1"`, `"name":"2"`), "different_tanks"),
+  )
+  with_complete_voyage(() => {
+    expect admin().put("/voyages/1/calls/1", first).status() == 204
+    expect admin().put("/voyages/1/calls/2", second).status() == 204
+
+    refusal = admin().post("/voyages/1/close", "")
+    expect refusal.status() == 422 and refusal.text_at("code") == code
+    expect admin().get("/voyages/1/report").text_at("code") == "voyage_open"
+  })
+}
+
 test "a closed voyage can't change until it's reopened" {
   with_server(() => {
     (desk, surveyor) = set_up()
