@@ -23,8 +23,10 @@
 4. With too little history, the ship's readings aren't corrected for bias.
 5. Only loss beyond the contract's allowance is recommended for payment.
 6. No figure rests on a guess. A temperature outside the table is refused, an incomplete voyage has
-   no report, and a closed voyage's readings can't change until it's reopened.
+   no report, and a closed voyage's surveys, parcels and terms can't change until it's reopened.
 7. A surveyor can't change a contract, a table or a voyage's standing, or see a report.
+8. A receiver bears only the differences that their oil was exposed to, in proportion to its part.
+9. What a closed voyage adds to her vessel's history is what her loading surveys show.
 
 ## Other rules
 - One company uses the service, and anyone who's signed in sees all of its voyages and surveys.
@@ -41,7 +43,8 @@
 - The allowance is a percentage of the bill of lading, rounded up to a whole liter. One receiver's
   gain isn't set against another's shortage.
 - When a difference is shared, odd liters go to the largest remainders, and in a tie to the receiver
-  who is listed first. A receiver who shares in it has a weight of at least one liter.
+  who is listed first. A gain is shared as a loss of the same size would be. A receiver who shares
+  in a difference has a weight of at least one liter.
 - Names are compared exactly. A vessel's or a table's is unique, and so is a voyage's reference for
   its vessel.
 - Temperatures have up to 2 decimal places, percentages 3 and a table's factors 5. More are refused.

@@ -71,14 +71,31 @@ The roles are `surveyor`, `claims` and `admin`, and each may do all that the one
 **Payment.** A receiver is due their share of what was loaded, up to their bill of lading. What they didn't receive of that, less the allowance, is payable.
 
 ## What's proved, and what isn't
-These are proved of the calculation, whenever it returns a result:
-- The three stages add up exactly to the shortage, for the voyage and for each receiver, and each stage is the sum of its listed differences.
-- The receivers' shares of what was loaded, and of each stage, add up to the voyage's.
-- An unreliable voyage, anywhere in a history, leaves the bias as it would be without that voyage.
-- There's a bias exactly when five or more voyages are listed as qualifying, and never with fewer than five reliable ones. Without one, correcting a ship's figure leaves it as it is.
-- The payable figure is the whole liters of loss beyond the allowance: no more, and no fewer.
-- A reading's net liters follow the formula above for a given factor, and a table gives a factor only within its range.
+### Proved
+These hold of the calculation in src/rules, whenever it returns a result:
+- **Readings.** A factor is the table's own, or is on the line between the entries on each side, and there's none outside the table. A reading's net liters follow the formula above, and a call's figures are the totals of its tanks.
+- **A complete voyage.** One is accepted only if its calls are numbered from 1 with no gap, its loading comes first, cargo moves the right way at each call, each delivery has a parcel and each parcel a delivery.
+- **Bias.** It rests on the first 20 reliable voyages of the history that it's given. Each gets the verdict described above. There's a factor exactly when five or more qualify, and it's the ratio of their totals, to four places. Without one, the ship's figures stay as they are. An unreliable voyage, anywhere in a history, leaves the bias as it would be without that voyage.
+- **The voyage's figures.** What was loaded and received, each difference and each stage are those that the report's calls show, with the report's bias.
+- **Each receiver's figures.** They're credited with their own deliveries. Their share of what was loaded, and of each difference, is less than a liter from the exact share by the table above. So nobody bears more than a whole difference, or any of a later passage, discharge or residue once their oil is ashore.
+- **Adding up.** The three stages add up exactly to the shortage, for the voyage and for each receiver, and each stage is the sum of its listed differences. The receivers' shares of what was loaded, of each difference and of each stage add up to the voyage's.
+- **Payment.** The allowance that's shown is the contract's, rounded up. The payable figure is the whole liters of loss beyond the allowance: no more, and no fewer.
+
+The proofs start from the surveys, parcels, table and history that the calculation is handed, and end before the report is written as JSON. They don't show that a good voyage is accepted, or that the calculation never panics.
+
+### Checked as it runs
+The database refuses these, whether they come from a route or from another program:
+- A change to a closed voyage's surveys, parcels or terms, or her removal. Reopening and closing her in the same transaction doesn't get around that.
+- A change to a correction table's entries.
+- Stored totals of a closed voyage, which later biases use, that aren't those of her loading surveys. It works them out again whenever they're written. Voyages that were closed before this check was added haven't been checked.
+
+These are triggers, so `truncate`, or a role that may disable triggers, gets past them.
 
 That the receivers' deliveries add up to the voyage's is checked on every report.
 
-The rest is only tested: which stage and which receiver a difference goes to, the interpolation, the totals of a survey, which voyages qualify and the bias's value, finding a vessel's earlier voyages and their marks in the database, refusing an incomplete voyage, freezing a closed one, and the roles.
+### Only tested
+- Against plain models, on drawn inputs: who gets each odd liter, the call under which `other_receivers` is listed, and finding a vessel's earlier voyages, their order and their marks in the database.
+- On drawn inputs: that good voyages are accepted, that the bias never changes what's payable, and that the database's totals agree with the program's.
+- By examples: that each call has the same ship's tanks, the way from a request through the database to a report, and the database's checks above. A script runs this page's example.
+- Races: closing a voyage against each kind of change to her, with either request starting at each of the other's trips to the database, and a report against a correction. That's a sample of the possible orders.
+- The roles, on every route.
