@@ -36,6 +36,14 @@ test "only an admin hands out tokens, and a new token ends the last one" {
   })
 }
 
+test "the first admin's token is a setting, so a request can't replace it" {
+  with_server(() => {
+    refusal = admin().post("/accounts/1/token", "")
+    expect refusal.status() == 409 and refusal.text_at("code") == "token_is_setting"
+    expect admin().get("/vessels").status() == 200
+  })
+}
+
 test "claims staff add a vessel, once" {
   with_server(() => {
     (desk, surveyor) = (add_account("ann", :claims), add_account("sam", :surveyor))
