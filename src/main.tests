@@ -11,7 +11,7 @@ import server/scenarios { Reply, TestClient, anonymous, kill, set_peer, start }
 import server/test_db
 import ./requests {
   SentTerms, add_account, add_table, add_vessel, add_voyage, admin, admin_token, discharge, loading,
-  sail, set_up,
+  sail, set_up, with_token,
 }
 import ./rules/balance { Difference }
 import ./rules/contract { Parcel }
@@ -41,6 +41,47 @@ test "the first admin's token is a setting, so a request can't replace it" {
     refusal = admin().post("/accounts/1/token", "")
     expect refusal.status() == 409 and refusal.text_at("code") == "token_is_setting"
     expect admin().get("/vessels").status() == 200
+  })
+}
+
+// Account 1 is the first admin's.
+type AccountId = Int where 1 <= it <= 3
+type TokenChange = ask_for(AccountId) | change_setting
+type TokenChanges = List<TokenChange> where it.size <= 6
+
+test "of all the tokens that an account has had, only the latest works" (changes: TokenChanges) {
+  with_server(() => {
+    var setting = admin()
+    var holders: List<List<TestClient>> = [
+      [admin()],
+      [add_account("ann", :admin)],
+      [add_account("sam", :surveyor)],
+    ]
+
+    for index, change in changes {
+      match change {
+        :ask_for(id) => {
+          reply = setting.post("/accounts/{id}/token", "")
+          if id != 1 { expect reply.status() == 201 }
+          if reply.status() == 201 {
+            holders[id - 1].push(with_token("holder {index}", reply.text_at("token")))
+          }
+        }
+        :change_setting => {
+          token = "{admin_token} {index}"
+          Keys.put("ADMIN_TOKEN", token.bytes)
+          start([])
+          setting = with_token("holder {index}", token)
+          holders[0].push(setting)
+        }
+      }
+
+      for tokens in holders {
+        for i, holder in tokens {
+          expect holder.get("/vessels").status() == if i == tokens.size - 1 { 200 } else { 401 }
+        }
+      }
+    }
   })
 }
 
