@@ -27,6 +27,7 @@
 7. A surveyor can't change a contract, a table or a voyage's standing, or see a report.
 8. A receiver bears only the differences that their oil was exposed to, in proportion to its part.
 9. What a closed voyage adds to her vessel's history is what her loading surveys show.
+10. Only an account's latest token works. For account 1, that's `ADMIN_TOKEN`.
 
 ## Other rules
 - One company uses the service, and anyone who's signed in sees all of its voyages and surveys.

@@ -40,7 +40,7 @@ The roles are `surveyor`, `claims` and `admin`, and each may do all that the one
 | Route | Role | What it does |
 |-|-|-|
 | `POST /accounts` | admin | Adds an account, with a `name` and a `role` |
-| `POST /accounts/:id/token` | admin | Returns a new bearer token, and ends the last |
+| `POST /accounts/:id/token` | admin | Returns a new bearer token, and ends the last. Account 1 gets 409, since its only token is `ADMIN_TOKEN` |
 | `POST /vessels`, `/tables`, `/voyages` | claims | Adds one, and returns its `id` |
 | `GET /vessels`, `/tables`, `/voyages` | surveyor | Lists them, by `limit` and `after`. Voyages also take `vessel_id` |
 | `GET /tables/:id`, `/voyages/:id` | surveyor | Shows one |
@@ -95,7 +95,7 @@ That the receivers' deliveries add up to the voyage's is checked on every report
 
 ### Only tested
 - Against plain models, on drawn inputs: who gets each odd liter, the call under which `other_receivers` is listed, and finding a vessel's earlier voyages, their order and their marks in the database.
-- On drawn inputs: that good voyages are accepted, that the bias never changes what's payable, and that the database's totals agree with the program's.
+- On drawn inputs: that good voyages are accepted, that the bias never changes what's payable, that the database's totals agree with the program's, and that only an account's latest token works.
 - By examples: that each call has the same ship's tanks, the way from a request through the database to a report, and the database's checks above. A script runs this page's example.
 - Races: closing a voyage against each kind of change to her, with either request starting at each of the other's trips to the database, and a report against a correction. That's a sample of the possible orders.
 - The roles, on every route.

@@ -151,5 +151,15 @@ pub Migrations is db.Schema {
     // It's a plain trigger because db_rules, given a rule that reads both surveys and tables, makes
     // the writers of all voyages take turns.
     db.step("check_totals", check_totals),
+
+    // The first admin signs in by ADMIN_TOKEN alone. A stored token would outlast a change of that.
+    db.step(
+      "first_admin_has_no_stored_token",
+      """
+        update account set token_hash = null where id = 1;
+        alter table account
+          add constraint first_admin_has_no_stored_token check (id <> 1 or token_hash is null)
+        """,
+    ),
   ]
 }

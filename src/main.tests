@@ -44,6 +44,18 @@ test "the first admin's token is a setting, so a request can't replace it" {
   })
 }
 
+test "an upgrade ends a token that was stored for the first admin, and no other" {
+  inserts: List<Sql> = [
+    "update account set token_hash = sha256('first') where id = 1",
+    "insert into account (name, role, token_hash) values ('ann', 'admin', sha256('second'))",
+  ]
+  test_db.run(main, database.Migrations.steps[..18], inserts: inserts, () => {
+    expect with_token("first", "first").get("/vessels").status() == 401
+    expect with_token("ann", "second").get("/vessels").status() == 200
+    expect admin().get("/vessels").status() == 200
+  })
+}
+
 // Account 1 is the first admin's.
 type AccountId = Int where 1 <= it <= 3
 type TokenChange = ask_for(AccountId) | change_setting
