@@ -29,6 +29,10 @@ fn refusal_of(statements: [Sql]) -> Text? {
 
 fn broken(rule: Str) -> Text? { "it broke the rule {rule}" }
 
+fn in_use(key: Str) -> Text? {
+  "a link to another record doesn't allow this change (violates {key})"
+}
+
 fn close(ship: Int = 1_002, shore: Int = 1_000) -> Sql {
   """
     update voyage set is_closed = true, ship_loaded_liters = {ship}, shore_loaded_liters = {shore}
@@ -107,6 +111,17 @@ test "the database refuses a change to a table's factors" {
   add_open_voyages()
   expect refusal_of(["update correction_table set entries = entries - 0"])
     == broken("table_is_final")
+}
+
+test "a closed voyage's table can't be replaced by one with other factors" {
+  add_open_voyages()
+  expect refusal_of([close()]) is none
+  expect refusal_of([
+    """
+      with removed as (delete from correction_table where id = 1 returning *)
+      insert into correction_table select id, name, entries - 0 from removed
+      """,
+  ]) == in_use("voyage_table_id_fkey")
 }
 
 // ## Stored totals
