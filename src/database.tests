@@ -124,6 +124,52 @@ test "a closed voyage's table can't be replaced by one with other factors" {
   ]) == in_use("voyage_table_id_fkey")
 }
 
+// Each table that another refers to, with the key that's checked first.
+fn referred_to() -> List<(Sql, Text)> {
+  [
+    ("account", "port_call_entered_by_fkey"),
+    ("correction_table", "voyage_table_id_fkey"),
+    ("vessel", "voyage_vessel_id_fkey"),
+    ("voyage", "parcel_voyage_id_fkey"),
+  ]
+}
+
+// The rules above go by ids, so they only hold if an id keeps to its row.
+test "no row that a closed voyage rests on can give its id to another" {
+  (rows, key) = referred_to()[each(0..referred_to().size)]
+  vacate: Sql = if each(true, false) {
+    "delete from {rows} where id = 1"
+  } else {
+    "update {rows} set id = 9 where id = 1"
+  }
+
+  // A table that lacks one of these columns ignores it.
+  other = `{"id":1,"name":"Other","reference":"V9","is_closed":false,`
+    + `"ship_loaded_liters":null,"shore_loaded_liters":null}`
+
+  add_open_voyages()
+  expect refusal_of([close()]) is none
+  expect refusal_of([
+    """
+      with vacated as ({vacate} returning {rows} as old_row)
+      insert into {rows}
+      select other.* from vacated, jsonb_populate_record(old_row, {other}::text::jsonb) as other
+      """,
+  ]) == in_use(key)
+}
+
+// This finds each key by itself, including any that's added later.
+test "each foreign key keeps to the row that it was given" {
+  loose = test_db.connect(connection => with db.Pool = db.new_pool(), db.Db = connection {
+    db.all<Text>(db.unchecked("""
+      select conname from pg_constraint
+      where contype = 'f' and (confupdtype, confdeltype) <> ('r', 'r') order by conname
+      """))
+  })
+
+  expect loose == []
+}
+
 // ## Stored totals
 
 test "the database refuses totals that aren't those of the surveys" {
