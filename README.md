@@ -87,6 +87,7 @@ The proofs start from the surveys, parcels, table and history that the calculati
 The database refuses these, whether they come from a route or from another program:
 - A change to a closed voyage's surveys, parcels or terms, or her removal. Reopening and closing her in the same transaction doesn't get around that.
 - A change to a correction table's entries.
+- Putting another row in the place of a table, a vessel, a voyage or an account that's in use.
 - Stored totals of a closed voyage, which later biases use, that aren't those of her loading surveys. It works them out again whenever they're written. Voyages that were closed before this check was added haven't been checked.
 
 These are triggers, so `truncate`, or a role that may disable triggers, gets past them.

@@ -161,5 +161,41 @@ pub Migrations is db.Schema {
           add constraint first_admin_has_no_stored_token check (id <> 1 or token_hash is null)
         """,
     ),
+
+    // By default, a key lets one statement remove or renumber a row and put another in its place,
+    // which would get around the rules above. So give each new key `restrict` too.
+    db.step(
+      "restrict_voyage_keys",
+      """
+        alter table voyage
+          drop constraint voyage_vessel_id_fkey,
+          add constraint voyage_vessel_id_fkey foreign key (vessel_id) references vessel
+            on update restrict on delete restrict,
+          drop constraint voyage_table_id_fkey,
+          add constraint voyage_table_id_fkey foreign key (table_id) references correction_table
+            on update restrict on delete restrict
+        """,
+    ),
+    db.step(
+      "restrict_parcel_keys",
+      """
+        alter table parcel
+          drop constraint parcel_voyage_id_fkey,
+          add constraint parcel_voyage_id_fkey foreign key (voyage_id) references voyage
+            on update restrict on delete restrict
+        """,
+    ),
+    db.step(
+      "restrict_port_call_keys",
+      """
+        alter table port_call
+          drop constraint port_call_voyage_id_fkey,
+          add constraint port_call_voyage_id_fkey foreign key (voyage_id) references voyage
+            on update restrict on delete restrict,
+          drop constraint port_call_entered_by_fkey,
+          add constraint port_call_entered_by_fkey foreign key (entered_by) references account
+            on update restrict on delete restrict
+        """,
+    ),
   ]
 }
