@@ -51,7 +51,7 @@ The roles are `surveyor`, `claims` and `admin`, and each may do all that the one
 | `PUT`, `DELETE /voyages/:id/unreliable` | claims | Marks a voyage with a `reason`, or removes the mark |
 | `GET /voyages/:id/report` | claims | A closed voyage's figures, overall and for each receiver |
 | `GET /vessels/:id/bias` | claims | The vessel's bias now, and the voyages behind it |
-| `GET /healthz` | anyone | Says whether it's ready |
+| `GET /healthz` | anyone | Says whether it's taking requests. It doesn't ask the database |
 
 ## How the figures are made
 **One basis.** Each reading becomes net standard liters: `(liters − free water − residue) × factor × (1 − water percent) + residue`, to the nearest liter. The factor is interpolated from the voyage's table.
@@ -74,23 +74,23 @@ The roles are `surveyor`, `claims` and `admin`, and each may do all that the one
 ### Proved
 These hold of the calculation in src/rules, whenever it returns a result:
 - **Readings.** A factor is the table's own, or is on the line between the entries on each side, and there's none outside the table. A reading's net liters follow the formula above, and a call's figures are the totals of its tanks.
-- **A complete voyage.** One is accepted only if its calls are numbered from 1 with no gap, its loading comes first, cargo moves the right way at each call, each delivery has a parcel and each parcel a delivery.
+- **A complete voyage.** One is accepted only if its calls are numbered from 1 with no gap, its loading comes first, cargo moves the right way at each call, each delivery has a parcel and each parcel a delivery. That doesn't show that the last call was entered, or that none was entered twice.
 - **Bias.** It rests on the first 20 reliable voyages of the history that it's given. Each gets the verdict described above. There's a factor exactly when five or more qualify, and it's the ratio of their totals, to four places. Without one, the ship's figures stay as they are. An unreliable voyage, anywhere in a history, leaves the bias as it would be without that voyage.
 - **The voyage's figures.** What was loaded and received, each difference and each stage are those that the report's calls show, with the report's bias.
-- **Each receiver's figures.** They're credited with their own deliveries. Their share of what was loaded, and of each difference, is less than a liter from the exact share by the table above. So nobody bears more than a whole difference, or any of a later passage, discharge or residue once their oil is ashore.
+- **Each receiver's figures.** They're credited with their own deliveries. Their share of what was loaded, and of each difference, is less than a liter from the exact share by the table above. So nobody bears more than a whole difference, or any of a passage, discharge or residue after their last delivery. `other_receivers` is only what's left over, and doesn't show that anyone else got the oil.
 - **Adding up.** The three stages add up exactly to the shortage, for the voyage and for each receiver, and each stage is the sum of its listed differences. The receivers' shares of what was loaded, of each difference and of each stage add up to the voyage's.
-- **Payment.** The allowance that's shown is the contract's, rounded up. The payable figure is the whole liters of loss beyond the allowance: no more, and no fewer.
+- **Payment.** The allowance that's shown is the contract's, rounded up. The payable figure is exactly what the receiver didn't get of their due, less the allowance, and never below zero.
 
 The proofs start from the surveys, parcels, table and history that the calculation is handed, and end before the report is written as JSON. They don't show that a good voyage is accepted, or that the calculation never panics.
 
 ### Checked as it runs
 The database refuses these, whether they come from a route or from another program:
-- A change to a closed voyage's surveys, parcels or terms, or her removal. Reopening and closing her in the same transaction doesn't get around that.
+- A change to a closed voyage's surveys, parcels or terms, or her removal.
 - A change to a correction table's entries.
 - Putting another row in the place of a table, a vessel, a voyage or an account that's in use.
-- Stored totals of a closed voyage, which later biases use, that aren't those of her loading surveys. It works them out again whenever they're written. Voyages that were closed before this check was added haven't been checked.
+- Stored totals of a closed voyage, which later biases use, that aren't those of her loading surveys. It works them out again whenever they're written. Voyages that were closed before this check was added haven't been checked. To check them, run `update voyage set is_closed = true where is_closed`, which fails if any is wrong.
 
-These are triggers, so `truncate`, or a role that may disable triggers, gets past them.
+A role that may disable triggers gets past these. And any program that may write can reopen a voyage, change her and close her again, even if she's then incomplete.
 
 That the receivers' deliveries add up to the voyage's is checked on every report.
 
