@@ -1,16 +1,30 @@
 # Notes
 
 ## Open questions about the spec
+- **Should a voyage close with much of her cargo still aboard?** She does. If a receiver takes half
+  of 1,000,000 liters at one call, and the last call is never entered, the rest counts as residue and
+  495,000 are payable. The alternative is a limit on the liquid that's left, or on any one difference.
+- **Should readings that are entered twice be refused?** They aren't. One survey under two numbers,
+  or one shore tank's readings under two receivers, is counted twice, and can wipe out a real claim.
+  Exact repeats could be refused, though two terminals may give their tanks the same name.
+- **Should the bills of lading have to match what was loaded?** They don't, so one wrong bill moves
+  everyone's share. With 2,000,000 liters loaded and 1,000,000 delivered to each of two receivers,
+  bills of 2,000,000 and 1,000,000 make 323,333 payable. The alternative is a tolerance at closing.
+- **Whose is the oil that a receiver leaves aboard?** It becomes the later receivers'. So if it's
+  then lost at sea or stays as residue, the first receiver's shortage is placed at discharge, under
+  `other_receivers`, though nobody got extra. Placing it where it was lost would change no payment.
 - **What counts as "loaded" for one receiver?** We take the shore readings at the load ports, and
   share them in proportion to the bills of lading. Payment starts from the smaller of that share and
   the bill, so nobody is paid for oil that was never loaded, or that their bill doesn't cover.
 - **Does the stage affect payment?** Not here. A receiver's whole shortage is set against the
-  allowance, even if it arose at loading or the oil went to another receiver.
+  allowance, even if it arose at loading or the oil went to another receiver. So a voyage that lost
+  nothing can still have a figure to pay.
 - **How much history is too little?** Fewer than five qualifying voyages, as is usual for the
   trade's "vessel experience factor".
 - **Should a report be frozen once a claim is settled?** It isn't. Each is worked out when it's asked
   for, so marking a voyage unreliable also changes the reports of later voyages. That can move a
-  shortage between stages, but doesn't change what's payable.
+  shortage between stages, but doesn't change what's payable. Reopening a voyage and correcting her
+  can change that, and the earlier figures aren't kept.
 - **Is the figure in liters or money?** Liters. The spec gives no prices.
 - **Can a voyage carry several grades?** No. It has one commingled cargo and one correction table,
   and all of its loading comes before its first discharge.
@@ -33,7 +47,7 @@
 - One company uses the service, and anyone who's signed in sees all of its voyages and surveys.
 - A voyage is earlier only if it started on an earlier day. Among earlier voyages of the same day,
   the one entered last counts as the latest.
-- A voyage that's marked unreliable still has a report of its own.
+- A voyage that's marked unreliable still has a report of its own, which doesn't show the mark.
 - The bias comes from loadings alone, and applies to all of the ship's figures, including residue.
 - A survey is refused with 422 if cargo moves the wrong way, a loading moves none, or a receiver has
   no parcel. Entering a call again replaces it, and the earlier survey isn't kept.
