@@ -10,24 +10,6 @@
 - **Should the bills of lading have to match what was loaded?** They don't, so one wrong bill moves
   everyone's share. With 2,000,000 liters loaded and 1,000,000 delivered to each of two receivers,
   bills of 2,000,000 and 1,000,000 make 323,333 payable. The alternative is a tolerance at closing.
-- **Whose is the oil that a receiver leaves aboard?** It becomes the later receivers'. So if it's
-  then lost at sea or stays as residue, the first receiver's shortage is placed at discharge, under
-  `other_receivers`, though nobody got extra. Placing it where it was lost would change no payment.
-- **What counts as "loaded" for one receiver?** We take the shore readings at the load ports, and
-  share them in proportion to the bills of lading. Payment starts from the smaller of that share and
-  the bill, so nobody is paid for oil that was never loaded, or that their bill doesn't cover.
-- **Does the stage affect payment?** Not here. A receiver's whole shortage is set against the
-  allowance, even if it arose at loading or the oil went to another receiver. So a voyage that lost
-  nothing can still have a figure to pay.
-- **How much history is too little?** Fewer than five qualifying voyages, as is usual for the
-  trade's "vessel experience factor".
-- **Should a report be frozen once a claim is settled?** It isn't. Each is worked out when it's asked
-  for, so marking a voyage unreliable also changes the reports of later voyages. That can move a
-  shortage between stages, but doesn't change what's payable. Reopening a voyage and correcting her
-  can change that, and the earlier figures aren't kept.
-- **Is the figure in liters or money?** Liters. The spec gives no prices.
-- **Can a voyage carry several grades?** No. It has one commingled cargo and one correction table,
-  and all of its loading comes before its first discharge.
 
 ## Rules that must always hold
 1. The differences at loading, at sea and at discharge add up exactly to the overall difference, in
@@ -44,6 +26,19 @@
 10. Only an account's latest token works. For account 1, that's `ADMIN_TOKEN`.
 
 ## Other rules
+- Figures are in liters, and never in money.
+- A voyage has one grade: one commingled cargo and one correction table. All of her loading comes
+  before her first discharge.
+- A bias needs five qualifying voyages.
+- "Loaded" is the shore's total at the load ports, and is shared in proportion to the bills of lading.
+- Oil that a receiver leaves aboard is their shortage at discharge, under `other_receivers`, even if
+  it's then lost at sea or stays as residue.
+- For now, the stage doesn't affect payment. A receiver's whole shortage is set against the
+  allowance, so a voyage that lost nothing can still have a figure to pay.
+- For now, reports aren't frozen. Each is worked out when it's asked for, so marking a voyage
+  unreliable can move a later voyage's shortage between stages, though not change what's payable.
+  Reopening a voyage and correcting her can change that, and the earlier figures aren't kept.
+- `/healthz` doesn't ask the database, so it answers 200 while that's down.
 - One company uses the service, and anyone who's signed in sees all of its voyages and surveys.
 - A voyage is earlier only if it started on an earlier day. Among earlier voyages of the same day,
   the one entered last counts as the latest.
