@@ -11,12 +11,12 @@ import server/scenarios { Reply, TestClient, anonymous, kill, set_peer, start }
 import server/test_db
 import ./requests {
   SentTerms, add_account, add_table, add_vessel, add_voyage, admin, admin_token, discharge, loading,
-  sail, set_up, with_token,
+  discharge_into, enter, sail, set_up, to, with_token,
 }
 import ./rules/balance { Difference }
 import ./rules/contract { Parcel }
 import ./rules/gauging { Liters }
-import ./rules/samples { parcel }
+import ./rules/samples { gauged, parcel }
 
 with scenarios
 
@@ -690,6 +690,45 @@ test "the voyages behind each bias agree with a plain list" (actions: Actions) {
         expect_history(report, "bias.evidence", model, voyage.vessel_id, voyage.day)
       }
     }
+  })
+}
+
+// ## Slips in the entries
+
+// Tries to close a voyage, and expects her to stay open. Returns the refusal's message.
+fn expect_doubt(desk: TestClient, path: Str, code: Str, body: Str = "") -> Text {
+  refusal = desk.post("{path}/close", body)
+  expect refusal.status() == 422 and refusal.text_at("code") == code
+  expect desk.get("{path}/report").text_at("code") == "voyage_open"
+  refusal.text_at("error")
+}
+
+// Closes a voyage that has no doubt. Returns what's payable to each receiver.
+fn close_without_doubt(desk: TestClient, path: Str) -> List<Int> {
+  expect desk.post("{path}/close", "").status() == 204
+  payable(desk.get("{path}/report"))
+}
+
+fn payable(report: Reply) -> List<Int> {
+  List.filled_by(
+    report.int_at("receivers.size"),
+    i => report.int_at("receivers.{i}.payable_liters"),
+  )
+}
+
+test "a voyage whose last call was never entered stays open until it is" {
+  with_server(() => {
+    (desk, _) = set_up()
+    path = enter(desk, SentTerms {}, [
+      loading(),
+      discharge_into(1_000_000, 500_000, [to("Acme", [gauged("T1", 0, 500_000)])]),
+    ])
+    expect expect_doubt(desk, path, "cargo_left_aboard")
+      == "500000 liters were left aboard, which is more than 1% of the 1000000 that were loaded"
+
+    last = discharge_into(500_000, 0, [to("Acme", [gauged("T2", 0, 500_000)])])
+    expect desk.put("{path}/calls/3", last).status() == 204
+    expect close_without_doubt(desk, path) == [0]
   })
 }
 

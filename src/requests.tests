@@ -6,7 +6,7 @@ import ./rules/contract { Parcel }
 import ./rules/gauging { Liters }
 import ./rules/names { Name }
 import ./rules/samples { one_tank, parcel }
-import ./rules/survey { Deliveries, Delivery, Discharge, Loading, Survey }
+import ./rules/survey { Deliveries, Delivery, Discharge, Loading, Survey, Tanks }
 
 pub const admin_token: Str = "the admin's token for tests"
 
@@ -65,7 +65,12 @@ pub fn discharge(
   shore: Liters = 1_000_000,
   receiver: Name = "Acme",
 ) -> Text {
-  deliveries: Deliveries = [Delivery { receiver, shore: one_tank(0, shore) }]
+  discharge_into(ship, left, [to(receiver, one_tank(0, shore))])
+}
+
+pub fn to(receiver: Name, shore: Tanks) -> Delivery { Delivery { receiver, shore } }
+
+pub fn discharge_into(ship: Liters, left: Liters, deliveries: Deliveries) -> Text {
   json.encode(Survey.discharge(Discharge {
     port: "Rotterdam",
     ship: one_tank(ship, left),
@@ -73,13 +78,19 @@ pub fn discharge(
   }))
 }
 
-// Adds a voyage with these surveys, and closes it. Returns its path.
-pub fn sail(desk: TestClient, terms: SentTerms, surveys: [Text]) -> Text {
+// Adds a voyage with these surveys, and leaves it open. Returns its path.
+pub fn enter(desk: TestClient, terms: SentTerms, surveys: [Text]) -> Text {
   path = "/voyages/{add_voyage(desk, terms)}"
   for index, body in surveys {
     expect desk.put("{path}/calls/{index + 1}", body).status() == 204
   }
 
+  path
+}
+
+// The same, but it closes the voyage.
+pub fn sail(desk: TestClient, terms: SentTerms, surveys: [Text]) -> Text {
+  path = enter(desk, terms, surveys)
   expect desk.post("{path}/close", "").status() == 204
   path
 }

@@ -8,14 +8,16 @@ import ./survey { Call, Outturn, Tank, Tanks }
 // The volume changes by 0.1% for each degree.
 pub const crude: Table = [Entry { celsius: 5, factor: 1.01 }, Entry { celsius: 45, factor: 0.97 }]
 
+pub fn gauged(name: Name, before: Liters, after: Liters, celsius: Celsius = 15) -> Tank {
+  Tank {
+    name,
+    before: Reading { liters: before, celsius },
+    after: Reading { liters: after, celsius },
+  }
+}
+
 pub fn one_tank(before: Liters, after: Liters, celsius: Celsius = 15) -> Tanks {
-  [
-    Tank {
-      name: "1",
-      before: Reading { liters: before, celsius },
-      after: Reading { liters: after, celsius },
-    },
-  ]
+  [gauged("1", before, after, celsius)]
 }
 
 // `ship` is what's aboard before the transfer, and after it.
