@@ -732,6 +732,73 @@ test "a voyage whose last call was never entered stays open until it is" {
   })
 }
 
+// What really happened at one discharge. `lost` left the ship, and didn't come ashore.
+type Receiver = acme | borealis
+type Portion = Int where 1 <= it <= 1_000_000
+data Stop { receiver: Receiver, taken: Portion, lost: u16 }
+data Truth { stops: List<Stop> } where 2 <= stops.size <= 4
+
+fn Truth.loaded(self) -> Int { @stops.sum(stop => stop.taken + stop.lost) }
+
+fn Truth.parcels(self) -> List<Parcel> {
+  Receiver.all.filter_map(receiver => {
+    own = @stops.filter(stop => stop.receiver == receiver)
+    if own.is_empty() { return none }
+    parcel(receiver.name, own.sum(stop => stop.taken + stop.lost))
+  })
+}
+
+fn Truth.payable(self) -> List<Int> {
+  @parcels().map(item => {
+    lost = @stops.filter(stop => stop.receiver.name == item.receiver).sum(stop => Int(stop.lost))
+    max(lost - Int(item.bill_of_lading_liters).ceil_div(200), 0)
+  })
+}
+
+fn Truth.surveys(self) -> List<Text> {
+  var aboard = @loaded()
+  var surveys: List<Text> = [loading(ship: aboard, shore: aboard)]
+  for index, stop in @stops {
+    left = aboard - stop.taken - stop.lost
+    delivery = to(stop.receiver.name, [gauged("T{index}", 0, stop.taken)])
+    surveys.push(discharge_into(aboard, left, [delivery]))
+    aboard = left
+  }
+
+  surveys
+}
+
+type Slip = last_call_left_out
+
+fn Truth.entered_with(self, slip: Slip) -> (List<Parcel>, List<Text>) {
+  var parcels = @parcels(), surveys = @surveys()
+  match slip {
+    :last_call_left_out => _ = surveys.pop()
+  }
+
+  (parcels, surveys)
+}
+
+test "a slip stops the closing, or moves no payment by more than 1% of the cargo" (
+  truth: Truth,
+  slip: Slip,
+) {
+  with_server(() => {
+    (desk, _) = set_up()
+    right = enter(desk, SentTerms { parcels: truth.parcels() }, truth.surveys())
+    expect close_without_doubt(desk, right) == truth.payable()
+
+    (parcels, surveys) = truth.entered_with(slip)
+    wrong = enter(desk, SentTerms { reference: "V2", parcels }, surveys)
+    closing = desk.post("{wrong}/close", "")
+    if closing.status() == 422 { return }
+
+    for i, liters in payable(desk.get("{wrong}/report")) {
+      expect (liters - truth.payable()[i]).abs() <= truth.loaded().ceil_div(100)
+    }
+  })
+}
+
 // ## Every route
 
 fn set_up_desk(name: Str) -> Customer {
