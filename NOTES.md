@@ -1,9 +1,6 @@
 # Notes
 
 ## Open questions about the spec
-- **Should a voyage close with much of her cargo still aboard?** She does. If a receiver takes half
-  of 1,000,000 liters at one call, and the last call is never entered, the rest counts as residue and
-  495,000 are payable. The alternative is a limit on the liquid that's left, or on any one difference.
 - **Should readings that are entered twice be refused?** They aren't. One survey under two numbers,
   or one shore tank's readings under two receivers, is counted twice, and can wipe out a real claim.
   Exact repeats could be refused, though two terminals may give their tanks the same name.
@@ -24,6 +21,8 @@
 8. A receiver bears only the differences that their oil was exposed to, in proportion to its part.
 9. What a closed voyage adds to her vessel's history is what her loading surveys show.
 10. Only an account's latest token works. For account 1, that's `ADMIN_TOKEN`.
+11. A voyage can't be closed with a doubt unless claims staff accept that doubt by name, with a
+    reason.
 
 ## Other rules
 - Figures are in liters, and never in money.

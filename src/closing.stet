@@ -8,6 +8,7 @@ import ./api
 import ./port_calls
 import ./refusals
 import ./rules/completion { CompleteVoyage, Gap }
+import ./rules/doubts { Acceptance }
 import ./voyages { Voyage }
 
 pub fn add_routes(edit router: http.Router<Text>) {
@@ -22,9 +23,13 @@ pub fn load_complete(edit tx: Tx, voyage: Voyage) -> CompleteVoyage {
   completion.check_voyage(surveys, factors, voyage.parcels(edit tx))
 }
 
-fn close(staff: ClaimsStaff, edit tx: Tx, id: Int) {
+fn close(staff: ClaimsStaff, edit tx: Tx, id: Int, body: http.Body, sent: http.Later<Acceptance>) {
+  claim if succeeds { doubts.check_accepted returned _ }
+
+  acceptance: Acceptance? = if body.bytes.is_empty() { none } else { sent.read() }
   voyage = voyages.get_open(edit tx, id)
   complete = refusals.explain(() => load_complete(edit tx, voyage))
+  refusals.explain(() => doubts.check_accepted(complete, acceptance))
   tx.must_change("""
     update {access.voyages_to_edit(staff)}
     set is_closed = true, ship_loaded_liters = {complete.ship_loaded()},

@@ -10,8 +10,8 @@ import server/request_search
 import server/scenarios { Reply, TestClient, anonymous, kill, set_peer, start }
 import server/test_db
 import ./requests {
-  SentTerms, add_account, add_table, add_vessel, add_voyage, admin, admin_token, discharge, loading,
-  discharge_into, enter, sail, set_up, to, with_token,
+  SentTerms, accepting, add_account, add_table, add_vessel, add_voyage, admin, admin_token,
+  discharge, loading, discharge_into, enter, sail, set_up, to, with_token,
 }
 import ./rules/balance { Difference }
 import ./rules/contract { Parcel }
@@ -729,6 +729,63 @@ test "a voyage whose last call was never entered stays open until it is" {
     last = discharge_into(500_000, 0, [to("Acme", [gauged("T2", 0, 500_000)])])
     expect desk.put("{path}/calls/3", last).status() == 204
     expect close_without_doubt(desk, path) == [0]
+  })
+}
+
+test "exactly 1% left aboard raises no doubt, and nor does what was there before loading" {
+  at_first = each(0, 9_000)
+  with_server(() => {
+    (desk, _) = set_up()
+    path = enter(desk, SentTerms {}, [
+      loading(ship: at_first + 1_000_000, at_first: at_first),
+      discharge(ship: at_first + 1_000_000, left: at_first + 10_000, shore: 990_000),
+    ])
+    expect close_without_doubt(desk, path) == [5_000]
+  })
+}
+
+fn enter_failed_pump(desk: TestClient) -> Text {
+  enter(desk, SentTerms {}, [loading(), discharge(left: 10_001, shore: 989_999)])
+}
+
+test "claims staff may accept a doubt by name, with a reason" {
+  with_server(() => {
+    (desk, surveyor) = set_up()
+    path = enter_failed_pump(desk)
+    _ = expect_doubt(desk, path, "cargo_left_aboard")
+    _ = expect_doubt(desk, path, "cargo_left_aboard", accepting([], "Pump failed"))
+    _ = expect_doubt(desk, path, "cargo_left_aboard", `{"reason":"Pump failed"}`)
+
+    body = accepting(["cargo_left_aboard"], "Pump failed")
+    expect surveyor.post("{path}/close", body).status() == 403
+    expect desk.post("{path}/close", body).status() == 204
+    expect payable(desk.get("{path}/report")) == [5_001]
+  })
+}
+
+test "an unknown code or a bad reason is refused, whether or not there's a doubt" {
+  left = each(0, 10_001)
+  with_server(() => {
+    (desk, _) = set_up()
+    path = enter(desk, SentTerms {}, [loading(), discharge(left: left)])
+    for reason in ["", " ", "é".repeat(2_001), "a\0b"] {
+      mark = json.object().text("reason", reason).finish()
+      expect desk.put("{path}/unreliable", mark).status() == 400
+      expect desk.post("{path}/close", accepting(["cargo_left_aboard"], reason)).status() == 400
+    }
+
+    for body in [
+      accepting(["pump"], "Pump failed"),
+      accepting(["cargo_left_aboard", "unreliable"], "Pump failed"),
+      `{"accept":["cargo_left_aboard"]}`,
+      `{"accept":["cargo_left_aboard"],"reason":null}`,
+      `{}`,
+    ] {
+      expect desk.post("{path}/close", body).status() == 400
+    }
+
+    longest = accepting(["cargo_left_aboard"], "é".repeat(2_000))
+    expect desk.post("{path}/close", longest).status() == 204
   })
 }
 

@@ -1,14 +1,16 @@
 // Tells a caller why the rules refused their surveys.
 import error
 import ./rules/completion { Gap }
+import ./rules/doubts { Doubt }
 import ./rules/survey { Flaw }
 
-// Runs `work`, and turns a Flaw or a Gap into a 422.
-pub fn explain<T>(work: fn() -> T fails Flaw | Gap | error.Error) -> T {
+// Runs `work`, and turns a Flaw, a Gap or a Doubt into a 422.
+pub fn explain<T>(work: fn() -> T fails Flaw | Gap | Doubt | error.Error) -> T {
   work() catch e {
     fail match e {
       Flaw(flaw) => of_flaw(flaw)
       Gap(gap) => of_gap(gap)
+      Doubt(doubt) => of_doubt(doubt)
       error.Error(other) => other
     }
   }
@@ -49,5 +51,15 @@ fn of_gap(gap: Gap) -> error.Error {
       code: "unknown_receiver",
     )
     :no_delivery(parcel) => error.new(422, "parcel {parcel} has no delivery", code: "no_delivery")
+  }
+}
+
+fn of_doubt(doubt: Doubt) -> error.Error {
+  match doubt {
+    :cargo_left_aboard(left, loaded) => error.new(
+      422,
+      "{left} liters were left aboard, which is more than 1% of the {loaded} that were loaded",
+      code: "cargo_left_aboard",
+    )
   }
 }

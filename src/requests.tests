@@ -51,10 +51,10 @@ pub fn add_voyage(desk: TestClient, terms: SentTerms = SentTerms {}) -> Int {
 }
 
 // `ship` is what's aboard after the loading, or before the discharge.
-pub fn loading(ship: Liters = 1_000_000, shore: Liters = 1_000_000) -> Text {
+pub fn loading(ship: Liters = 1_000_000, shore: Liters = 1_000_000, at_first: Liters = 0) -> Text {
   json.encode(Survey.loading(Loading {
     port: "Sullom Voe",
-    ship: one_tank(0, ship),
+    ship: one_tank(at_first, ship),
     shore: one_tank(shore, 0),
   }))
 }
@@ -76,6 +76,11 @@ pub fn discharge_into(ship: Liters, left: Liters, deliveries: Deliveries) -> Tex
     ship: one_tank(ship, left),
     deliveries,
   }))
+}
+
+// The body of a closing that accepts these doubts.
+pub fn accepting(codes: [Str], reason: Str) -> Text {
+  json.object().put("accept", codes).text("reason", reason).finish()
 }
 
 // Adds a voyage with these surveys, and leaves it open. Returns its path.

@@ -14,6 +14,7 @@ import ./correction_tables
 import ./rules/contract { Parcel, Parcels }
 import ./rules/correction { Table }
 import ./rules/names { Name }
+import ./rules/reasons { Reason }
 
 pub fn add_routes(edit router: http.Router<Text>) {
   router.change("POST /voyages", add_voyage)
@@ -140,10 +141,6 @@ fn show_voyage(_: SignedIn<Text>, edit tx: Tx, id: Int) -> VoyageDetails {
   voyage = get(edit tx, id)
   VoyageDetails { voyage: format.Flat(voyage), parcels: voyage.parcels(edit tx) }
 }
-
-type Reason = Text
-  where not it.is_blank() and it.char_count() <= 2_000,
-    "must have 1 to 2,000 characters, and not be blank"
 
 data Mark is Json { reason: Reason }
 

@@ -67,7 +67,7 @@ def enter_voyage():
 
 def check_report():
     started = time.monotonic()
-    send("POST", "/voyages/1/close", expected=204)
+    send("POST", "/voyages/1/close", {"accept": ["cargo_left_aboard"], "reason": "x" * 2000}, 204)
     report = send("GET", "/voyages/1/report")
     print(f"closed and reported in {time.monotonic() - started:.1f} s")
 

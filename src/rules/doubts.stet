@@ -1,0 +1,63 @@
+// Looks in a complete voyage for signs of a slip in the entries. Each could also be true, so claims
+// staff decide. The quantities are net standard liters, before any bias.
+import json { Json }
+import ./completion { CompleteVoyage }
+import ./reasons { Reason }
+
+pub type Code = cargo_left_aboard
+pub Code is Json
+
+pub type Doubt = cargo_left_aboard(left: Int, loaded: Int)
+
+pub fn Doubt.code(self) -> Code {
+  match self {
+    :cargo_left_aboard(_, _) => :cargo_left_aboard
+  }
+}
+
+pub fn find(voyage: CompleteVoyage) -> List<Doubt> {
+  claim every code: Code {
+    result.any(doubt => doubt.code() == code) == arises(code, voyage)
+  }
+
+  var found = List<Doubt>()
+  loaded = voyage.shore_loaded()
+
+  left = voyage.calls[voyage.calls.size - 1].ship_after_liters - voyage.calls[0].ship_before_liters
+  if is_over_one_percent(left, loaded) { found.push(:cargo_left_aboard(left, loaded)) }
+
+  found
+}
+
+fn is_over_one_percent(liters: Int, loaded: Int) -> Bool { liters * 100 > loaded }
+
+// What claims staff may send as they close a voyage.
+pub data Acceptance { accept: List<Code> = [], reason: Reason }
+pub Acceptance is Json
+
+// Fails with the first Doubt that isn't accepted.
+pub fn check_accepted(voyage: CompleteVoyage, acceptance: Acceptance?) {
+  claim succeeds == every code: Code {
+    if arises(code, voyage) { is_accepted(code, acceptance) }
+  }
+
+  accepted = acceptance?.accept else []
+  if find(voyage).first_where(doubt => not accepted.has(doubt.code())) is some(doubt) { fail doubt }
+}
+
+// ## Terms for the claims
+
+spec fn arises(code: Code, voyage: CompleteVoyage) -> Bool {
+  loaded = voyage.calls.sum(call => call.loaded_liters)
+  match code {
+    :cargo_left_aboard => {
+      at_first = voyage.calls.first()?.ship_before_liters else 0
+      at_last = voyage.calls.last()?.ship_after_liters else 0
+      100 * (at_last - at_first) > loaded
+    }
+  }
+}
+
+spec fn is_accepted(code: Code, acceptance: Acceptance?) -> Bool {
+  acceptance is some(given) and given.accept.has(code)
+}
