@@ -23,6 +23,8 @@
 10. Only an account's latest token works. For account 1, that's `ADMIN_TOKEN`.
 11. A voyage can't be closed with a doubt unless claims staff accept that doubt by name, with a
     reason.
+12. A report shows every doubt that its voyage has, and no other.
+13. Accepting a doubt never changes a figure.
 
 ## Other rules
 - Figures are in liters, and never in money.

@@ -29,11 +29,11 @@ fn close(staff: ClaimsStaff, edit tx: Tx, id: Int, body: http.Body, sent: http.L
   acceptance: Acceptance? = if body.bytes.is_empty() { none } else { sent.read() }
   voyage = voyages.get_open(edit tx, id)
   complete = refusals.explain(() => load_complete(edit tx, voyage))
-  refusals.explain(() => doubts.check_accepted(complete, acceptance))
+  reason = refusals.explain(() => doubts.check_accepted(complete, acceptance))
   tx.must_change("""
     update {access.voyages_to_edit(staff)}
     set is_closed = true, ship_loaded_liters = {complete.ship_loaded()},
-      shore_loaded_liters = {complete.shore_loaded()}
+      shore_loaded_liters = {complete.shore_loaded()}, accepted_because = {reason}
     where id = {id}
     """)
 }
@@ -41,7 +41,8 @@ fn close(staff: ClaimsStaff, edit tx: Tx, id: Int, body: http.Body, sent: http.L
 fn reopen(staff: ClaimsStaff, edit tx: Tx, id: Int) {
   tx.must_change("""
     update {access.voyages_to_edit(staff)}
-    set is_closed = false, ship_loaded_liters = null, shore_loaded_liters = null
+    set is_closed = false, ship_loaded_liters = null, shore_loaded_liters = null,
+      accepted_because = null
     where id = {id}
     """)
 }

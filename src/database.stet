@@ -197,5 +197,16 @@ pub Migrations is db.Schema {
             on update restrict on delete restrict
         """,
     ),
+
+    // A voyage closes only if all of her doubts are accepted, and she can't gain one while she's
+    // closed. So the reason is all that has to be kept.
+    db.step(
+      "accept_doubts",
+      """
+        alter table voyage
+          add accepted_because text,
+          add constraint accepted_while_closed check (is_closed or accepted_because is null)
+        """,
+    ),
   ]
 }

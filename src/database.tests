@@ -107,6 +107,13 @@ test "a closed voyage can be marked, but not removed" {
     == broken("voyage_removed_while_open")
 }
 
+test "the database refuses a reopening that keeps the acceptance" {
+  add_open_voyages()
+  expect refusal_of([close(), "update voyage set accepted_because = 'Pump failed' where id = 1"])
+    is none
+  expect refusal_of([reopen()]) == "a value is invalid (violates accepted_while_closed)"
+}
+
 test "the database refuses a change to a table's factors" {
   add_open_voyages()
   expect refusal_of(["update correction_table set entries = entries - 0"])

@@ -298,8 +298,12 @@ test "a closed voyage can't change until it's reopened" {
 // Starts with voyage 1 complete and open. It makes no requests, so that a simulation has time for
 // many orders. Table 2 halves each volume.
 fn with_complete_voyage(scene: fn()) {
+  test_db.run(main, database.Migrations.steps, inserts: complete_voyage(discharge()), scene)
+}
+
+fn complete_voyage(last_call: Str) -> List<Sql> {
   (brent, halving) = (json.encode(samples.crude), `[{"celsius":15,"factor":0.5}]`)
-  inserts: List<Sql> = [
+  [
     "insert into vessel (name) values ('Tern')",
     """
       insert into correction_table (name, entries)
@@ -309,10 +313,9 @@ fn with_complete_voyage(scene: fn()) {
     "insert into parcel values (1, 0, 'Acme', 1000000, 0.5)",
     """
       insert into port_call
-      values (1, 1, {loading()}::text::jsonb, 1, now()), (1, 2, {discharge()}::text::jsonb, 1, now())
+      values (1, 1, {loading()}::text::jsonb, 1, now()), (1, 2, {last_call}::text::jsonb, 1, now())
       """,
   ]
-  test_db.run(main, database.Migrations.steps, inserts: inserts, scene)
 }
 
 test "a survey that races with the closing is either counted or refused" {
@@ -706,7 +709,9 @@ fn expect_doubt(desk: TestClient, path: Str, code: Str, body: Str = "") -> Text 
 // Closes a voyage that has no doubt. Returns what's payable to each receiver.
 fn close_without_doubt(desk: TestClient, path: Str) -> List<Int> {
   expect desk.post("{path}/close", "").status() == 204
-  payable(desk.get("{path}/report"))
+  report = desk.get("{path}/report")
+  expect report.json_at("warnings") == "[]"
+  payable(report)
 }
 
 fn payable(report: Reply) -> List<Int> {
@@ -759,7 +764,39 @@ test "claims staff may accept a doubt by name, with a reason" {
     body = accepting(["cargo_left_aboard"], "Pump failed")
     expect surveyor.post("{path}/close", body).status() == 403
     expect desk.post("{path}/close", body).status() == 204
-    expect payable(desk.get("{path}/report")) == [5_001]
+    report = desk.get("{path}/report")
+    expect payable(report) == [5_001]
+    expect report.json_at("warnings") == `[{"code":"cargo_left_aboard","reason":"Pump failed"}]`
+    expect not surveyor.get(path).contains("Pump failed")
+  })
+}
+
+test "reopening a voyage ends the acceptance" {
+  with_server(() => {
+    (desk, _) = set_up()
+    path = enter_failed_pump(desk)
+    for reason in ["Pump failed", "Line blocked"] {
+      expect desk.post("{path}/close", accepting(["cargo_left_aboard"], reason)).status() == 204
+      expect desk.post("{path}/close", accepting(["cargo_left_aboard"], "Again")).status() == 409
+      expect desk.get("{path}/report").text_at("warnings.0.reason") == reason
+
+      expect desk.post("{path}/reopen", "").status() == 204
+      _ = expect_doubt(desk, path, "cargo_left_aboard")
+    }
+  })
+}
+
+test "a voyage that was closed before doubts were looked for stays closed, and shows hers" {
+  half = discharge_into(1_000_000, 500_000, [to("Acme", [gauged("T1", 0, 500_000)])])
+  closing: Sql = """
+    update voyage set is_closed = true, ship_loaded_liters = 1000000, shore_loaded_liters = 1000000
+    """
+  inserts = complete_voyage(last_call: half) + [closing]
+  test_db.run(main, database.Migrations.steps[..22], inserts: inserts, () => {
+    report = admin().get("/voyages/1/report")
+    expect payable(report) == [495_000]
+    expect report.json_at("warnings") == `[{"code":"cargo_left_aboard","reason":null}]`
+    expect evidence_ids(admin().get("/vessels/1/bias"), "evidence") == [1]
   })
 }
 

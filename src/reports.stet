@@ -1,6 +1,8 @@
 // A voyage's report, and a vessel's bias. Neither is stored, so marking a voyage unreliable takes
 // effect everywhere at once.
 import error
+import format
+import json { Json }
 import time { Date }
 import server/db { Tx }
 import server/http
@@ -10,6 +12,7 @@ import ./api { Named }
 import ./closing
 import ./refusals
 import ./rules/bias { Bias, PastVoyage }
+import ./rules/doubts { Warning }
 import ./rules/report { Report }
 import ./voyages
 
@@ -21,14 +24,21 @@ pub fn add_routes(edit router: http.Router<Text>) {
   router.query("GET /vessels/:id/bias", show_bias)
 }
 
-fn show_report(_: ClaimsStaff, edit tx: Tx, id: Int) -> Report {
+// The Report is made without the acceptance, so that accepting a doubt can't change a figure.
+data WarnedReport is Json { warnings: List<Warning>, report: format.Flat<Report> }
+
+fn show_report(_: ClaimsStaff, edit tx: Tx, id: Int) -> WarnedReport {
   voyage = voyages.get(edit tx, id)
   if not voyage.is_closed {
     fail error.conflict("the voyage isn't closed", code: "voyage_open")
   }
 
   ship_bias = bias_of(edit tx, voyage.vessel_id, before: voyage.started_on)
-  Report(refusals.explain(() => closing.load_complete(edit tx, voyage)), ship_bias)
+  complete = refusals.explain(() => closing.load_complete(edit tx, voyage))
+  WarnedReport {
+    warnings: doubts.warnings(complete, voyage.accepted_because(edit tx)),
+    report: format.Flat(Report(complete, ship_bias)),
+  }
 }
 
 fn show_bias(_: ClaimsStaff, edit tx: Tx, id: Int) -> Bias {

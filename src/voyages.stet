@@ -53,6 +53,13 @@ pub fn Voyage.parcels(self, edit tx: Tx) -> Parcels {
   ) else panic("a voyage's parcels were checked when they were saved")
 }
 
+// It isn't a field of Voyage, since surveyors see those and this belongs to the report.
+pub fn Voyage.accepted_because(self, edit tx: Tx) -> Text? {
+  tx.one<Text>(
+    "select accepted_because from {access.voyages()} where id = {@id} and accepted_because is not null"
+  )
+}
+
 pub fn Voyage.factors(self, edit tx: Tx) -> Table {
   stored = correction_tables.find(edit tx, @table_id) else panic("a foreign key keeps the table")
   stored.entries.value

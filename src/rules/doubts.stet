@@ -16,6 +16,7 @@ pub fn Doubt.code(self) -> Code {
 }
 
 pub fn find(voyage: CompleteVoyage) -> List<Doubt> {
+  claim result.map(doubt => doubt.code()) == codes_of(voyage)
   claim every code: Code {
     result.any(doubt => doubt.code() == code) == arises(code, voyage)
   }
@@ -35,17 +36,36 @@ fn is_over_one_percent(liters: Int, loaded: Int) -> Bool { liters * 100 > loaded
 pub data Acceptance { accept: List<Code> = [], reason: Reason }
 pub Acceptance is Json
 
-// Fails with the first Doubt that isn't accepted.
-pub fn check_accepted(voyage: CompleteVoyage, acceptance: Acceptance?) {
+// Fails with the first Doubt that isn't accepted. Returns the reason to keep, if there's any doubt.
+pub fn check_accepted(voyage: CompleteVoyage, acceptance: Acceptance?) -> Reason? {
   claim succeeds == every code: Code {
     if arises(code, voyage) { is_accepted(code, acceptance) }
   }
 
+  claim if succeeds {
+    result == if codes_of(voyage).is_empty() { none } else { acceptance?.reason }
+  }
+
+  found = find(voyage)
   accepted = acceptance?.accept else []
-  if find(voyage).first_where(doubt => not accepted.has(doubt.code())) is some(doubt) { fail doubt }
+  if found.first_where(doubt => not accepted.has(doubt.code())) is some(doubt) { fail doubt }
+  if found.is_empty() { none } else { acceptance?.reason }
+}
+
+pub data Warning { code: Text, reason: Text? }
+pub Warning is Json { writes_null = true }
+
+// `accepted_because` is the reason that was given at closing.
+pub fn warnings(voyage: CompleteVoyage, accepted_because: Text?) -> List<Warning> {
+  claim result
+    == codes_of(voyage).map(code => Warning { code: code.name, reason: accepted_because })
+
+  find(voyage).map(doubt => Warning { code: doubt.code().name, reason: accepted_because })
 }
 
 // ## Terms for the claims
+
+spec fn codes_of(voyage: CompleteVoyage) -> [Code] { Code.all.filter(code => arises(code, voyage)) }
 
 spec fn arises(code: Code, voyage: CompleteVoyage) -> Bool {
   loaded = voyage.calls.sum(call => call.loaded_liters)
