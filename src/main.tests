@@ -14,9 +14,10 @@ import ./requests {
   discharge, loading, discharge_into, enter, sail, set_up, to, with_token,
 }
 import ./rules/balance { Difference }
-import ./rules/contract { Parcel }
+import ./rules/contract { BillLiters, Parcel }
 import ./rules/gauging { Liters }
 import ./rules/samples { gauged, parcel }
+import ./rules/survey { Tanks }
 
 with scenarios
 
@@ -823,6 +824,59 @@ test "an unknown code or a bad reason is refused, whether or not there's a doubt
 
     longest = accepting(["cargo_left_aboard"], "é".repeat(2_000))
     expect desk.post("{path}/close", longest).status() == 204
+  })
+}
+
+test "a survey that's entered under two numbers keeps the voyage open until it's corrected" {
+  with_server(() => {
+    (desk, _) = set_up()
+    first = discharge_into(1_000_000, 980_000, [to("Acme", [gauged("T1", 0, 20_000)])])
+    last = discharge_into(980_000, 0, [to("Acme", [gauged("T2", 0, 960_000)])])
+    path = enter(desk, SentTerms {}, [loading(), first, first, last])
+    expect expect_doubt(desk, path, "repeated_readings")
+      == "shore tank T1 is listed more than once with the same readings, at calls 2 and 3"
+
+    expect desk.put("{path}/calls/3", last).status() == 204
+    expect desk.delete("{path}/calls/4").status() == 204
+    expect close_without_doubt(desk, path) == [15_000]
+  })
+}
+
+// 2,000,000 liters are loaded, and one call empties the ship. Borealis's bill is 1,000,000.
+fn enter_shared_cargo(
+  desk: TestClient,
+  acme: Tanks,
+  borealis: Tanks,
+  acme_bill: BillLiters = 1_000_000,
+) -> Text {
+  terms = SentTerms { parcels: [parcel("Acme", acme_bill), parcel("Borealis", 1_000_000)] }
+  enter(desk, terms, [
+    loading(ship: 2_000_000, shore: 2_000_000),
+    discharge_into(2_000_000, 0, [to("Acme", acme), to("Borealis", borealis)]),
+  ])
+}
+
+test "a shore tank that's entered under two receivers keeps the voyage open" {
+  with_server(() => {
+    (desk, _) = set_up()
+    twice = gauged("T2", 0, 20_000)
+    path =
+      enter_shared_cargo(desk, [gauged("T1", 0, 980_000), twice], [gauged("T3", 0, 980_000), twice])
+    expect expect_doubt(desk, path, "repeated_readings")
+      == "shore tank T2 is listed more than once with the same readings, at call 2"
+  })
+}
+
+test "two receivers may fill one tank in turn, or both list one that didn't change" {
+  (most, acme, borealis) = each(
+    (980_000, gauged("T2", 0, 20_000), gauged("T2", 20_000, 40_000)),
+    (1_000_000, gauged("T2", 500, 500), gauged("T2", 500, 500)),
+  )
+  with_server(() => {
+    (desk, _) = set_up()
+    path =
+      enter_shared_cargo(desk, [gauged("T1", 0, most), acme], [gauged("T3", 0, most), borealis])
+    expect close_without_doubt(desk, path) == [0, 0]
   })
 }
 
