@@ -903,31 +903,39 @@ fn Truth.payable(self) -> List<Int> {
   })
 }
 
-fn Truth.surveys(self) -> List<Text> {
+// The tank of the stop at `listed_twice` is entered under each receiver.
+fn Truth.surveys(self, listed_twice: Int? = none) -> List<Text> {
   var aboard = @loaded()
   var surveys: List<Text> = [loading(ship: aboard, shore: aboard)]
   for index, stop in @stops {
     left = aboard - stop.taken - stop.lost
-    delivery = to(stop.receiver.name, [gauged("T{index}", 0, stop.taken)])
-    surveys.push(discharge_into(aboard, left, [delivery]))
+    deliveries = @parcels()
+      .filter(item => item.receiver == stop.receiver.name or index == listed_twice)
+      .map(item => to(item.receiver, [gauged("T{index}", 0, stop.taken)]))
+    surveys.push(discharge_into(aboard, left, deliveries))
     aboard = left
   }
 
   surveys
 }
 
-type Slip = last_call_left_out
+type Slip = last_call_left_out | call_twice(u8) | tank_twice(u8)
 
 fn Truth.entered_with(self, slip: Slip) -> (List<Parcel>, List<Text>) {
   var parcels = @parcels(), surveys = @surveys()
   match slip {
     :last_call_left_out => _ = surveys.pop()
+    :call_twice(pick) => {
+      at = Int(pick) % surveys.size
+      surveys.insert(at, surveys[at])
+    }
+    :tank_twice(pick) => surveys = @surveys(listed_twice: Int(pick) % @stops.size)
   }
 
   (parcels, surveys)
 }
 
-test "a slip stops the closing, or moves no payment by more than 1% of the cargo" (
+test "a slip stops the closing, or moves no receiver's figure by more than 1% of the cargo" (
   truth: Truth,
   slip: Slip,
 ) {
@@ -941,8 +949,11 @@ test "a slip stops the closing, or moves no payment by more than 1% of the cargo
     closing = desk.post("{wrong}/close", "")
     if closing.status() == 422 { return }
 
-    for i, liters in payable(desk.get("{wrong}/report")) {
-      expect (liters - truth.payable()[i]).abs() <= truth.loaded().ceil_div(100)
+    (reported, real) = (desk.get("{wrong}/report"), desk.get("{right}/report"))
+    for i in 0..parcels.size {
+      for at in ["receivers.{i}.payable_liters", "receivers.{i}.figures.shortage_liters"] {
+        expect (reported.int_at(at) - real.int_at(at)).abs() <= truth.loaded().ceil_div(100)
+      }
     }
   })
 }
