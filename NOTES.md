@@ -1,9 +1,6 @@
 # Notes
 
 ## Open questions about the spec
-- **Should readings that are entered twice be refused?** They aren't. One survey under two numbers,
-  or one shore tank's readings under two receivers, is counted twice, and can wipe out a real claim.
-  Exact repeats could be refused, though two terminals may give their tanks the same name.
 - **Should the bills of lading have to match what was loaded?** They don't, so one wrong bill moves
   everyone's share. With 2,000,000 liters loaded and 1,000,000 delivered to each of two receivers,
   bills of 2,000,000 and 1,000,000 make 323,333 payable. The alternative is a tolerance at closing.

@@ -12,7 +12,13 @@ import ./rules/doubts { Acceptance }
 import ./voyages { Voyage }
 
 pub fn add_routes(edit router: http.Router<Text>) {
-  router.with(api.whole_voyage_limits(), group => group.change("POST /voyages/:id/close", close))
+  router.with_errors(refusals.respond, explained => {
+    explained.with(
+      api.whole_voyage_limits(),
+      group => group.change("POST /voyages/:id/close", close),
+    )
+  })
+
   router.change("POST /voyages/:id/reopen", reopen)
 }
 

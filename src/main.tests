@@ -16,6 +16,7 @@ import ./requests {
 import ./rules/balance { Difference }
 import ./rules/contract { BillLiters, Parcel }
 import ./rules/gauging { Liters }
+import ./rules/names { Name }
 import ./rules/samples { gauged, parcel }
 import ./rules/survey { Tanks }
 
@@ -839,6 +840,17 @@ test "a survey that's entered under two numbers keeps the voyage open until it's
     expect desk.put("{path}/calls/3", last).status() == 204
     expect desk.delete("{path}/calls/4").status() == 204
     expect close_without_doubt(desk, path) == [15_000]
+  })
+}
+
+test "the refusal names a repeated tank as it was written, and each of its calls" {
+  with_server(() => {
+    (desk, _) = set_up()
+    name: Name = `"Sør" {calls} {tank}`
+    repeated = discharge_into(9, 0, [to("Acme", [gauged(name, 0, 9)])])
+    path = enter(desk, SentTerms {}, [loading(), repeated, discharge(), repeated, repeated])
+    expect expect_doubt(desk, path, "repeated_readings")
+      == "shore tank {name} is listed more than once with the same readings, at calls 2, 4 and 5"
   })
 }
 

@@ -1,5 +1,7 @@
 // Tells a caller why the rules refused their surveys.
 import error
+import json
+import server/http
 import ./rules/completion { Gap }
 import ./rules/doubts { Doubt }
 import ./rules/survey { Flaw }
@@ -56,10 +58,35 @@ fn of_gap(gap: Gap) -> error.Error {
 
 fn of_doubt(doubt: Doubt) -> error.Error {
   match doubt {
+    :repeated_readings(tank, calls) => error.with_sentence(
+      error.new(422, "a shore tank's readings are repeated", code: "repeated_readings"),
+      `shore tank {tank} is listed more than once with the same readings, at {calls}`,
+      [("calls", list_calls(calls)), ("tank", tank)],
+    )
     :cargo_left_aboard(left, loaded) => error.new(
       422,
       "{left} liters were left aboard, which is more than 1% of the {loaded} that were loaded",
       code: "cargo_left_aboard",
     )
   }
+}
+
+fn list_calls(calls: [Int]) -> Text {
+  numbers = calls.map(call => "{call}")
+  last = numbers.size - 1
+  if last == 0 { return "call {numbers[0]}" }
+  "calls {numbers[..last].join(", ")} and {numbers[last]}"
+}
+
+// An error's own message is logged, so it can't hold a name that a caller wrote. One that needs a
+// name has a sentence too, which this sends in its place.
+pub fn respond(request: http.Request, failure: error.Error) -> http.Response {
+  (sentence, values) = failure.sentence() else return http.json_errors(request, failure)
+
+  // A name may look like a placeholder, so it has to be the last of the values.
+  var message = copy sentence
+  for (name, value) in values { message = message.replace("\{{name}}", value) }
+
+  body = json.object().text("error", message).text("code", failure.client_code()).finish()
+  http.json(failure.status, body)
 }

@@ -11,6 +11,8 @@ TOKEN = "the-admin-token-of-this-script"
 MAX_BODY, MAX_CALLS, MAX_PARCELS, MAX_LITERS = 256 << 10, 50, 100, 10**9
 SHIP_TANKS, TANKS_PER_RECEIVER = 1300, 12  # as many as fit in a body
 RECEIVERS = [f"{n:>100}" for n in range(MAX_PARCELS)]
+DOUBTS = ["repeated_readings", "cargo_left_aboard"]
+ACCEPT_ALL = {"accept": DOUBTS, "reason": "x" * 2000}
 
 
 def send(method, path, body=None, expected=200):
@@ -67,7 +69,7 @@ def enter_voyage():
 
 def check_report():
     started = time.monotonic()
-    send("POST", "/voyages/1/close", {"accept": ["cargo_left_aboard"], "reason": "x" * 2000}, 204)
+    send("POST", "/voyages/1/close", ACCEPT_ALL, 204)
     report = send("GET", "/voyages/1/report")
     print(f"closed and reported in {time.monotonic() - started:.1f} s")
 
@@ -96,7 +98,7 @@ def check_most_loadings():
     send("PUT", f"/voyages/2/calls/{MAX_CALLS}", survey, 204)
 
     started = time.monotonic()
-    send("POST", "/voyages/2/close", expected=204)
+    send("POST", "/voyages/2/close", ACCEPT_ALL, 204)
     print(f"closed the most loadings in {time.monotonic() - started:.1f} s")
 
     latest = send("GET", "/vessels/1/bias")["evidence"][0]

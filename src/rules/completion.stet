@@ -3,7 +3,7 @@
 import ./contract { Parcel, Parcels }
 import ./correction { Table }
 import ./names { Name }
-import ./survey { Call, Survey }
+import ./survey { Call, Survey, Tank }
 
 pub data NumberedSurvey { number: Int, survey: Survey }
 
@@ -16,8 +16,15 @@ pub type Gap =
   | unknown_receiver(call: Int)
   | no_delivery(parcel: Int)
 
+// A shore tank whose net liters changed at a call.
+pub data Transfer { call: Int, tank: Tank }
+
 // Only `check_voyage` makes one, so there can be no report on a voyage with a gap.
-pub check CompleteVoyage { pub calls: List<Call>, pub parcels: Parcels }
+pub check CompleteVoyage {
+  pub calls: List<Call>,
+  pub parcels: Parcels,
+  pub transfers: List<Transfer>,
+}
 
 // `surveys` are in order of number. It fails with a Gap, or with a survey's Flaw.
 pub fn check_voyage(surveys: [NumberedSurvey], factors: Table, parcels: Parcels) -> CompleteVoyage {
@@ -51,6 +58,8 @@ pub fn check_voyage(surveys: [NumberedSurvey], factors: Table, parcels: Parcels)
     }
   }
 
+  claim if succeeds { result.transfers == transfers_in(surveys, factors) }
+
   if surveys.is_empty() { fail Gap.missing_call(1) }
 
   ship_tanks = tank_names(surveys[0].survey)
@@ -73,7 +82,18 @@ pub fn check_voyage(surveys: [NumberedSurvey], factors: Table, parcels: Parcels)
     if not delivered.has(parcel.receiver) { fail Gap.no_delivery(index + 1) }
   }
 
-  CompleteVoyage { calls, parcels }
+  CompleteVoyage { calls, parcels, transfers: transfers_in(surveys, factors) }
+}
+
+fn transfers_in(surveys: [NumberedSurvey], factors: Table) -> List<Transfer> {
+  claim if succeeds {
+    result.map(item => item.tank)
+      == surveys.flat_map(entered => entered.survey.changed_ashore(factors))
+  }
+
+  surveys.flat_map(entered => {
+    entered.survey.changed_ashore(factors).map(tank => Transfer { call: entered.number, tank })
+  })
 }
 
 spec fn loads_first(calls: [Call]) -> Bool {

@@ -1,16 +1,21 @@
 // Looks in a complete voyage for signs of a slip in the entries. Each could also be true, so claims
 // staff decide. The quantities are net standard liters, before any bias.
 import json { Json }
-import ./completion { CompleteVoyage }
+import ./completion { CompleteVoyage, Transfer }
 import ./reasons { Reason }
+import ./survey { Tank }
 
-pub type Code = cargo_left_aboard
+// In the order that they're looked for.
+pub type Code = repeated_readings | cargo_left_aboard
 pub Code is Json
 
-pub type Doubt = cargo_left_aboard(left: Int, loaded: Int)
+pub type Doubt =
+  | repeated_readings(tank: Text, calls: List<Int>)
+  | cargo_left_aboard(left: Int, loaded: Int)
 
 pub fn Doubt.code(self) -> Code {
   match self {
+    :repeated_readings(_, _) => :repeated_readings
     :cargo_left_aboard(_, _) => :cargo_left_aboard
   }
 }
@@ -24,10 +29,32 @@ pub fn find(voyage: CompleteVoyage) -> List<Doubt> {
   var found = List<Doubt>()
   loaded = voyage.shore_loaded()
 
+  if first_repeat(voyage.transfers) is some(tank) {
+    var calls = voyage.transfers.filter(item => item.tank == tank).map(item => item.call)
+    calls.dedup()
+    found.push(:repeated_readings(tank.name, calls))
+  }
+
   left = voyage.calls[voyage.calls.size - 1].ship_after_liters - voyage.calls[0].ship_before_liters
   if is_over_one_percent(left, loaded) { found.push(:cargo_left_aboard(left, loaded)) }
 
   found
+}
+
+fn first_repeat(transfers: [Transfer]) -> Tank? {
+  claim (result is not none) == has_repeat(transfers)
+  claim if result is some(tank) { is_repeated(tank, transfers) }
+
+  var seen = Set<Tank>()
+  for at, item in transfers {
+    invariant every tank: Tank {
+      seen.has(tank) == any earlier in 0..at { transfers[earlier].tank == tank }
+    }
+
+    if not seen.add(item.tank) { return item.tank }
+  }
+
+  none
 }
 
 fn is_over_one_percent(liters: Int, loaded: Int) -> Bool { liters * 100 > loaded }
@@ -70,11 +97,24 @@ spec fn codes_of(voyage: CompleteVoyage) -> [Code] { Code.all.filter(code => ari
 spec fn arises(code: Code, voyage: CompleteVoyage) -> Bool {
   loaded = voyage.calls.sum(call => call.loaded_liters)
   match code {
+    :repeated_readings => has_repeat(voyage.transfers)
     :cargo_left_aboard => {
       at_first = voyage.calls.first()?.ship_before_liters else 0
       at_last = voyage.calls.last()?.ship_after_liters else 0
       100 * (at_last - at_first) > loaded
     }
+  }
+}
+
+spec fn is_repeated(tank: Tank, transfers: [Transfer]) -> Bool {
+  any later in 0..transfers.size {
+    transfers[later].tank == tank and any earlier in 0..later { transfers[earlier].tank == tank }
+  }
+}
+
+spec fn has_repeat(transfers: [Transfer]) -> Bool {
+  any later in 0..transfers.size {
+    any earlier in 0..later { transfers[earlier].tank == transfers[later].tank }
   }
 }
 

@@ -109,6 +109,21 @@ fn Delivery.measure(self, factors: Table) -> Outturn {
   Outturn { receiver: @receiver, liters: after - before }
 }
 
+// The shore tanks whose net liters changed, whichever receiver they're listed under.
+pub fn Survey.changed_ashore(self, factors: Table) -> List<Tank> {
+  claim if succeeds and self is :loading(loading) { result == changed(loading.shore, factors) }
+  claim if succeeds and self is :discharge(discharge) {
+    result == changed(discharge.deliveries.flat_map(delivery => delivery.shore), factors)
+  }
+
+  shore: List<Tank> = match self {
+    :loading(loading) => loading.shore
+    :discharge(discharge) => discharge.deliveries.flat_map(delivery => delivery.shore)
+  }
+
+  shore.filter(tank => net_liters(tank.before, factors) != net_liters(tank.after, factors))
+}
+
 // Returns what the tanks held before the transfer, and after it.
 fn totals(tanks: [Tank], factors: Table) -> (Int, Int) {
   claim if succeeds { are_covered(tanks, factors) }
@@ -150,6 +165,10 @@ spec fn net(reading: Reading, factors: Table) -> Int {
 
 spec fn gain(tanks: [Tank], factors: Table) -> Int {
   tanks.sum(tank => net(tank.after, factors)) - tanks.sum(tank => net(tank.before, factors))
+}
+
+spec fn changed(tanks: [Tank], factors: Table) -> [Tank] {
+  tanks.filter(tank => net(tank.before, factors) != net(tank.after, factors))
 }
 
 spec fn Call.has_aboard(self, ship: [Tank], factors: Table) -> Bool {
