@@ -892,6 +892,29 @@ test "two receivers may fill one tank in turn, or both list one that didn't chan
   })
 }
 
+test "a mistyped bill keeps the voyage open" {
+  with_server(() => {
+    (desk, _) = set_up()
+    (acme, borealis) = (gauged("T1", 0, 1_000_000), gauged("T2", 0, 1_000_000))
+    path = enter_shared_cargo(desk, [acme], [borealis], acme_bill: 2_000_000)
+    expect expect_doubt(desk, path, "bills_differ_from_loaded")
+      == "the bills total 3000000 liters, which is more than 1% from the 2000000 that were loaded"
+  })
+}
+
+test "the bills may be exactly 1% above or below what was loaded, and no more" {
+  (within, beyond) = each((990_000, 989_999), (1_010_000, 1_010_001))
+  with_server(() => {
+    (desk, _) = set_up()
+    path = enter(desk, SentTerms { parcels: [parcel("Acme", beyond)] }, [loading(), discharge()])
+    _ = expect_doubt(desk, path, "bills_differ_from_loaded")
+
+    expect desk.put(path, json.encode(SentTerms { parcels: [parcel("Acme", within)] })).status()
+      == 204
+    expect close_without_doubt(desk, path) == [0]
+  })
+}
+
 // What really happened at one discharge. `lost` left the ship, and didn't come ashore.
 type Receiver = acme | borealis
 type Portion = Int where 1 <= it <= 1_000_000
