@@ -954,7 +954,7 @@ fn Truth.surveys(self, listed_twice: Int? = none) -> List<Text> {
   surveys
 }
 
-type Slip = last_call_left_out | call_twice(u8) | tank_twice(u8)
+type Slip = last_call_left_out | call_twice(u8) | tank_twice(u8) | bill_mistyped(u8, BillLiters)
 
 fn Truth.entered_with(self, slip: Slip) -> (List<Parcel>, List<Text>) {
   var parcels = @parcels(), surveys = @surveys()
@@ -965,6 +965,7 @@ fn Truth.entered_with(self, slip: Slip) -> (List<Parcel>, List<Text>) {
       surveys.insert(at, surveys[at])
     }
     :tank_twice(pick) => surveys = @surveys(listed_twice: Int(pick) % @stops.size)
+    :bill_mistyped(pick, liters) => parcels[Int(pick) % parcels.size].bill_of_lading_liters = liters
   }
 
   (parcels, surveys)
