@@ -1,9 +1,8 @@
 # Notes
 
 ## Open questions about the spec
-- **Should the bills of lading have to match what was loaded?** They don't, so one wrong bill moves
-  everyone's share. With 2,000,000 liters loaded and 1,000,000 delivered to each of two receivers,
-  bills of 2,000,000 and 1,000,000 make 323,333 payable. The alternative is a tolerance at closing.
+- **Does a closing whose body accepts nothing need a reason?** It does, so `{}` gets 400. A client
+  that used to send that has to send no body.
 
 ## Rules that must always hold
 1. The differences at loading, at sea and at discharge add up exactly to the overall difference, in

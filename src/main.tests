@@ -359,11 +359,13 @@ fn Rival.send(self) -> Reply {
   }
 }
 
-// With a negative head start, the closing has it.
+// With a negative head start, the closing has it. Under the halving table, only half of the bill is
+// loaded, so the closing accepts that doubt.
 fn Rival.race(self, head_start: Duration = 0ms) -> List<Reply> {
+  body = accepting(["bills_differ_from_loaded"], "Billed warm")
   tasks.map_index(2, i => {
     _ = tasks.sleep(max(if i == 0 { head_start } else { head_start * -1 }, 0ms))
-    if i == 0 { admin().post("/voyages/1/close", "") } else { @send() }
+    if i == 0 { admin().post("/voyages/1/close", body) } else { @send() }
   })
 }
 
@@ -912,6 +914,31 @@ test "the bills may be exactly 1% above or below what was loaded, and no more" {
     expect desk.put(path, json.encode(SentTerms { parcels: [parcel("Acme", within)] })).status()
       == 204
     expect close_without_doubt(desk, path) == [0]
+  })
+}
+
+const doubt_codes: List<Str> = [
+  "repeated_readings", "cargo_left_aboard", "bills_differ_from_loaded",
+]
+
+test "each doubt has to be accepted, and naming one that doesn't arise has no effect" {
+  with_server(() => {
+    (desk, _) = set_up()
+    path = enter(desk, SentTerms { parcels: [parcel("Acme", 500_000)] }, [
+      loading(),
+      discharge(left: 500_000, shore: 500_000),
+    ])
+    _ = expect_doubt(desk, path, "cargo_left_aboard")
+    only_one = accepting(["cargo_left_aboard"], "Part cargo")
+    _ = expect_doubt(desk, path, "bills_differ_from_loaded", only_one)
+
+    expect desk.post("{path}/close", accepting(doubt_codes, "Part cargo")).status() == 204
+    expect desk.get("{path}/report").json_at("warnings")
+      == `[{"code":"cargo_left_aboard","reason":"Part cargo"},`
+        + `{"code":"bills_differ_from_loaded","reason":"Part cargo"}]`
+
+    expect desk.post("{path}/reopen", "").status() == 204
+    _ = expect_doubt(desk, path, "cargo_left_aboard")
   })
 }
 

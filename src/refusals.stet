@@ -68,6 +68,11 @@ fn of_doubt(doubt: Doubt) -> error.Error {
       "{left} liters were left aboard, which is more than 1% of the {loaded} that were loaded",
       code: "cargo_left_aboard",
     )
+    :bills_differ_from_loaded(billed, loaded) => error.new(
+      422,
+      "the bills total {billed} liters, which is more than 1% from the {loaded} that were loaded",
+      code: "bills_differ_from_loaded",
+    )
   }
 }
 

@@ -11,7 +11,7 @@ TOKEN = "the-admin-token-of-this-script"
 MAX_BODY, MAX_CALLS, MAX_PARCELS, MAX_LITERS = 256 << 10, 50, 100, 10**9
 SHIP_TANKS, TANKS_PER_RECEIVER = 1300, 12  # as many as fit in a body
 RECEIVERS = [f"{n:>100}" for n in range(MAX_PARCELS)]
-DOUBTS = ["repeated_readings", "cargo_left_aboard"]
+DOUBTS = ["repeated_readings", "cargo_left_aboard", "bills_differ_from_loaded"]
 ACCEPT_ALL = {"accept": DOUBTS, "reason": "x" * 2000}
 
 

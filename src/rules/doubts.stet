@@ -6,17 +6,19 @@ import ./reasons { Reason }
 import ./survey { Tank }
 
 // In the order that they're looked for.
-pub type Code = repeated_readings | cargo_left_aboard
+pub type Code = repeated_readings | cargo_left_aboard | bills_differ_from_loaded
 pub Code is Json
 
 pub type Doubt =
   | repeated_readings(tank: Text, calls: List<Int>)
   | cargo_left_aboard(left: Int, loaded: Int)
+  | bills_differ_from_loaded(billed: Int, loaded: Int)
 
 pub fn Doubt.code(self) -> Code {
   match self {
     :repeated_readings(_, _) => :repeated_readings
     :cargo_left_aboard(_, _) => :cargo_left_aboard
+    :bills_differ_from_loaded(_, _) => :bills_differ_from_loaded
   }
 }
 
@@ -37,6 +39,11 @@ pub fn find(voyage: CompleteVoyage) -> List<Doubt> {
 
   left = voyage.calls[voyage.calls.size - 1].ship_after_liters - voyage.calls[0].ship_before_liters
   if is_over_one_percent(left, loaded) { found.push(:cargo_left_aboard(left, loaded)) }
+
+  billed = voyage.parcels.sum(parcel => Int(parcel.bill_of_lading_liters))
+  if is_over_one_percent((billed - loaded).abs(), loaded) {
+    found.push(:bills_differ_from_loaded(billed, loaded))
+  }
 
   found
 }
@@ -102,6 +109,10 @@ spec fn arises(code: Code, voyage: CompleteVoyage) -> Bool {
       at_first = voyage.calls.first()?.ship_before_liters else 0
       at_last = voyage.calls.last()?.ship_after_liters else 0
       100 * (at_last - at_first) > loaded
+    }
+    :bills_differ_from_loaded => {
+      billed = voyage.parcels.sum(parcel => Int(parcel.bill_of_lading_liters))
+      not 99 * loaded <= 100 * billed <= 101 * loaded
     }
   }
 }
