@@ -775,6 +775,26 @@ test "claims staff may accept a doubt by name, with a reason" {
   })
 }
 
+test "a report ends its warnings with the unreliable mark, until that's removed" {
+  with_server(() => {
+    (desk, _) = set_up()
+    path = enter_failed_pump(desk)
+    expect desk.post("{path}/close", accepting(["cargo_left_aboard"], "Pump failed")).status()
+      == 204
+    unmarked = desk.get("{path}/report")
+
+    expect desk.put("{path}/unreliable", `{"reason":"Heavy swell"}`).status() == 204
+    marked = desk.get("{path}/report")
+    expect marked.json_at("warnings")
+      == `[{"code":"cargo_left_aboard","reason":"Pump failed"},`
+        + `{"code":"unreliable","reason":"Heavy swell"}]`
+    expect payable(marked) == [5_001]
+
+    expect desk.delete("{path}/unreliable").status() == 204
+    expect desk.get("{path}/report").body == unmarked.body
+  })
+}
+
 test "reopening a voyage ends the acceptance" {
   with_server(() => {
     (desk, _) = set_up()
