@@ -700,6 +700,22 @@ test "the voyages behind each bias agree with a plain list" (actions: Actions) {
   })
 }
 
+test "a closed voyage's report shows the mark exactly while she has it" (actions: Actions) {
+  with_server(() => {
+    (desk, _) = set_up()
+    _ = add_vessel(desk, "Skua")
+    var voyage = Sailed { id: 1, day: 1 }
+    path = sail(desk, voyage.terms(), [loading(), discharge()])
+
+    for action in [Action.mark] + actions.map(((_, action)) => action) {
+      action.apply(desk, edit voyage)
+      if not voyage.is_closed { continue }
+      expect desk.get("{path}/report").json_at("warnings")
+        == if voyage.is_marked { `[{"code":"unreliable","reason":"heavy swell"}]` } else { "[]" }
+    }
+  })
+}
+
 // ## Slips in the entries
 
 // Tries to close a voyage, and expects her to stay open. Returns the refusal's message.
