@@ -39,7 +39,7 @@
 - One company uses the service, and anyone who's signed in sees all of its voyages and surveys.
 - A voyage is earlier only if it started on an earlier day. Among earlier voyages of the same day,
   the one entered last counts as the latest.
-- A voyage that's marked unreliable still has a report of its own, which doesn't show the mark.
+- A voyage that's marked unreliable still has a report of its own, with the same figures.
 - The bias comes from loadings alone, and applies to all of the ship's figures, including residue.
 - A survey is refused with 422 if cargo moves the wrong way, a loading moves none, or a receiver has
   no parcel. Entering a call again replaces it, and the earlier survey isn't kept.

@@ -598,7 +598,8 @@ test "a voyage that's marked unreliable keeps its own report, with the bias of t
     expect unmarked.int_at("receivers.0.payable_liters") == 5_000
 
     expect desk.put("{path}/unreliable", `{"reason":"heavy swell"}`).status() == 204
-    expect desk.get("{path}/report").body == unmarked.body
+    warned = `"warnings":[{"code":"unreliable","reason":"heavy swell"}]`
+    expect desk.get("{path}/report").body == unmarked.body.replace(`"warnings":[]`, warned)
     expect evidence_ids(desk.get("/vessels/1/bias"), "evidence") == [5, 4, 3, 2, 1]
   })
 }

@@ -36,7 +36,11 @@ fn show_report(_: ClaimsStaff, edit tx: Tx, id: Int) -> WarnedReport {
   ship_bias = bias_of(edit tx, voyage.vessel_id, before: voyage.started_on)
   complete = refusals.explain(() => closing.load_complete(edit tx, voyage))
   WarnedReport {
-    warnings: doubts.warnings(complete, voyage.accepted_because(edit tx)),
+    warnings: doubts.warnings(
+      complete,
+      voyage.accepted_because(edit tx),
+      voyage.unreliable_because,
+    ),
     report: format.Flat(Report(complete, ship_bias)),
   }
 }

@@ -90,11 +90,25 @@ pub data Warning { code: Text, reason: Text? }
 pub Warning is Json { writes_null = true }
 
 // `accepted_because` is the reason that was given at closing.
-pub fn warnings(voyage: CompleteVoyage, accepted_because: Text?) -> List<Warning> {
-  claim result
-    == codes_of(voyage).map(code => Warning { code: code.name, reason: accepted_because })
+pub fn warnings(
+  voyage: CompleteVoyage,
+  accepted_because: Text?,
+  unreliable_because: Text?,
+) -> List<Warning> {
+  spec doubts = codes_of(voyage).map(code => Warning { code: code.name, reason: accepted_because })
+  claim if unreliable_because is none {
+    result == doubts
+  } else {
+    result == doubts + [Warning { code: "unreliable", reason: unreliable_because }]
+  }
 
-  find(voyage).map(doubt => Warning { code: doubt.code().name, reason: accepted_because })
+  var listed =
+    find(voyage).map(doubt => Warning { code: doubt.code().name, reason: accepted_because })
+  if unreliable_because is not none {
+    listed.push(Warning { code: "unreliable", reason: unreliable_because })
+  }
+
+  listed
 }
 
 // ## Terms for the claims
