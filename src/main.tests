@@ -14,11 +14,14 @@ import ./requests {
   discharge, loading, discharge_into, enter, sail, set_up, to, with_token,
 }
 import ./rules/balance { Difference }
-import ./rules/contract { BillLiters, Parcel }
+import ./rules/bias { Bias }
+import ./rules/completion { NumberedSurvey }
+import ./rules/contract { BillLiters, Parcel, Parcels }
 import ./rules/gauging { Liters }
 import ./rules/names { Name }
+import ./rules/report { Report }
 import ./rules/samples { gauged, parcel }
-import ./rules/survey { Tanks }
+import ./rules/survey { Survey, Tanks }
 
 with scenarios
 
@@ -342,6 +345,7 @@ table Rival     | closing: Int | ship_liters: Str {
   replace_call  | 204          | "2000"
   add_call      | 422          | "open"
   remove_call   | 422          | "open"
+  leave_cargo   | 422          | "open"
   change_parcel | 422          | "open"
   change_table  | 204          | "500000"
   close_too     | 409          | "1000000"
@@ -352,6 +356,7 @@ fn Rival.send(self) -> Reply {
     :replace_call => admin().put("/voyages/1/calls/1", loading(ship: 2_000))
     :add_call => admin().put("/voyages/1/calls/3", loading())
     :remove_call => admin().delete("/voyages/1/calls/2")
+    :leave_cargo => admin().put("/voyages/1/calls/2", discharge(left: 500_000, shore: 500_000))
     :change_parcel =>
       admin().put("/voyages/1", json.encode(SentTerms { parcels: [parcel("Borealis", 9)] }))
     :change_table => admin().put("/voyages/1", json.encode(SentTerms { table_id: 2 }))
@@ -976,6 +981,64 @@ test "each doubt has to be accepted, and naming one that doesn't arise has no ef
 
     expect desk.post("{path}/reopen", "").status() == 204
     _ = expect_doubt(desk, path, "cargo_left_aboard")
+  })
+}
+
+fn some_codes() -> List<Str> { doubt_codes.filter(_ => each(false, true)) }
+
+// The figures as they're worked out with no thought of doubts, in JSON without the first brace.
+fn plain_figures(parcels: Parcels, surveys: [Text]) -> Text {
+  numbered = List.filled_by(surveys.size, i => NumberedSurvey {
+    number: i + 1,
+    survey: json.decode<Survey>(surveys[i]),
+  })
+
+  voyage = completion.check_voyage(numbered, samples.crude, parcels)
+  json.encode(Report(voyage, Bias {}))[1..]
+}
+
+test "with any doubts and any accepted, the first other one is refused, or the report lists them all" {
+  (arising, named) = (some_codes(), some_codes())
+  second_tank = gauged(if arising.has("repeated_readings") { "T1" } else { "T2" }, 0, 400_000)
+  left = if arising.has("cargo_left_aboard") { 150_000 } else { 0 }
+  bill = if arising.has("bills_differ_from_loaded") { 900_000 } else { 1_000_000 }
+  parcels: Parcels = [parcel("Acme", bill)]
+  surveys = [
+    loading(),
+    discharge_into(1_000_000, 600_000, [to("Acme", [gauged("T1", 0, 400_000)])]),
+    discharge_into(600_000, left, [to("Acme", [second_tank])]),
+  ]
+
+  with_server(() => {
+    (desk, _) = set_up()
+    path = enter(desk, SentTerms { parcels }, surveys)
+    body = accepting(named.reversed() + named, "Checked")  // Order and repeats don't matter.
+    if arising.first_where(code => not named.has(code)) is some(code) {
+      _ = expect_doubt(desk, path, code, body)
+      return
+    }
+
+    expect desk.post("{path}/close", body).status() == 204
+    warnings =
+      arising.map(code => json.object().text("code", code).text("reason", "Checked").finish())
+    expect desk.get("{path}/report").body
+      == `{"warnings":[` + warnings.join(",") + "]," + plain_figures(parcels, surveys)
+  })
+}
+
+// The bias would bring the 10,001 liters that are left down to 9,981.
+test "a doubt takes no account of the bias, and doesn't keep a voyage out of her vessel's history" {
+  with_server(() => {
+    (desk, _) = set_up()
+    for day in 1..=5 { _ = sail_reading_high(desk, "2027-01-0{day}") }
+    path = enter_failed_pump(desk)
+    _ = expect_doubt(desk, path, "cargo_left_aboard")
+    expect desk.post("{path}/close", accepting(doubt_codes, "Pump failed")).status() == 204
+
+    report = desk.get("{path}/report")
+    expect report.json_at("bias.factor") == "1.0020"
+    expect report.text_at("warnings.0.code") == "cargo_left_aboard"
+    expect evidence_ids(desk.get("/vessels/1/bias"), "evidence") == [6, 5, 4, 3, 2, 1]
   })
 }
 

@@ -10,6 +10,7 @@ import urllib.request
 TOKEN = "the-admin-token-of-this-script"
 MAX_BODY, MAX_CALLS, MAX_PARCELS, MAX_LITERS = 256 << 10, 50, 100, 10**9
 SHIP_TANKS, TANKS_PER_RECEIVER = 1300, 12  # as many as fit in a body
+SHORE_TANKS = 3030  # the same, if the ship has one
 RECEIVERS = [f"{n:>100}" for n in range(MAX_PARCELS)]
 DOUBTS = ["repeated_readings", "cargo_left_aboard", "bills_differ_from_loaded"]
 ACCEPT_ALL = {"accept": DOUBTS, "reason": "x" * 2000}
@@ -73,6 +74,8 @@ def check_report():
     report = send("GET", "/voyages/1/report")
     print(f"closed and reported in {time.monotonic() - started:.1f} s")
 
+    assert report["warnings"] == [{"code": code, "reason": ACCEPT_ALL["reason"]} for code in DOUBTS]
+
     received = 2 * 1000 * TANKS_PER_RECEIVER * (MAX_CALLS - 1)
     stages = report["overall"]["stages"]
     assert stages["loading"] == 2 * SHIP_TANKS
@@ -106,12 +109,40 @@ def check_most_loadings():
     assert latest["shore_liters"] == 2 * SHIP_TANKS * MAX_LITERS * (MAX_CALLS - 1)
 
 
+def check_most_shore_tanks():
+    """Every shore tank differs but the very last, so closing has to remember them all."""
+    parcels = [{"receiver": "Acme", "bill_of_lading_liters": 2000, "allowance_percent": 0.5}]
+    terms = {"vessel_id": 1, "reference": "V3", "started_on": "2027-04-01", "table_id": 1, "parcels": parcels}
+    send("POST", "/voyages", terms, 201)
+
+    loading = {"kind": "loading", "port": "A", "ship": tanks(1, 0, 1000), "shore": tanks(1, 1000, 0)}
+    send("PUT", "/voyages/3/calls/1", loading, 204)
+    for number in range(2, MAX_CALLS + 1):
+        shore = tanks(SHORE_TANKS, 0, number)
+        if number == MAX_CALLS:
+            shore[-1]["after"]["liters"] = 2
+        deliveries = [{"receiver": "Acme", "shore": shore}]
+        survey = {"kind": "discharge", "port": "B", "ship": tanks(1, 0, 0), "deliveries": deliveries}
+        send("PUT", f"/voyages/3/calls/{number}", survey, 204)
+
+    started = time.monotonic()
+    refusal = send("POST", "/voyages/3/close", expected=422)
+    print(f"searched the most shore tanks in {time.monotonic() - started:.1f} s")
+    assert refusal["error"] == (
+        f"shore tank {SHORE_TANKS - 1} is listed more than once with the same readings, at calls 2 and {MAX_CALLS}"
+    )
+
+    send("POST", "/voyages/3/close", ACCEPT_ALL, 204)
+    assert [item["code"] for item in send("GET", "/voyages/3/report")["warnings"]] == ["repeated_readings"]
+
+
 server = subprocess.Popen([os.environ["PROGRAM"]], env={**os.environ, "ADMIN_TOKEN": TOKEN})
 try:
     wait_until_up()
     enter_voyage()
     check_report()
     check_most_loadings()
+    check_most_shore_tanks()
     send("POST", "/vessels", {"name": "x" * MAX_BODY}, 413)
 finally:
     server.terminate()
