@@ -45,6 +45,10 @@
   no parcel. Entering a call again replaces it, and the earlier survey isn't kept.
 - To be closed, a voyage needs calls numbered from 1 with no gap, the same ship's tanks at each, and
   a delivery for every parcel. A receiver who got nothing needs a delivery of zero.
+- A closing's body is checked first, so a bad one gets 400 even if the voyage has no doubt, is
+  incomplete or is already closed. One with a reason and no `accept` accepts nothing.
+- The reason for accepting doubts is shown only in the report. Who gave it isn't stored, and it's
+  dropped when the voyage is reopened.
 - Every reading needs a temperature that the table covers, even for an empty tank.
 - A table can't be changed. To correct one, add another and move the voyages to it.
 - The allowance is a percentage of the bill of lading, rounded up to a whole liter. One receiver's

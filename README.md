@@ -47,9 +47,9 @@ The roles are `surveyor`, `claims` and `admin`, and each may do all that the one
 | `PUT /voyages/:id` | claims | Replaces an open voyage's terms |
 | `PUT`, `GET`, `DELETE /voyages/:id/calls/:number` | surveyor | One port call's survey. Calls are numbered from 1, in sailing order |
 | `GET /voyages/:id/calls` | surveyor | Lists the calls, with who entered each and when |
-| `POST /voyages/:id/close`, `/reopen` | claims | Freezes a complete voyage, or allows corrections again |
+| `POST /voyages/:id/close`, `/reopen` | claims | Freezes a complete voyage, or allows corrections again. Closing may `accept` doubts, with a `reason` |
 | `PUT`, `DELETE /voyages/:id/unreliable` | claims | Marks a voyage with a `reason`, or removes the mark |
-| `GET /voyages/:id/report` | claims | A closed voyage's figures, overall and for each receiver |
+| `GET /voyages/:id/report` | claims | A closed voyage's `warnings`, and her figures, overall and for each receiver |
 | `GET /vessels/:id/bias` | claims | The vessel's bias now, and the voyages behind it |
 | `GET /healthz` | anyone | Says whether it's taking requests. It doesn't ask the database |
 
@@ -70,33 +70,57 @@ The roles are `surveyor`, `claims` and `admin`, and each may do all that the one
 
 **Payment.** A receiver is due their share of what was loaded, up to their bill of lading. What they didn't receive of that, less the allowance, is payable.
 
+## Doubts
+A slip in the entries can look like lost cargo. So closing a complete voyage looks for these, in order. Quantities are net standard liters before any bias, and "loaded" is the shore's total at the load ports.
+
+| Code | It arises if |
+|-|-|
+| `repeated_readings` | A shore tank whose net liters changed appears more than once, with the same name and all the same readings, at any port and under any receiver |
+| `cargo_left_aboard` | What's aboard after the last call, less what was aboard before the first, is more than 1% of what was loaded |
+| `bills_differ_from_loaded` | The bills' total is above or below what was loaded by more than 1% of that |
+
+The first doubt that isn't accepted gets 422 with its code, and the voyage stays open. The message gives the two quantities, or the first tank that's repeated and its calls. If the entries are right, claims staff close her with a body that names each doubt:
+
+    {"accept": ["cargo_left_aboard"], "reason": "Pump failed"}
+
+A body needs a reason of 1 to 2,000 characters that isn't blank, and an unknown code gets 400. Naming a doubt that doesn't arise has no effect. Reopening ends the acceptance.
+
+A report's `warnings` lists the voyage's doubts, each with its `code` and the `reason` given at closing. That's null if she was closed before doubts were looked for. Last comes `unreliable`, with the mark's reason, while she's so marked. A doubt changes no figure, and doesn't keep a voyage out of her vessel's history.
+
+**What isn't caught.** A smaller slip, of 1% or less, raises no doubt, and nor does a copy with one reading changed. Nor do slips that leave these totals as they were, such as two bills that are swapped.
+
 ## What's proved, and what isn't
 ### Proved
 These hold of the calculation in src/rules, whenever it returns a result:
 - **Readings.** A factor is the table's own, or is on the line between the entries on each side, and there's none outside the table. A reading's net liters follow the formula above, and a call's figures are the totals of its tanks.
 - **A complete voyage.** One is accepted only if its calls are numbered from 1 with no gap, its loading comes first, cargo moves the right way at each call, each delivery has a parcel and each parcel a delivery. That doesn't show that the last call was entered, or that none was entered twice.
+- **Doubts.** A voyage's doubts are exactly those in the table above. She passes the check at closing exactly when each is accepted by name, with a reason, and the route doesn't succeed unless that check has passed.
+- **Warnings.** They list each of the voyage's doubts once, in order, and no other, and then the unreliable mark if there is one. Each has the reason that it was handed.
 - **Bias.** It rests on the first 20 reliable voyages of the history that it's given. Each gets the verdict described above. There's a factor exactly when five or more qualify, and it's the ratio of their totals, to four places. Without one, the ship's figures stay as they are. An unreliable voyage, anywhere in a history, leaves the bias as it would be without that voyage.
 - **The voyage's figures.** What was loaded and received, each difference and each stage are those that the report's calls show, with the report's bias.
 - **Each receiver's figures.** They're credited with their own deliveries. Their share of what was loaded, and of each difference, is less than a liter from the exact share by the table above. So nobody bears more than a whole difference, or any of a passage, discharge or residue after their last delivery. `other_receivers` is only what's left over, and doesn't show that anyone else got the oil.
 - **Adding up.** The three stages add up exactly to the shortage, for the voyage and for each receiver, and each stage is the sum of its listed differences. The receivers' shares of what was loaded, of each difference and of each stage add up to the voyage's.
 - **Payment.** The allowance that's shown is the contract's, rounded up. The payable figure is exactly what the receiver didn't get of their due, less the allowance, and never below zero.
 
-The proofs start from the surveys, parcels, table and history that the calculation is handed, and end before the report is written as JSON. They don't show that a good voyage is accepted, or that the calculation never panics.
+The proofs start from the surveys, parcels, table, history, acceptance and reasons that the calculation is handed, and end before the report is written as JSON. They don't show that a good voyage is accepted, or that the calculation never panics.
 
 ### Checked as it runs
 The database refuses these, whether they come from a route or from another program:
 - A change to a closed voyage's surveys, parcels or terms, or her removal.
 - A change to a correction table's entries.
 - Putting another row in the place of a table, a vessel, a voyage or an account that's in use.
+- A reopening that keeps the reason for which her doubts were accepted.
 - Stored totals of a closed voyage, which later biases use, that aren't those of her loading surveys. It works them out again whenever they're written. Voyages that were closed before this check was added haven't been checked. To check them, run `update voyage set is_closed = true where is_closed`, which fails if any is wrong.
 
-A role that may disable triggers gets past these. And any program that may write can reopen a voyage, change her and close her again, even if she's then incomplete.
+A role that may disable triggers gets past these. And any program that may write can reopen a voyage, change her and close her again, even if she's then incomplete or has a doubt that nobody accepted. Her report still lists that doubt.
 
 That the receivers' deliveries add up to the voyage's is checked on every report.
 
 ### Only tested
 - Against plain models, on drawn inputs: who gets each odd liter, the call under which `other_receivers` is listed, and finding a vessel's earlier voyages, their order and their marks in the database.
-- On drawn inputs: that good voyages are accepted, that the bias never changes what's payable, that the database's totals agree with the program's, and that only an account's latest token works.
-- By examples: that each call has the same ship's tanks, the way from a request through the database to a report, and the database's checks above. A script runs this page's example.
+- On drawn inputs: that good voyages are accepted, that the bias never changes what's payable, that the database's totals agree with the program's, that only an account's latest token works, and that a report shows the mark while it's there.
+- On drawn voyages: that a last call left out, a call or a tank entered twice, or a mistyped bill either stops the closing or moves no receiver's shortage or payment by more than 1% of the cargo.
+- On each mix of doubts and acceptances: which doubt is refused first, that the reason reaches the report, and that accepting changes no figure. The figures are worked out without the acceptance.
+- By examples: that each call has the same ship's tanks, a refusal's message, that reopening ends an acceptance, the way from a request through the database to a report, and the database's checks above. A script runs this page's example.
 - Races: closing a voyage against each kind of change to her, with either request starting at each of the other's trips to the database, and a report against a correction. That's a sample of the possible orders.
 - The roles, on every route.
