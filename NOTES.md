@@ -1,8 +1,9 @@
 # Notes
 
 ## Open questions about the spec
-- **Does a closing whose body accepts nothing need a reason?** It does, so `{}` gets 400. A client
-  that used to send that has to send no body.
+- **Should a claim that was really paid be voidable?** Any settled claim is, and its payment then
+  stops counting, so the same liters are offered again. The service can't tell whether they were
+  paid back, and doesn't store who voided the claim or when.
 
 ## Rules that must always hold
 1. The differences at loading, at sea and at discharge add up exactly to the overall difference, in
@@ -21,6 +22,14 @@
     reason.
 12. A report shows every doubt that its voyage has, and no other.
 13. Accepting a doubt never changes a figure.
+14. No payment takes a receiver's total for a voyage above what's payable to them at that moment,
+    even when requests arrive together.
+15. A settlement and its kept report never change, whatever later happens to the voyage or her
+    vessel's history.
+16. A surveyor can't see or change a claim.
+17. A claim that isn't void has a receiver with a parcel, and a reference that no other such claim
+    on the voyage has.
+18. A claim changes only by being settled, once, or voided, once. It's never deleted.
 
 ## Other rules
 - Figures are in liters, and never in money.
@@ -32,9 +41,9 @@
   it's then lost at sea or stays as residue.
 - For now, the stage doesn't affect payment. A receiver's whole shortage is set against the
   allowance, so a voyage that lost nothing can still have a figure to pay.
-- For now, reports aren't frozen. Each is worked out when it's asked for, so marking a voyage
-  unreliable can move a later voyage's shortage between stages, though not change what's payable.
-  Reopening a voyage and correcting her can change that, and the earlier figures aren't kept.
+- A voyage's own report is worked out when it's asked for, so marking a voyage unreliable can move
+  a later voyage's shortage between stages, though not change what's payable. Reopening a voyage and
+  correcting her can change that. The earlier figures are kept only with a claim settled on them.
 - `/healthz` doesn't ask the database, so it answers 200 while that's down.
 - One company uses the service, and anyone who's signed in sees all of its voyages and surveys.
 - A voyage is earlier only if it started on an earlier day. Among earlier voyages of the same day,
@@ -46,9 +55,18 @@
 - To be closed, a voyage needs calls numbered from 1 with no gap, the same ship's tanks at each, and
   a delivery for every parcel. A receiver who got nothing needs a delivery of zero.
 - A closing's body is checked first, so a bad one gets 400 even if the voyage has no doubt, is
-  incomplete or is already closed. One with a reason and no `accept` accepts nothing.
+  incomplete or is already closed. One with a reason and no `accept` accepts nothing, and `{}` gets
+  400.
 - The reason for accepting doubts is shown only in the report. Who gave it isn't stored, and it's
   dropped when the voyage is reopened.
+- A claim's body is checked before its id. An unknown receiver is refused before a taken reference.
+- A claim's `received_on` isn't compared with the voyage's dates, or with today's.
+- A rejected claim is `settled`, with 0 paid. Until it's voided, it keeps its reference, and its
+  receiver can't be dropped.
+- An offer holds nothing back. Each of a receiver's open claims is offered from the same balance.
+- A settlement's reason is kept even if none was needed.
+- Claims and payments go by the receiver's name, so they stay with it if the bills are changed or
+  reordered. One voyage's overpayment isn't set against another's balance.
 - Every reading needs a temperature that the table covers, even for an empty tank.
 - A table can't be changed. To correct one, add another and move the voyages to it.
 - The allowance is a percentage of the bill of lading, rounded up to a whole liter. One receiver's
