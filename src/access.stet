@@ -47,7 +47,8 @@ pub fn account_id(caller: SignedIn<Text>) -> Int {
 }
 
 // ## Tables
-// One company uses the service, so its records have no owner, and anyone signed in may read them.
+// One company uses the service, so its records have no owner. Anyone signed in may read them, apart
+// from claims.
 
 pub type Accounts {}
 
@@ -99,3 +100,13 @@ pub fn port_calls() -> sql.Rows<PortCalls> { PortCalls.rows().read_only() }
 pub fn port_calls_to_edit(_: SignedIn<Text>) -> sql.Writable<PortCalls, sql.Everyone> {
   PortCalls.rows()
 }
+
+pub type Claims {}
+
+Claims is tables.Shared {
+  name = "claim"
+  fixed = ["voyage_id", "receiver", "reference", "received_on", "claimed_liters"]
+}
+
+pub fn claims(_: ClaimsStaff) -> sql.Rows<Claims> { Claims.rows().read_only() }
+pub fn claims_to_edit(_: ClaimsStaff) -> sql.Writable<Claims, sql.Everyone> { Claims.rows() }

@@ -208,5 +208,24 @@ pub Migrations is db.Schema {
           add constraint accepted_while_closed check (is_closed or accepted_because is null)
         """,
     ),
+
+    // A claim names its receiver, and not a parcel's row, since new terms replace all of those.
+    db.step(
+      "create_claim",
+      """
+        create table claim (
+          id bigserial primary key,
+          voyage_id bigint not null references voyage on update restrict on delete restrict,
+          receiver text not null,
+          reference text not null,
+          received_on date not null,
+          claimed_liters bigint not null check (claimed_liters between 1 and 1000000000),
+          status text not null default 'open' check (status in ('open', 'settled', 'void')),
+          void_because text,
+          constraint void_has_reason check ((status = 'void') = (void_because is not null)));
+        create unique index claim_reference on claim (voyage_id, reference) where status <> 'void';
+        create index claim_by_receiver on claim (voyage_id, receiver)
+        """,
+    ),
   ]
 }

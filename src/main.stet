@@ -13,6 +13,7 @@ import server/db { Db, Tx }
 import server/http
 import ./access { Role }
 import ./accounts
+import ./claims
 import ./closing
 import ./correction_tables
 import ./database
@@ -29,6 +30,7 @@ fn add_routes(edit router: http.Router<Text>) {
   port_calls.add_routes(edit router)
   closing.add_routes(edit router)
   reports.add_routes(edit router)
+  claims.add_routes(edit router)
   router.health("/healthz", () => true)
 }
 

@@ -10,8 +10,9 @@ import server/request_search
 import server/scenarios { Reply, TestClient, anonymous, kill, set_peer, start }
 import server/test_db
 import ./requests {
-  SentTerms, accepting, add_account, add_table, add_vessel, add_voyage, admin, admin_token,
-  discharge, loading, discharge_into, enter, sail, set_up, to, with_token,
+  SentClaim, add_claim, because, SentTerms, accepting, add_account, add_table, add_vessel,
+  add_voyage, admin, admin_token, discharge, loading, discharge_into, enter, sail, set_up, to,
+  with_token,
 }
 import ./rules/balance { Difference }
 import ./rules/bias { Bias }
@@ -1121,6 +1122,91 @@ test "a slip stops the closing, or moves no receiver's figure by more than 1% of
   })
 }
 
+// ## Claims
+
+// Acme gets 980,000 of 1,000,000 liters, so 15,000 are payable.
+fn short_delivery() -> List<Text> { [loading(), discharge(shore: 980_000)] }
+
+fn expect_refusal(reply: Reply, status: Int, code: Str) {
+  expect reply.status() == status and reply.text_at("code") == code
+}
+
+test "a claim is entered on an open or a closed voyage, and shows what was entered" {
+  is_closed = each(false, true)
+  with_server(() => {
+    (desk, _) = set_up()
+    voyage = enter(desk, SentTerms {}, short_delivery())
+    if is_closed { expect desk.post("{voyage}/close", "").status() == 204 }
+
+    expect desk.get(add_claim(desk, voyage)).body
+      == `{"id":1,"voyage_id":1,"receiver":"Acme","reference":"C1","received_on":"2027-03-01",`
+        + `"claimed_liters":20000,"status":"open","void_because":null}`
+    expect desk.get("/claims/9").status() == 404
+    expect desk.post("/voyages/9/claims", json.encode(SentClaim {})).status() == 404
+  })
+}
+
+test "a claim needs a good body, and a receiver who has a parcel" {
+  with_server(() => {
+    (desk, _) = set_up()
+    voyage = "/voyages/{add_voyage(desk)}"
+    for sent in [
+      SentClaim { receiver: "" },
+      SentClaim { reference: " " },
+      SentClaim { reference: "é".repeat(101) },
+      SentClaim { reference: "a\0b" },
+      SentClaim { received_on: "2027-02-30" },
+      SentClaim { claimed_liters: 0 },
+      SentClaim { claimed_liters: 1_000_000_001 },
+    ] {
+      expect desk.post("{voyage}/claims", json.encode(sent)).status() == 400
+    }
+
+    _ = add_claim(desk, voyage, SentClaim { claimed_liters: 1, received_on: "9999-12-31" })
+    _ = add_claim(desk, voyage, SentClaim {
+      reference: "é".repeat(100),
+      claimed_liters: 1_000_000_000,
+    })
+
+    stranger = json.encode(SentClaim { receiver: "acme" })
+    expect_refusal(desk.post("{voyage}/claims", stranger), 422, "unknown_receiver")
+  })
+}
+
+test "a reference is taken for the whole voyage and no other, until its claim is void" {
+  with_server(() => {
+    (desk, _) = set_up()
+    terms = SentTerms { parcels: [parcel("Acme", 9), parcel("Borealis", 9)] }
+    voyage = "/voyages/{add_voyage(desk, terms)}"
+    first = add_claim(desk, voyage)
+    for receiver in ["Acme", "Borealis"] {
+      again = desk.post("{voyage}/claims", json.encode(SentClaim { receiver }))
+      expect_refusal(again, 409, "reference_taken")
+    }
+
+    _ = add_claim(desk, "/voyages/{add_voyage(desk, SentTerms { reference: "V2" })}")
+    expect desk.post("{first}/void", because("Withdrawn")).status() == 204
+    expect add_claim(desk, voyage) != first
+  })
+}
+
+test "a claim is voided once, with a reason" {
+  with_server(() => {
+    (desk, _) = set_up()
+    path = add_claim(desk, "/voyages/{add_voyage(desk)}")
+    for body in ["", `{}`, because(" "), because("é".repeat(2_001))] {
+      expect desk.post("{path}/void", body).status() == 400
+    }
+
+    expect desk.post("/claims/9/void", because("Withdrawn")).status() == 404
+    expect desk.post("{path}/void", because("Withdrawn")).status() == 204
+    expect_refusal(desk.post("{path}/void", because("Again")), 409, "claim_void")
+
+    shown = desk.get(path)
+    expect shown.text_at("status") == "void" and shown.text_at("void_because") == "Withdrawn"
+  })
+}
+
 // ## Every route
 
 fn set_up_desk(name: Str) -> Customer {
@@ -1128,6 +1214,7 @@ fn set_up_desk(name: Str) -> Customer {
   terms = SentTerms { vessel_id: add_vessel(desk, name), table_id: add_table(desk, name) }
   closed = sail(desk, terms, [loading(), discharge()])
   _ = desk.get("{closed}/report")
+  _ = add_claim(desk, closed)
 
   open_terms = SentTerms { ..terms, reference: "V2" }
   open = sail(desk, open_terms, [loading(), discharge()])
@@ -1141,6 +1228,7 @@ fn set_up_desk(name: Str) -> Customer {
       (surveyor, "POST PUT PATCH DELETE /* except /voyages/:id/calls/*"),
       (surveyor, "GET /voyages/:id/report"),
       (surveyor, "GET /vessels/:id/bias"),
+      (surveyor, "/claims/*"),
       (desk, "/accounts/*"),
     ],
   }

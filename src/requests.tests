@@ -99,3 +99,19 @@ pub fn sail(desk: TestClient, terms: SentTerms, surveys: [Text]) -> Text {
   expect desk.post("{path}/close", "").status() == 204
   path
 }
+
+pub data SentClaim is json.Json {
+  receiver: Text = "Acme",
+  reference: Text = "C1",
+  received_on: Text = "2027-03-01",
+  claimed_liters: Int = 20_000,
+}
+
+// `voyage` is a path. Returns the claim's.
+pub fn add_claim(desk: TestClient, voyage: Str, sent: SentClaim = SentClaim {}) -> Text {
+  added = desk.post("{voyage}/claims", json.encode(sent))
+  expect added.status() == 201 and added.text_at("status") == "open"
+  "/claims/{added.int_at("id")}"
+}
+
+pub fn because(reason: Str) -> Text { json.object().text("reason", reason).finish() }
