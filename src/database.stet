@@ -227,5 +227,14 @@ pub Migrations is db.Schema {
         create index claim_by_receiver on claim (voyage_id, receiver)
         """,
     ),
+    db_rules.always(
+      "claim_has_parcel",
+      "claim",
+      """
+        status = 'void' or exists (
+          select 1 from parcel
+          where parcel.voyage_id = claim.voyage_id and parcel.receiver = claim.receiver)
+        """,
+    ),
   ]
 }

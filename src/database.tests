@@ -177,6 +177,32 @@ test "each foreign key keeps to the row that it was given" {
   expect loose == []
 }
 
+// ## Claims
+
+fn add_claim(receiver: Str = "Acme", reference: Str = "C1") -> Sql {
+  """
+    insert into claim (voyage_id, receiver, reference, received_on, claimed_liters)
+    values (1, {receiver}, {reference}, '2027-03-01', 100)
+    """
+}
+
+fn void_claim() -> Sql {
+  "update claim set status = 'void', void_because = 'Withdrawn' where id = 1"
+}
+
+test "the database keeps a parcel for each claim that isn't void" {
+  dropping: Sql = each(
+    "delete from parcel where voyage_id = 1",
+    "update parcel set receiver = 'Cygnus' where voyage_id = 1",
+    "update parcel set voyage_id = 2 where voyage_id = 1",
+  )
+  add_open_voyages()
+  expect refusal_of([add_claim()]) is none
+  expect refusal_of([add_claim("Borealis", "C2")]) == broken("claim_has_parcel")
+  expect refusal_of([dropping]) == broken("claim_has_parcel")
+  expect refusal_of([void_claim(), dropping]) is none
+}
+
 // ## Stored totals
 
 test "the database refuses totals that aren't those of the surveys" {

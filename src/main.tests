@@ -1207,6 +1207,35 @@ test "a claim is voided once, with a reason" {
   })
 }
 
+test "new terms can't drop or rename a receiver until all of their claims are void" {
+  others: List<Parcel> = each([parcel("Acme", 9)], [parcel("Acme", 9), parcel("borealis", 9)])
+  with_server(() => {
+    (desk, _) = set_up()
+    terms = SentTerms { parcels: [parcel("Acme", 9), parcel("Borealis", 9)] }
+    voyage = "/voyages/{add_voyage(desk, terms)}"
+    paths = ["C1", "C2"].map(reference => add_claim(desk, voyage, SentClaim {
+      receiver: "Borealis",
+      reference,
+    }))
+
+    // Neither a receiver who's kept nor another voyage's claim is in the way.
+    _ = add_claim(desk, voyage, SentClaim { reference: "C3" })
+    other_voyage = "/voyages/{add_voyage(desk, SentTerms { ..terms, reference: "V2" })}"
+    _ = add_claim(desk, other_voyage, SentClaim { receiver: "Borealis" })
+
+    before = desk.get(voyage).body
+    without = json.encode(SentTerms { started_on: "2027-02-03", parcels: others })
+    for path in paths {
+      expect_refusal(desk.put(voyage, without), 409, "receiver_has_claim")
+      expect desk.get(voyage).body == before
+      expect desk.post("{path}/void", because("Withdrawn")).status() == 204
+    }
+
+    expect desk.put(voyage, without).status() == 204
+    expect desk.get(paths[0]).text_at("receiver") == "Borealis"
+  })
+}
+
 // ## Every route
 
 fn set_up_desk(name: Str) -> Customer {

@@ -87,6 +87,7 @@ fn add_voyage(staff: ClaimsStaff, edit tx: Tx, terms: Terms) -> Created<Added> {
 fn replace_terms(staff: ClaimsStaff, edit tx: Tx, id: Int, terms: Terms) {
   voyage = get_open(edit tx, id)
   check_terms(edit tx, terms, replacing: voyage.id)
+  check_keeps_claimants(staff, edit tx, id, terms.parcels)
   tx.must_change("""
     update {access.voyages_to_edit(staff)}
     set vessel_id = {terms.vessel_id}, reference = {terms.reference},
@@ -118,6 +119,21 @@ fn check_terms(edit tx: Tx, terms: Terms, replacing: Int?) {
     fail error.conflict(
       "the vessel already has a voyage with that reference",
       code: "reference_taken",
+    )
+  }
+}
+
+fn check_keeps_claimants(staff: ClaimsStaff, edit tx: Tx, voyage_id: Int, parcels: Parcels) {
+  receivers = parcels.map(parcel => parcel.receiver)
+  stranded = tx.one<Int>("""
+    select id from {access.claims(staff)}
+    where voyage_id = {voyage_id} and status <> 'void' and receiver <> all({receivers})
+    order by id limit 1
+    """)
+  if stranded is some(id) {
+    fail error.conflict(
+      "the terms leave out the receiver of claim {id}",
+      code: "receiver_has_claim",
     )
   }
 }
