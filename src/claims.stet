@@ -18,7 +18,7 @@ pub fn add_routes(edit router: http.Router<Text>) {
   router.change("POST /claims/:id/void", void_claim)
 }
 
-type Status is Json, Row = open | void
+type Status is Json, Row = open | settled | void
 
 data Claim is Row {
   id: Int,

@@ -236,5 +236,25 @@ pub Migrations is db.Schema {
           where parcel.voyage_id = claim.voyage_id and parcel.receiver = claim.receiver)
         """,
     ),
+
+    // A settlement is stored whole or not at all, and outlasts its claim's voiding. The report is
+    // the text that was sent, so it reads the same even if a later build words reports differently.
+    db.step(
+      "settle_claims",
+      """
+        alter table claim
+          add paid_liters bigint check (paid_liters between 0 and claimed_liters),
+          add payable_liters bigint,
+          add settled_because text,
+          add settled_by bigint references account on update restrict on delete restrict,
+          add settled_at timestamptz,
+          add kept_report text,
+          add constraint settlement_is_whole check (
+            num_nulls(paid_liters, payable_liters, settled_by, settled_at, kept_report) in (0, 5)
+            and (paid_liters is not null or settled_because is null)),
+          add constraint settled_has_settlement check (
+            status = 'void' or (status = 'settled') = (paid_liters is not null))
+        """,
+    ),
   ]
 }

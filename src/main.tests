@@ -995,7 +995,7 @@ fn plain_figures(parcels: Parcels, surveys: [Text]) -> Text {
   })
 
   voyage = completion.check_voyage(numbered, samples.crude, parcels)
-  json.encode(Report(voyage, Bias {}))[1..]
+  json.encode(Report(voyage, Bias {}, paid: []))[1..]
 }
 
 test "with any doubts and any accepted, the first other one is refused, or the report lists them all" {
@@ -1233,6 +1233,27 @@ test "new terms can't drop or rename a receiver until all of their claims are vo
 
     expect desk.put(voyage, without).status() == 204
     expect desk.get(paths[0]).text_at("receiver") == "Borealis"
+  })
+}
+
+// What's payable to the receiver who's listed at `index`, what they've been paid, and the balance.
+fn account(report: Reply, index: Int = 0) -> (Int, Int, Int) {
+  at = "receivers.{index}"
+  (
+    report.int_at("{at}.payable_liters"),
+    report.int_at("{at}.paid_liters"),
+    report.int_at("{at}.balance_liters"),
+  )
+}
+
+test "a voyage that was closed before claims were recorded has nothing paid" {
+  closing: Sql = """
+    update voyage set is_closed = true, ship_loaded_liters = 1000000, shore_loaded_liters = 1000000
+    """
+  inserts = complete_voyage(last_call: discharge(shore: 980_000)) + [closing]
+  test_db.run(main, database.Migrations.steps[..23], inserts: inserts, () => {
+    _ = add_claim(admin(), "/voyages/1")
+    expect account(admin().get("/voyages/1/report")) == (15_000, 0, 15_000)
   })
 }
 

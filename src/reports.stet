@@ -13,7 +13,7 @@ import ./closing
 import ./refusals
 import ./rules/bias { Bias, PastVoyage }
 import ./rules/doubts { Warning }
-import ./rules/report { Report }
+import ./rules/report { Paid, Report }
 import ./voyages
 
 pub fn add_routes(edit router: http.Router<Text>) {
@@ -27,7 +27,7 @@ pub fn add_routes(edit router: http.Router<Text>) {
 // The Report is made without the acceptance, so that accepting a doubt can't change a figure.
 data WarnedReport is Json { warnings: List<Warning>, report: format.Flat<Report> }
 
-fn show_report(_: ClaimsStaff, edit tx: Tx, id: Int) -> WarnedReport {
+fn show_report(staff: ClaimsStaff, edit tx: Tx, id: Int) -> WarnedReport {
   voyage = voyages.get(edit tx, id)
   if not voyage.is_closed {
     fail error.conflict("the voyage isn't closed", code: "voyage_open")
@@ -41,8 +41,15 @@ fn show_report(_: ClaimsStaff, edit tx: Tx, id: Int) -> WarnedReport {
       voyage.accepted_because(edit tx),
       voyage.unreliable_because,
     ),
-    report: format.Flat(Report(complete, ship_bias)),
+    report: format.Flat(Report(complete, ship_bias, paid_on(staff, edit tx, id))),
   }
+}
+
+fn paid_on(staff: ClaimsStaff, edit tx: Tx, voyage_id: Int) -> List<Paid> {
+  tx.all<Paid>("""
+    select receiver, coalesce(sum(paid_liters), 0)::bigint as liters from {access.claims(staff)}
+    where voyage_id = {voyage_id} and status = 'settled' group by receiver
+    """)
 }
 
 fn show_bias(_: ClaimsStaff, edit tx: Tx, id: Int) -> Bias {

@@ -1,5 +1,6 @@
 // What claims staff are told about a voyage, with all that supports it.
 import json { Json }
+import sql { Row }
 import ./balance { Balance, Cause, Difference, Stages, listed }
 import ./bias { Bias }
 import ./completion { CompleteVoyage }
@@ -22,12 +23,18 @@ pub data Recommendation {
   figures: Figures,
   allowance_liters: Int,
   payable_liters: Int,
-}
+  paid_liters: Int,
+  balance_liters: Int,  // It's negative if they were overpaid.
+} where balance_liters == payable_liters - paid_liters
+
+// What a receiver was paid on claims that are settled, and haven't since been voided.
+pub data Paid { receiver: Text, liters: Int }
+pub Paid is Row
 
 pub data Report { overall: Figures, receivers: List<Recommendation>, bias: Bias, calls: List<Call> }
 pub Report is Json
 
-pub fn Report.new(voyage: CompleteVoyage, ship_bias: Bias) -> Report {
+pub fn Report.new(voyage: CompleteVoyage, ship_bias: Bias, paid: [Paid]) -> Report {
   // The voyage's figures are those that its calls show, with the bias that's reported.
   claim result.calls == voyage.calls and result.bias == ship_bias
   claim result.overall.loaded_liters == voyage.calls.sum(call => call.loaded_liters)
@@ -48,6 +55,9 @@ pub fn Report.new(voyage: CompleteVoyage, ship_bias: Bias) -> Report {
       and item.respects_allowance()
       and item.pays_exactly()
   }
+
+  // Each is charged with their own payments, and nobody else's.
+  claim every item in result.receivers { item.shows_balance(paid) }
 
   // Each has their own deliveries, and their share of what was loaded and of each difference.
   claim every item in result.receivers {
@@ -72,7 +82,7 @@ pub fn Report.new(voyage: CompleteVoyage, ship_bias: Bias) -> Report {
   parts = receivers.apportion(cargo, voyage.calls, voyage.parcels)
   Report {
     overall: figures_of(cargo),
-    receivers: recommend_all(voyage.parcels, parts),
+    receivers: recommend_all(voyage.parcels, parts, paid),
     bias: ship_bias,
     calls: voyage.calls,
   }
@@ -116,6 +126,11 @@ spec fn Recommendation.pays_exactly(self) -> Bool {
   @payable_liters == max(beyond, 0)
 }
 
+spec fn Recommendation.shows_balance(self, paid: [Paid]) -> Bool {
+  own = paid.sum(item => if item.receiver == @parcel.receiver { item.liters } else { 0 })
+  @paid_liters == own and @balance_liters == @payable_liters - own
+}
+
 fn figures_of(part: Balance) -> Figures {
   Figures {
     loaded_liters: part.loaded,
@@ -126,7 +141,7 @@ fn figures_of(part: Balance) -> Figures {
   }
 }
 
-fn recommend_all(parcels: [Parcel], parts: [Balance]) -> List<Recommendation> {
+fn recommend_all(parcels: [Parcel], parts: [Balance], paid: [Paid]) -> List<Recommendation> {
   // These are quick to prove here, away from all that's known of the voyage.
   claim result.sum(item => item.figures.loaded_liters) == parts.sum(part => part.loaded)
   claim result.sum(item => item.figures.received_liters) == parts.sum(part => part.received)
@@ -139,14 +154,18 @@ fn recommend_all(parcels: [Parcel], parts: [Balance]) -> List<Recommendation> {
       == parts.sum(part => listed(part.differences, cause, number))
   }
 
-  List.filled_by(parts.size, i => recommend(parcels[i], parts[i]))
+  List.filled_by(parts.size, i => recommend(parcels[i], parts[i], paid))
 }
 
-fn recommend(parcel: Parcel, part: Balance) -> Recommendation {
+fn recommend(parcel: Parcel, part: Balance, paid: [Paid]) -> Recommendation {
+  payable_liters = parcel.payable_liters(part.loaded, part.received)
+  paid_liters = paid.filter(item => item.receiver == parcel.receiver).sum(item => item.liters)
   Recommendation {
     parcel,
     figures: figures_of(part),
     allowance_liters: parcel.allowance_liters(),
-    payable_liters: parcel.payable_liters(part.loaded, part.received),
+    payable_liters,
+    paid_liters,
+    balance_liters: payable_liters - paid_liters,
   }
 }

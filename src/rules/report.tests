@@ -56,7 +56,7 @@ fn Plan.model(self, factor: BiasFactor?) -> Stages {
 fn unbiased(liters: Int, units: Int) -> Int { (liters * 20_000 + units) / (units * 2) }
 
 test "the stages agree with a plain model" (plan: Plan, factor: BiasFactor?) {
-  expect Report(plan.voyage(), Bias { factor }).overall.stages == plan.model(factor)
+  expect Report(plan.voyage(), Bias { factor }, paid: []).overall.stages == plan.model(factor)
 }
 
 // ## Who bears each difference
@@ -152,7 +152,7 @@ fn Plan.expected_figures(self, factor: BiasFactor?, position: Size) -> Figures {
 }
 
 fn expect_model(plan: Plan, factor: BiasFactor?) {
-  report = Report(plan.voyage(), Bias { factor })
+  report = Report(plan.voyage(), Bias { factor }, paid: [])
   expect report.overall.differences
     == plan.differences(factor).map(item => item.difference).filter(item => item.liters != 0)
   expect report.receivers.map(item => item.figures)
@@ -177,7 +177,7 @@ test "each receiver bears what a plain model says, on a tiny cargo" (plan: Plan)
 // ## Rules about every report
 
 test "the receivers' figures add up to the voyage's" (plan: Plan, factor: BiasFactor?) {
-  report = Report(plan.voyage(), Bias { factor })
+  report = Report(plan.voyage(), Bias { factor }, paid: [])
   parts = report.receivers.map(item => item.figures)
   expect parts.sum(part => part.loaded_liters) == plan.loads.sum(load => load.shore)
   expect parts.sum(part => part.shortage_liters) == report.overall.shortage_liters
@@ -191,7 +191,7 @@ test "the receivers' figures add up to the voyage's" (plan: Plan, factor: BiasFa
 test "a receiver is credited with their own deliveries, and bears nothing after the last" (
   plan: Plan,
 ) {
-  for item in Report(plan.voyage(), Bias {}).receivers {
+  for item in Report(plan.voyage(), Bias {}, paid: []).receivers {
     to = Receiver.from_name(item.parcel.receiver) else panic("the plan named them")
     expect item.figures.received_liters
       == plan.discharges.filter_map(stop => stop.outturns.get(to)).sum()
@@ -203,7 +203,27 @@ test "a receiver is credited with their own deliveries, and bears nothing after 
 }
 
 test "the bias never changes what's payable" (plan: Plan, factor: BiasFactor) {
-  corrected = Report(plan.voyage(), Bias { factor }).receivers
-  uncorrected = Report(plan.voyage(), Bias {}).receivers
+  corrected = Report(plan.voyage(), Bias { factor }, paid: []).receivers
+  uncorrected = Report(plan.voyage(), Bias {}, paid: []).receivers
   expect corrected.map(item => item.payable_liters) == uncorrected.map(item => item.payable_liters)
+}
+
+test "a payment changes its receiver's paid and balance, and no other figure" (
+  plan: Plan,
+  payments: List<(Receiver, Liters)>,
+) {
+  paid = payments.map(((to, liters)) => Paid { receiver: to.name, liters })
+  var expected = Report(plan.voyage(), Bias {}, paid: [])
+  for (to, liters) in payments {
+    for edit item in expected.receivers {
+      if item.parcel.receiver != to.name { continue }
+      item = Recommendation {
+        ..item,
+        paid_liters: item.paid_liters + liters,
+        balance_liters: item.balance_liters - liters,
+      }
+    }
+  }
+
+  expect Report(plan.voyage(), Bias {}, paid) == expected
 }
