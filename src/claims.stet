@@ -1,20 +1,24 @@
 // Claims staff record what each receiver claims for a voyage.
 import error
+import format
 import json { Json }
 import sql { Row }
 import time { Date }
-import server/db { Tx }
+import server/db { Page, Tx }
 import server/http { Created }
 import server/verbs { Verbs }
 import ./access { ClaimsStaff }
-import ./rules/gauging { Liters }
+import ./api { Paging }
+import ./reports
 import ./rules/names { Name }
 import ./rules/reasons { Reason }
+import ./rules/settlement { ClaimedLiters }
 import ./voyages
 
 pub fn add_routes(edit router: http.Router<Text>) {
   router.change("POST /voyages/:id/claims", add_claim)
-  router.query("GET /claims/:id", show_claim)
+  router.read("GET /claims", list_claims)
+  router.with(api.whole_voyage_limits(), group => group.query("GET /claims/:id", show_claim))
   router.change("POST /claims/:id/void", void_claim)
 }
 
@@ -26,7 +30,7 @@ data Claim is Row {
   receiver: Text,
   reference: Text,
   received_on: Date,
-  claimed_liters: Int,
+  claimed_liters: ClaimedLiters,
   status: Status,
   void_because: Text?,
 }
@@ -36,8 +40,6 @@ Claim is Json { writes_null = true }
 fn get(staff: ClaimsStaff, edit tx: Tx, id: Int) -> Claim {
   error.found(tx.find<Claim>(access.claims(staff), id))
 }
-
-type ClaimedLiters = Liters where it >= 1
 
 data NewClaim is Json {
   receiver: Name,
@@ -67,7 +69,33 @@ fn add_claim(staff: ClaimsStaff, edit tx: Tx, id: Int, new: NewClaim) -> Created
   Created(added)
 }
 
-fn show_claim(staff: ClaimsStaff, edit tx: Tx, id: Int) -> Claim { get(staff, edit tx, id) }
+data Filter is http.Query { status: Status? = none, voyage_id: Int? = none }
+
+fn list_claims(staff: ClaimsStaff, filter: Filter, paging: Paging) -> Page<Claim> {
+  var rows = access.claims(staff)
+  if filter.status is some(status) { rows = rows.where("status = {status}") }
+  if filter.voyage_id is some(voyage_id) { rows = rows.where("voyage_id = {voyage_id}") }
+  db.page<Claim>(rows, "id", paging.page())
+}
+
+data OfferedClaim { entered: format.Flat<Claim>, offer_liters: Int? }
+OfferedClaim is Json { writes_null = true }
+
+fn show_claim(staff: ClaimsStaff, edit tx: Tx, id: Int) -> OfferedClaim {
+  entered = get(staff, edit tx, id)
+  OfferedClaim { entered: format.Flat(entered), offer_liters: entered.offer(staff, edit tx) }
+}
+
+fn Claim.offer(self, staff: ClaimsStaff, edit tx: Tx) -> Int? {
+  if @status != :open { return none }
+  voyage = voyages.get(edit tx, @voyage_id)
+  if not voyage.is_closed { return none }
+  settlement.offer_liters(
+    @receiver,
+    @claimed_liters,
+    reports.report_of(staff, edit tx, voyage).report.value,
+  )
+}
 
 data Voiding is Json { reason: Reason }
 

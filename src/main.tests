@@ -1138,9 +1138,12 @@ test "a claim is entered on an open or a closed voyage, and shows what was enter
     voyage = enter(desk, SentTerms {}, short_delivery())
     if is_closed { expect desk.post("{voyage}/close", "").status() == 204 }
 
+    offer = if is_closed { "15000" } else { "null" }
     expect desk.get(add_claim(desk, voyage)).body
       == `{"id":1,"voyage_id":1,"receiver":"Acme","reference":"C1","received_on":"2027-03-01",`
-        + `"claimed_liters":20000,"status":"open","void_because":null}`
+        + `"claimed_liters":20000,"status":"open","void_because":null,"offer_liters":`
+        + offer
+        + "}"
     expect desk.get("/claims/9").status() == 404
     expect desk.post("/voyages/9/claims", json.encode(SentClaim {})).status() == 404
   })
@@ -1252,8 +1255,37 @@ test "a voyage that was closed before claims were recorded has nothing paid" {
     """
   inserts = complete_voyage(last_call: discharge(shore: 980_000)) + [closing]
   test_db.run(main, database.Migrations.steps[..23], inserts: inserts, () => {
-    _ = add_claim(admin(), "/voyages/1")
+    expect admin().get(add_claim(admin(), "/voyages/1")).int_at("offer_liters") == 15_000
     expect account(admin().get("/voyages/1/report")) == (15_000, 0, 15_000)
+  })
+}
+
+fn ids(page: Reply) -> List<Int> {
+  List.filled_by(page.int_at("items.size"), i => page.int_at("items.{i}.id"))
+}
+
+test "claims are listed in order of id, a page at a time, without their offers" {
+  with_server(() => {
+    (desk, _) = set_up()
+    first = sail(desk, SentTerms {}, short_delivery())
+    second = "/voyages/{add_voyage(desk, SentTerms { reference: "V2" })}"
+    for (voyage, reference) in [(first, "Z"), (second, "Y"), (first, "X"), (first, "W")] {
+      _ = add_claim(desk, voyage, SentClaim { reference })
+    }
+
+    expect desk.post("/claims/1/void", because("Withdrawn")).status() == 204
+    expect desk.get("/claims/1").json_at("offer_liters") == "null"
+
+    listed = desk.get("/claims")
+    expect ids(listed) == [1, 2, 3, 4]
+    expect listed.json_at("items.2")
+      == desk.get("/claims/3").body.replace(`,"offer_liters":15000`, "")
+    expect ids(desk.get("/claims?status=void")) == [1]
+    expect ids(desk.get("/claims?voyage_id=9")) == []
+
+    query = "/claims?status=open&voyage_id=1&limit=1"
+    page = desk.get(query)
+    expect ids(page) == [3] and ids(desk.get("{query}&after={page.text_at("next")}")) == [4]
   })
 }
 

@@ -14,7 +14,7 @@ import ./refusals
 import ./rules/bias { Bias, PastVoyage }
 import ./rules/doubts { Warning }
 import ./rules/report { Paid, Report }
-import ./voyages
+import ./voyages { Voyage }
 
 pub fn add_routes(edit router: http.Router<Text>) {
   router.with(
@@ -25,10 +25,14 @@ pub fn add_routes(edit router: http.Router<Text>) {
 }
 
 // The Report is made without the acceptance, so that accepting a doubt can't change a figure.
-data WarnedReport is Json { warnings: List<Warning>, report: format.Flat<Report> }
+pub data WarnedReport { warnings: List<Warning>, report: format.Flat<Report> }
+pub WarnedReport is Json
 
 fn show_report(staff: ClaimsStaff, edit tx: Tx, id: Int) -> WarnedReport {
-  voyage = voyages.get(edit tx, id)
+  report_of(staff, edit tx, voyages.get(edit tx, id))
+}
+
+pub fn report_of(staff: ClaimsStaff, edit tx: Tx, voyage: Voyage) -> WarnedReport {
   if not voyage.is_closed {
     fail error.conflict("the voyage isn't closed", code: "voyage_open")
   }
@@ -41,7 +45,7 @@ fn show_report(staff: ClaimsStaff, edit tx: Tx, id: Int) -> WarnedReport {
       voyage.accepted_because(edit tx),
       voyage.unreliable_because,
     ),
-    report: format.Flat(Report(complete, ship_bias, paid_on(staff, edit tx, id))),
+    report: format.Flat(Report(complete, ship_bias, paid_on(staff, edit tx, voyage.id))),
   }
 }
 

@@ -1,0 +1,44 @@
+import ./bias { Bias }
+import ./completion { NumberedSurvey }
+import ./report { Paid }
+import ./samples { crude, one_tank, parcel }
+import ./survey { Delivery, Discharge, Loading, Survey }
+
+// 15,000 liters are payable to Acme, and 5,000 to Borealis.
+fn report_after(paid: [Paid]) -> Report {
+  loading = Survey.loading(Loading {
+    port: "Sullom Voe",
+    ship: one_tank(0, 2_000_000),
+    shore: one_tank(2_000_000, 0),
+  })
+
+  discharge = Survey.discharge(Discharge {
+    port: "Rotterdam",
+    ship: one_tank(2_000_000, 0),
+    deliveries: [
+      Delivery { receiver: "Acme", shore: one_tank(0, 980_000) },
+      Delivery { receiver: "Borealis", shore: one_tank(0, 990_000) },
+    ],
+  })
+
+  surveys = [
+    NumberedSurvey { number: 1, survey: loading },
+    NumberedSurvey { number: 2, survey: discharge },
+  ]
+  parcels = [parcel("Acme", 1_000_000), parcel("Borealis", 1_000_000)]
+  Report(completion.check_voyage(surveys, crude, parcels), Bias {}, paid)
+}
+
+test "the offer is the lesser of the claim and the receiver's own balance, and never below zero" {
+  (claimed, paid, offer) = each(
+    (14_999, 0, 14_999),
+    (15_000, 0, 15_000),
+    (15_001, 0, 15_000),
+    (10_000, 10_000, 5_000),
+    (1, 15_000, 0),
+    (1, 15_001, 0),
+  )
+  figures = report_after([Paid { receiver: "Acme", liters: paid }])
+  expect offer_liters("Acme", claimed, figures) == offer
+  expect offer_liters("Borealis", 10_000, figures) == 5_000
+}
