@@ -7,10 +7,10 @@ import tasks
 import server/access_test { Customer }
 import server/db { Schema }
 import server/request_search
-import server/scenarios { Reply, TestClient, anonymous, kill, set_peer, start }
+import server/scenarios { Reply, TestClient, anonymous, kill, set_peer, start, wait }
 import server/test_db
 import ./requests {
-  SentClaim, add_claim, because, SentTerms, accepting, add_account, add_table, add_vessel,
+  SentClaim, add_claim, because, pay, SentTerms, accepting, add_account, add_table, add_vessel,
   add_voyage, admin, admin_token, discharge, loading, discharge_into, enter, sail, set_up, to,
   with_token,
 }
@@ -1141,7 +1141,7 @@ test "a claim is entered on an open or a closed voyage, and shows what was enter
     offer = if is_closed { "15000" } else { "null" }
     expect desk.get(add_claim(desk, voyage)).body
       == `{"id":1,"voyage_id":1,"receiver":"Acme","reference":"C1","received_on":"2027-03-01",`
-        + `"claimed_liters":20000,"status":"open","void_because":null,"offer_liters":`
+        + `"claimed_liters":20000,"status":"open","settlement":null,"void_because":null,"offer_liters":`
         + offer
         + "}"
     expect desk.get("/claims/9").status() == 404
@@ -1289,6 +1289,104 @@ test "claims are listed in order of id, a page at a time, without their offers" 
   })
 }
 
+// ## Settling
+
+test "a claim is settled once, up to its offer, and keeps the report as it stood" {
+  with_server(() => {
+    (desk, _) = set_up()
+    voyage = enter(desk, SentTerms {}, short_delivery())
+    path = add_claim(desk, voyage)
+    expect desk.get(path).json_at("offer_liters") == "null"
+    expect_refusal(pay(desk, path, each(15_000, 99_000)), 409, "voyage_open")
+
+    expect desk.post("{voyage}/close", "").status() == 204
+    expect desk.get(path).int_at("offer_liters") == 15_000
+    for refusal in [pay(desk, path, 15_001), pay(desk, path, 15_001, "Goodwill")] {
+      expect_refusal(refusal, 422, "above_offer")
+      expect refusal.text_at("error") == "the payment is above the offer of 15000 liters"
+    }
+
+    expect_refusal(pay(desk, path, 14_999), 422, "reason_needed")
+    before = desk.get("{voyage}/report")
+    expect pay(desk, path, 15_000).status() == 204
+
+    shown = desk.get(path)
+    expect shown.text_at("status") == "settled" and shown.json_at("offer_liters") == "null"
+    expect shown.int_at("settlement.paid_liters") == 15_000
+    expect shown.json_at("settlement.reason") == "null"
+    expect account(desk.get("{voyage}/report")) == (15_000, 15_000, 0)
+
+    kept = desk.get("{path}/report")
+    expect account(kept) == (15_000, 0, 15_000) and kept.body == before.body
+    expect kept.header("content-type") == before.header("content-type")
+
+    expect_refusal(pay(desk, path, 15_000), 409, "claim_not_open")
+    expect desk.post("{voyage}/reopen", "").status() == 204
+    expect_refusal(pay(desk, path, 15_000), 409, "claim_not_open")
+  })
+}
+
+test "a payment needs a good body, and a known claim" {
+  with_server(() => {
+    (desk, _) = set_up()
+    path = add_claim(desk, sail(desk, SentTerms {}, short_delivery()))
+    for body in ["", `{}`, `{"paid_liters":-1}`, `{"paid_liters":0.5}`, `{"paid_liters":null}`] {
+      expect desk.post("{path}/settle", body).status() == 400
+    }
+
+    for reason in ["", " ", "é".repeat(2_001), "a\0b"] {
+      expect pay(desk, path, 15_000, reason).status() == 400
+    }
+
+    expect_refusal(pay(desk, path, Int.max_value()), 422, "above_offer")
+    expect pay(desk, "/claims/9", 0).status() == 404
+    expect desk.get("/claims/9/report").status() == 404
+    expect desk.post("{path}/settle", `{"paid_liters":15000,"reason":null}`).status() == 204
+  })
+}
+
+test "a receiver's claims share one balance" {
+  with_server(() => {
+    (desk, _) = set_up()
+    voyage = sail(desk, SentTerms {}, short_delivery())
+    first = add_claim(desk, voyage, SentClaim { claimed_liters: 10_000 })
+    second = add_claim(desk, voyage, SentClaim { reference: "C2", claimed_liters: 10_000 })
+    for path in [first, second] { expect desk.get(path).int_at("offer_liters") == 10_000 }
+
+    expect pay(desk, first, 10_000).status() == 204
+    expect desk.get(second).int_at("offer_liters") == 5_000
+    expect pay(desk, second, 5_000).status() == 204
+
+    third = add_claim(desk, voyage, SentClaim { reference: "C3" })
+    expect desk.get(third).int_at("offer_liters") == 0
+    expect pay(desk, third, 0).status() == 204
+    expect desk.get(third).text_at("status") == "settled"
+  })
+}
+
+test "a warning calls for a reason, and stays in the kept report" {
+  with_server(() => {
+    (desk, _) = set_up()
+    voyage = sail(desk, SentTerms {}, short_delivery())
+    expect desk.put("{voyage}/unreliable", because("Heavy swell")).status() == 204
+    path = add_claim(admin(), voyage)
+    expect_refusal(pay(desk, path, 15_000), 422, "reason_needed")
+    expect pay(desk, path, 15_000, " ").status() == 400
+
+    wait(1h)
+    expect pay(desk, path, 15_000, "Shore figures agreed").status() == 204
+    shown = desk.get(path)
+    expect shown.text_at("settlement.reason") == "Shore figures agreed"
+    expect shown.int_at("settlement.settled_by") == 2
+    expect shown.text_at("settlement.settled_at").starts_with("2027-03-01T10:00:")
+
+    expect desk.delete("{voyage}/unreliable").status() == 204
+    expect desk.get("{voyage}/report").json_at("warnings") == "[]"
+    expect desk.get("{path}/report").json_at("warnings")
+      == `[{"code":"unreliable","reason":"Heavy swell"}]`
+  })
+}
+
 // ## Every route
 
 fn set_up_desk(name: Str) -> Customer {
@@ -1296,7 +1394,8 @@ fn set_up_desk(name: Str) -> Customer {
   terms = SentTerms { vessel_id: add_vessel(desk, name), table_id: add_table(desk, name) }
   closed = sail(desk, terms, [loading(), discharge()])
   _ = desk.get("{closed}/report")
-  _ = add_claim(desk, closed)
+  _ = pay(desk, add_claim(desk, closed), 0)
+  _ = add_claim(desk, closed, SentClaim { reference: "C2" })
 
   open_terms = SentTerms { ..terms, reference: "V2" }
   open = sail(desk, open_terms, [loading(), discharge()])

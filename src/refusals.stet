@@ -1,18 +1,20 @@
-// Tells a caller why the rules refused their surveys.
+// Tells a caller why the rules refused their surveys or their payment.
 import error
 import json
 import server/http
 import ./rules/completion { Gap }
 import ./rules/doubts { Doubt }
+import ./rules/settlement { Objection }
 import ./rules/survey { Flaw }
 
-// Runs `work`, and turns a Flaw, a Gap or a Doubt into a 422.
-pub fn explain<T>(work: fn() -> T fails Flaw | Gap | Doubt | error.Error) -> T {
+// Runs `work`, and turns a Flaw, a Gap, a Doubt or an Objection into a 422.
+pub fn explain<T>(work: fn() -> T fails Flaw | Gap | Doubt | Objection | error.Error) -> T {
   work() catch e {
     fail match e {
       Flaw(flaw) => of_flaw(flaw)
       Gap(gap) => of_gap(gap)
       Doubt(doubt) => of_doubt(doubt)
+      Objection(objection) => of_objection(objection)
       error.Error(other) => other
     }
   }
@@ -72,6 +74,18 @@ fn of_doubt(doubt: Doubt) -> error.Error {
       422,
       "the bills total {billed} liters, which is more than 1% from the {loaded} that were loaded",
       code: "bills_differ_from_loaded",
+    )
+  }
+}
+
+fn of_objection(objection: Objection) -> error.Error {
+  match objection {
+    :above_offer(offer) =>
+      error.new(422, "the payment is above the offer of {offer} liters", code: "above_offer")
+    :reason_needed => error.new(
+      422,
+      "a payment needs a reason if it's below the offer, or the report has a warning",
+      code: "reason_needed",
     )
   }
 }

@@ -1,5 +1,5 @@
-// A voyage's report, and a vessel's bias. Neither is stored, so marking a voyage unreliable takes
-// effect everywhere at once.
+// A voyage's report, and a vessel's bias. Each is worked out when it's asked for, so marking a
+// voyage unreliable takes effect at once. Only a settled claim keeps a copy of a report.
 import error
 import format
 import json { Json }

@@ -1,6 +1,6 @@
 // The callers and requests that the scenes in main.tests are made of.
 import json
-import server/scenarios { TestClient, as_user }
+import server/scenarios { Reply, TestClient, as_user }
 import ./access { Role }
 import ./rules/contract { Parcel }
 import ./rules/gauging { Liters }
@@ -115,3 +115,10 @@ pub fn add_claim(desk: TestClient, voyage: Str, sent: SentClaim = SentClaim {}) 
 }
 
 pub fn because(reason: Str) -> Text { json.object().text("reason", reason).finish() }
+
+// `path` is a claim's.
+pub fn pay(desk: TestClient, path: Str, liters: Int, reason: Str? = none) -> Reply {
+  var body = json.object().put("paid_liters", liters)
+  if reason is some(given) { body = body.text("reason", given) }
+  desk.post("{path}/settle", body.finish())
+}

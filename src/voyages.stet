@@ -37,6 +37,11 @@ pub data Voyage is Json, Row {
 
 pub fn get(edit tx: Tx, id: Int) -> Voyage { error.found(tx.find<Voyage>(access.voyages(), id)) }
 
+// Nobody else can reopen or mark her until this transaction ends.
+pub fn get_locked(staff: ClaimsStaff, edit tx: Tx, id: Int) -> Voyage {
+  error.found(tx.find_for_update<Voyage>(access.voyages_to_edit(staff), id))
+}
+
 // Each change to a voyage's terms or surveys starts here.
 pub fn get_open(edit tx: Tx, id: Int) -> Voyage {
   voyage = get(edit tx, id)

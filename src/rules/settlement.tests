@@ -39,6 +39,15 @@ test "the offer is the lesser of the claim and the receiver's own balance, and n
     (1, 15_001, 0),
   )
   figures = report_after([Paid { receiver: "Acme", liters: paid }])
-  expect offer_liters("Acme", claimed, figures) == offer
-  expect offer_liters("Borealis", 10_000, figures) == 5_000
+  expect offer_liters(claimed, recommendation_for("Acme", figures)) == offer
+  expect offer_liters(10_000, recommendation_for("Borealis", figures)) == 5_000
+}
+
+test "a claim of an overpaid receiver can still be rejected, with a reason if there's a warning" {
+  own = recommendation_for("Acme", report_after([Paid { receiver: "Acme", liters: 25_000 }]))
+  warned = [Warning { code: "cargo_left_aboard", reason: none }]
+  check_payment(Payment { paid_liters: 0 }, 9, own, warnings: [])
+  check_payment(Payment { paid_liters: 0, reason: "Paid already" }, 9, own, warned)
+  expect check_payment(Payment { paid_liters: 0 }, 9, own, warned) fails :reason_needed
+  expect check_payment(Payment { paid_liters: 1 }, 9, own, warned) fails :above_offer(0)
 }
