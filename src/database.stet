@@ -256,5 +256,41 @@ pub Migrations is db.Schema {
             status = 'void' or (status = 'settled') = (paid_liters is not null))
         """,
     ),
+    db_rules.on_insert("claim_starts_open", "claim", "new.status = 'open'"),
+    db_rules.on_update(
+      "claim_is_final",
+      "claim",
+      """
+        (new.id, new.voyage_id, new.receiver, new.reference, new.received_on, new.claimed_liters)
+          = (old.id, old.voyage_id, old.receiver, old.reference, old.received_on, old.claimed_liters)
+        and (old.status <> 'void' or new.void_because = old.void_because)
+        """,
+    ),
+    db_rules.on_update(
+      "settlement_is_final",
+      "claim",
+      """
+        (old.status = 'open' and new.status = 'settled')
+        or (new.paid_liters, new.payable_liters, new.settled_because, new.settled_by,
+            new.settled_at, new.kept_report)
+          is not distinct from (old.paid_liters, old.payable_liters, old.settled_because,
+            old.settled_by, old.settled_at, old.kept_report)
+        """,
+    ),
+    db_rules.on_delete("claim_is_kept", "claim", "false"),
+
+    // The database can't work out what's payable, so a settlement says what it was. This can't be
+    // an `always`, since a correction may leave a receiver overpaid.
+    db_rules.on_update(
+      "paid_within_payable",
+      "claim",
+      """
+        new.status <> 'settled' or old.status = 'settled' or new.paid_liters = 0
+        or new.payable_liters >= (
+          select coalesce(sum(other.paid_liters), 0) from claim other
+          where other.voyage_id = new.voyage_id and other.receiver = new.receiver
+            and other.status = 'settled')
+        """,
+    ),
   ]
 }

@@ -203,6 +203,96 @@ test "the database keeps a parcel for each claim that isn't void" {
   expect refusal_of([void_claim(), dropping]) is none
 }
 
+// Pays on claim `id`, of the 150 liters that are payable.
+fn settle(id: Int, paid: Int) -> Sql {
+  """
+    update claim set status = 'settled', paid_liters = {paid}, payable_liters = 150,
+      settled_because = 'Agreed', settled_by = 1, settled_at = now(), kept_report = '\{}'
+    where id = {id}
+    """
+}
+
+const unsettled: Sql = """
+  paid_liters = null, payable_liters = null, settled_because = null, settled_by = null,
+  settled_at = null, kept_report = null
+  """
+
+// Each way to change claim 1 once it's settled, with the rule that forbids it.
+fn claim_changes() -> List<(Sql, Text)> {
+  [
+    ("update claim set id = 9", "claim_is_final"),
+    ("update claim set voyage_id = 2", "claim_is_final"),
+    ("update claim set receiver = 'Cygnus'", "claim_is_final"),
+    ("update claim set reference = 'C9'", "claim_is_final"),
+    ("update claim set received_on = '2027-03-02'", "claim_is_final"),
+    ("update claim set claimed_liters = 101", "claim_is_final"),
+    ("update claim set paid_liters = 99", "settlement_is_final"),
+    ("update claim set payable_liters = 151", "settlement_is_final"),
+    ("update claim set settled_because = null", "settlement_is_final"),
+    ("update claim set settled_by = 2", "settlement_is_final"),
+    ("update claim set settled_at = '2027-01-01'", "settlement_is_final"),
+    ("update claim set kept_report = '[]'", "settlement_is_final"),
+    (
+      "update claim set status = 'void', void_because = 'Withdrawn', {unsettled}",
+      "settlement_is_final",
+    ),
+    ("delete from claim", "claim_is_kept"),
+  ]
+}
+
+test "the database refuses each change to a claim or its settlement, even once it's void" {
+  (change, rule) = claim_changes()[each(0..claim_changes().size)]
+  add_open_voyages()
+  expect refusal_of([
+    "insert into account (name, role) values ('ann', 'claims')",
+    "insert into parcel values (1, 1, 'Cygnus', 9, 0), (2, 0, 'Acme', 9, 0)",
+    add_claim(),
+    settle(1, 100),
+  ]) is none
+  expect refusal_of([change]) == broken(rule)
+
+  expect refusal_of([void_claim()]) is none
+  expect refusal_of([change]) == broken(rule)
+}
+
+test "the database never takes a claim back to an earlier status" {
+  add_open_voyages()
+  expect refusal_of([add_claim(), add_claim(reference: "C2"), void_claim(), settle(2, 9)]) is none
+  expect refusal_of(["update claim set status = 'open', {unsettled} where id = 2"])
+    == broken("settlement_is_final")
+  expect refusal_of(["update claim set status = 'open', void_because = null where id = 1"])
+    == broken("claim_is_final")
+  expect refusal_of(["update claim set void_because = 'Other' where id = 1"])
+    == broken("claim_is_final")
+}
+
+test "the database refuses a payment that takes a receiver's total above what's payable" {
+  add_open_voyages()
+  expect refusal_of([add_claim(), add_claim(reference: "C2"), add_claim(reference: "C3")]) is none
+  expect refusal_of([settle(1, 100), settle(2, 51)]) == broken("paid_within_payable")
+  expect refusal_of([settle(1, 100)]) is none
+  expect refusal_of([settle(2, 51)]) == broken("paid_within_payable")
+  expect refusal_of([settle(2, 50)]) is none
+
+  expect refusal_of([
+    """
+      insert into claim
+      values (9, 1, 'Acme', 'C9', '2027-03-01', 9, 'settled', null, 9, 150, null, 1, now(), '\{}')
+      """,
+  ]) == broken("claim_starts_open")
+
+  expect refusal_of([void_claim()]) is none
+  expect refusal_of([settle(3, 100)]) is none
+}
+
+// db_rules refuses to truncate a table that has rules, without naming one of them.
+test "claims can't be removed all at once" {
+  add_open_voyages()
+  expect refusal_of([add_claim()]) is none
+  expect refusal_of(["truncate claim"]) == "it failed"
+  expect refusal_of(["delete from claim"]) == broken("claim_is_kept")  // So it's still there.
+}
+
 // ## Stored totals
 
 test "the database refuses totals that aren't those of the surveys" {
