@@ -1387,6 +1387,161 @@ test "a warning calls for a reason, and stays in the kept report" {
   })
 }
 
+test "a correction moves the balance, and not what was paid or the kept report" {
+  with_server(() => {
+    (desk, _) = set_up()
+    voyage = sail(desk, SentTerms {}, short_delivery())
+    first = add_claim(desk, voyage)
+    expect pay(desk, first, 15_000).status() == 204
+    (settled, kept) = (desk.get(first), desk.get("{first}/report"))
+    expect kept.int_at("receivers.0.figures.received_liters") == 980_000
+
+    second = add_claim(desk, voyage, SentClaim { reference: "C2", claimed_liters: 30_000 })
+    for (received, figures, offer) in [
+      (990_000, (5_000, 15_000, -10_000), 0),
+      (970_000, (25_000, 15_000, 10_000), 10_000),
+    ] {
+      expect desk.post("{voyage}/reopen", "").status() == 204
+      expect desk.put("{voyage}/calls/2", discharge(shore: received)).status() == 204
+      expect desk.get("{first}/report").body == kept.body
+
+      expect desk.post("{voyage}/close", "").status() == 204
+      expect account(desk.get("{voyage}/report")) == figures
+      expect desk.get(second).int_at("offer_liters") == offer
+      expect desk.get("{first}/report").body == kept.body and desk.get(first).body == settled.body
+    }
+  })
+}
+
+test "a kept report has the bias that it had, whatever happens to the vessel's history" {
+  with_server(() => {
+    (desk, _) = set_up()
+    for day in 1..=5 { _ = sail_reading_high(desk, "2027-01-0{day}") }
+    voyage = sail(desk, SentTerms {}, [
+      loading(ship: 1_002_000),
+      discharge(ship: 1_002_000, shore: 980_000),
+    ])
+    path = add_claim(desk, voyage)
+    expect pay(desk, path, 15_000).status() == 204
+    expect desk.put("/voyages/3/unreliable", because("Heavy swell")).status() == 204
+
+    kill()
+    start([])
+    current = desk.get("{voyage}/report")
+    expect current.json_at("bias.factor") == "null"
+    expect current.json_at("overall.stages") == `{"loading":-2000,"at_sea":0,"discharge":22000}`
+
+    kept = desk.get("{path}/report")
+    expect kept.json_at("bias.factor") == "1.0020"
+    expect evidence_ids(kept, "bias.evidence") == [5, 4, 3, 2, 1]
+    expect kept.json_at("overall.stages") == `{"loading":0,"at_sea":0,"discharge":20000}`
+  })
+}
+
+test "a payment stays with its receiver when the terms change" {
+  with_server(() => {
+    (desk, _) = set_up()
+    voyage = enter_shared_cargo(desk, [gauged("T1", 0, 980_000)], [gauged("T2", 0, 990_000)])
+    expect close_without_doubt(desk, voyage) == [15_000, 5_000]
+    expect pay(desk, add_claim(desk, voyage), 15_000).status() == 204
+    second = add_claim(desk, voyage, SentClaim {
+      receiver: "Borealis",
+      reference: "C2",
+      claimed_liters: 10_000,
+    })
+
+    expect desk.get(second).int_at("offer_liters") == 5_000
+    stranger = json.encode(SentClaim { receiver: "Cygnus", reference: "C3" })
+    expect_refusal(desk.post("{voyage}/claims", stranger), 422, "unknown_receiver")
+
+    expect desk.post("{voyage}/reopen", "").status() == 204
+    before = desk.get(voyage).body
+    (acme, borealis, cygnus) =
+      (parcel("Acme", 1_000_000), parcel("Borealis", 1_000_000), parcel("Cygnus", 1_000_000))
+    for terms in [
+      SentTerms { parcels: [acme, cygnus] },
+      SentTerms { parcels: [cygnus, borealis] },
+    ] {
+      expect_refusal(desk.put(voyage, json.encode(terms)), 409, "receiver_has_claim")
+      expect desk.get(voyage).body == before
+    }
+
+    expect desk.put(voyage, json.encode(SentTerms { parcels: [borealis, acme] })).status() == 204
+    expect desk.post("{voyage}/close", "").status() == 204
+    report = desk.get("{voyage}/report")
+    expect account(report, 0) == (5_000, 0, 5_000) and account(report, 1) == (15_000, 15_000, 0)
+    expect desk.get(second).int_at("offer_liters") == 5_000
+  })
+}
+
+test "a voided payment no longer counts, and its settlement can still be read" {
+  with_server(() => {
+    (desk, _) = set_up()
+    voyage = sail(desk, SentTerms {}, short_delivery())
+    path = add_claim(desk, voyage)
+    expect pay(desk, path, 1_500, "Agreed").status() == 204
+    (settled, kept) = (desk.get(path), desk.get("{path}/report"))
+    expect_refusal(desk.post("{voyage}/claims", json.encode(SentClaim {})), 409, "reference_taken")
+
+    expect desk.post("{path}/void", because("Wrong amount")).status() == 204
+    expect account(desk.get("{voyage}/report")) == (15_000, 0, 15_000)
+    voided = desk.get(path)
+    expect voided.text_at("void_because") == "Wrong amount"
+    expect voided.int_at("settlement.paid_liters") == 1_500
+    expect voided.json_at("settlement") == settled.json_at("settlement")
+    expect account(kept) == (15_000, 0, 15_000) and desk.get("{path}/report").body == kept.body
+
+    expect_refusal(pay(desk, path, 15_000), 409, "claim_not_open")
+    expect_refusal(desk.post("{path}/void", because("Again")), 409, "claim_void")
+    expect desk.get(add_claim(desk, voyage)).int_at("offer_liters") == 15_000
+  })
+}
+
+test "claims staff see claims of each status, and a surveyor sees none" {
+  with_server(() => {
+    (desk, surveyor) = set_up()
+    voyage = sail(desk, SentTerms {}, short_delivery())
+    unclaimed = (surveyor.get(voyage).body, surveyor.get("/voyages").body)
+    for reference in ["C1", "C2", "C3"] { _ = add_claim(desk, voyage, SentClaim { reference }) }
+    expect pay(desk, "/claims/1", 15_000).status() == 204
+    expect desk.post("/claims/2/void", because("Withdrawn")).status() == 204
+
+    listed = desk.get("/claims?voyage_id=1")
+    expect ids(listed) == [1, 2, 3] and listed.int_at("items.0.settlement.paid_liters") == 15_000
+    expect ids(desk.get("/claims?voyage_id=1&status=open")) == [3]
+    expect ids(desk.get("/claims?status=settled")) == [1]
+    expect desk.get("/claims?status=paid").status() == 400
+    for id in [2, 3] {
+      expect_refusal(desk.get("/claims/{id}/report"), 409, "not_settled")
+    }
+
+    for refusal in [
+      surveyor.post("{voyage}/claims", json.encode(SentClaim { reference: "C4" })),
+      surveyor.get("/claims"),
+      surveyor.get("/claims/1"),
+      surveyor.get("/claims/9"),
+      surveyor.get("/claims/1/report"),
+      pay(surveyor, "/claims/3", 0),
+      surveyor.post("/claims/3/void", because("Withdrawn")),
+    ] {
+      expect refusal.status() == 403
+    }
+
+    expect (surveyor.get(voyage).body, surveyor.get("/voyages").body) == unclaimed
+  })
+}
+
+test "one voyage's payment isn't set against the receiver's balance on another" {
+  with_server(() => {
+    (desk, _) = set_up()
+    for reference in ["V1", "V2"] {
+      voyage = sail(desk, SentTerms { reference }, short_delivery())
+      expect pay(desk, add_claim(desk, voyage), 15_000).status() == 204
+      expect account(desk.get("{voyage}/report")) == (15_000, 15_000, 0)
+    }
+  })
+}
+
 // ## Every route
 
 fn set_up_desk(name: Str) -> Customer {
