@@ -1712,6 +1712,137 @@ test "offers, payments, balances and kept reports agree with a plain list" (step
   })
 }
 
+// ## Requests about claims that arrive together
+
+// Starts with 15,000 liters payable on voyage 1, and with claims 1 and 2 open for 10,000 each.
+fn with_two_claims(scene: fn()) {
+  inserts: List<Sql> = [
+    "update voyage set is_closed = true, ship_loaded_liters = 1000000, shore_loaded_liters = 1000000",
+    """
+      insert into claim (voyage_id, receiver, reference, received_on, claimed_liters)
+      values (1, 'Acme', 'C1', '2027-03-01', 10000), (1, 'Acme', 'C2', '2027-03-01', 10000)
+      """,
+  ]
+  test_db.run(
+    main,
+    database.Migrations.steps,
+    inserts: complete_voyage(discharge(shore: 980_000)) + inserts,
+    scene,
+  )
+}
+
+// Request 1 starts `trips` trips to the database before request 0, or after it if that's negative.
+// Returns the replies, and how long before request 0 the other was answered.
+fn stagger(trips: Int, send: concurrent fn(Int) -> Reply) -> (List<Reply>, Duration) {
+  head_start = 10ms * trips + 5ms
+  set_peer("sql", :slow(10ms))
+  answers = tasks.map_index(2, i => {
+    _ = tasks.sleep(max(if i == 0 { head_start } else { head_start * -1 }, 0ms))
+    (send(i), Clock.monotonic())
+  })
+
+  set_peer("sql", :ok)
+  (answers.map(answer => answer.0), answers[0].1 - answers[1].1)
+}
+
+fn expect_one_payment(replies: [Reply], code: Str) {
+  expect replies.count(reply => reply.status() == 204) == 1
+  expect replies.count(reply => reply.status() != 204 and reply.text_at("code") == code) == 1
+  expect account(admin().get("/voyages/1/report")) == (15_000, 10_000, 5_000)
+}
+
+test "of two payments that together are above what's payable, one is refused" {
+  with_two_claims(() => {
+    replies =
+      simulate(only: [], () => tasks.map_index(2, i => pay(admin(), "/claims/{i + 1}", 10_000)))
+    expect_one_payment(replies, "above_offer")
+    expect replies.any(reply => reply.status() == 422)
+  })
+}
+
+test "a payment may start between any two statements of another, on the same claim or not" {
+  ((other, code), trips) = (each((1, "claim_not_open"), (2, "above_offer")), each(0..34))
+  with_two_claims(() => {
+    (replies, _) =
+      stagger(trips, i => pay(admin(), "/claims/{if i == 0 { 1 } else { other }}", 10_000))
+    expect_one_payment(replies, code)
+  })
+}
+
+// What a payment gets if it comes just after each of these.
+table Obstacle | code: Str {
+  reopen       | "voyage_open"
+  mark         | "reason_needed"
+  void         | "claim_not_open"
+}
+
+fn Obstacle.send(self) -> Reply {
+  match self {
+    :reopen => admin().post("/voyages/1/reopen", "")
+    :mark => admin().put("/voyages/1/unreliable", because("Heavy swell"))
+    :void => admin().post("/claims/1/void", because("Withdrawn"))
+  }
+}
+
+test "a payment is refused once a reopening, a mark or a voiding has been answered" {
+  (obstacle, trips) = (each(Obstacle.all), each(-34..10))
+  with_two_claims(() => {
+    before = admin().get("/voyages/1/report")
+    (replies, lead) =
+      stagger(trips, i => if i == 0 { pay(admin(), "/claims/1", 10_000) } else { obstacle.send() })
+    expect replies[1].status() == 204
+
+    kept = admin().get("/claims/1/report")
+    if replies[0].status() == 204 {
+      // The other waits for the payment's commit, so both replies may be on the same trip back.
+      expect lead < 10ms and kept.body == before.body
+    } else {
+      expect replies[0].text_at("code") == obstacle.code and kept.text_at("code") == "not_settled"
+    }
+
+    // At each end, one has finished before the other starts.
+    if trips is -34 | 9 { expect (replies[0].status() == 204) == (trips < 0) }
+  })
+}
+
+test "of a claim and new terms that drop its receiver, or two claims with one reference, one is refused" {
+  (is_terms, trips) = (each(true, false), each(-18..18))
+  with_complete_voyage(() => {
+    (replies, _) = stagger(trips, i => {
+      if i == 1 and is_terms {
+        return admin()
+          .put("/voyages/1", json.encode(SentTerms { parcels: [parcel("Borealis", 9)] }))
+      }
+
+      admin().post("/voyages/1/claims", json.encode(SentClaim {}))
+    })
+
+    outcomes = replies.map(reply => if reply.status() is 201 | 204 {
+      "saved"
+    } else {
+      reply.text_at("code")
+    })
+
+    if is_terms {
+      expect outcomes == ["saved", "receiver_has_claim"]
+        or outcomes == ["unknown_receiver", "saved"]
+    } else {
+      expect outcomes.sorted() == ["reference_taken", "saved"]
+    }
+
+    expect ids(admin().get("/claims")).size == if outcomes[0] == "unknown_receiver" { 0 } else { 1 }
+  })
+}
+
+test "a retry of a payment is answered as the first try was, even if a reply is lost" {
+  with_two_claims(() => {
+    desk = admin().with_header("idempotency-key", "k")
+    _ = simulate(only: [:lost_reply], () => pay(desk, "/claims/1", 10_000))
+    expect pay(desk, "/claims/1", 10_000).status() == 204
+    expect account(admin().get("/voyages/1/report")) == (15_000, 10_000, 5_000)
+  })
+}
+
 // ## Every route
 
 fn set_up_desk(name: Str) -> Customer {
