@@ -37,9 +37,15 @@ pub data Voyage is Json, Row {
 
 pub fn get(edit tx: Tx, id: Int) -> Voyage { error.found(tx.find<Voyage>(access.voyages(), id)) }
 
-// Nobody else can reopen or mark her until this transaction ends.
+// Nobody else can reopen, mark or lock her until this transaction ends. It's a write, and not a
+// `for update`, so that one who waits for it starts again at once. Otherwise they'd go on with what
+// they saw before the wait, and only find the conflict after working out a whole report.
 pub fn get_locked(staff: ClaimsStaff, edit tx: Tx, id: Int) -> Voyage {
-  error.found(tx.find_for_update<Voyage>(access.voyages_to_edit(staff), id))
+  error.found(
+    tx.execute_one<Voyage>(
+      "update {access.voyages_to_edit(staff)} set reference = reference where id = {id} returning *"
+    )
+  )
 }
 
 // Each change to a voyage's terms or surveys starts here.

@@ -1,5 +1,6 @@
 #!/usr/bin/env python3
 """Runs the largest voyage that the limits allow through the built server."""
+import concurrent.futures
 import json
 import os
 import subprocess
@@ -87,6 +88,35 @@ def check_report():
     assert payable == [MAX_LITERS - received - 5_000_000] * MAX_PARCELS
 
 
+def check_claims():
+    """The last receiver's claims are settled on the largest report, and then several at once."""
+    before = send("GET", "/voyages/1/report")
+    payable = before["receivers"][-1]["payable_liters"]
+    sent = {"receiver": RECEIVERS[-1], "received_on": "9999-12-31", "claimed_liters": MAX_LITERS}
+    for n in range(1, 7):
+        assert send("POST", "/voyages/1/claims", {**sent, "reference": f"{n:>100}"}, 201)["id"] == n
+
+    started = time.monotonic()
+    assert send("GET", "/claims/1")["offer_liters"] == payable
+    send("POST", "/claims/1/settle", {"paid_liters": payable - 5, "reason": "x" * 2000}, 204)
+    assert send("GET", "/claims/1/report") == before
+    print(f"offered, settled and read the kept report in {time.monotonic() - started:.1f} s")
+
+    started = time.monotonic()
+    with concurrent.futures.ThreadPoolExecutor(5) as pool:
+        payment = {"paid_liters": 1, "reason": "x"}
+        list(pool.map(lambda n: send("POST", f"/claims/{n}/settle", payment, 204), range(2, 7)))
+    print(f"settled five at once in {time.monotonic() - started:.1f} s")
+
+    # Each kept report counts the payments before its own.
+    kept = [send("GET", f"/claims/{n}/report")["receivers"][-1]["balance_liters"] for n in range(2, 7)]
+    assert sorted(kept) == list(range(1, 6))
+    assert send("GET", "/voyages/1/report")["receivers"][-1]["balance_liters"] == 0
+
+    send("POST", "/claims/1/void", {"reason": "x" * 2000}, 204)
+    assert [item["status"] for item in send("GET", "/claims")["items"]] == ["void"] + ["settled"] * 5
+
+
 def check_most_loadings():
     """The database works out every loading's readings again as a voyage is closed."""
     parcels = [{"receiver": "Acme", "bill_of_lading_liters": MAX_LITERS, "allowance_percent": 0.5}]
@@ -141,6 +171,7 @@ try:
     wait_until_up()
     enter_voyage()
     check_report()
+    check_claims()
     check_most_loadings()
     check_most_shore_tanks()
     send("POST", "/vessels", {"name": "x" * MAX_BODY}, 413)
