@@ -1,6 +1,6 @@
 # Where the Cargo Went Missing
 
-An HTTP service on Postgres that compares shore and ship measurements of liquid cargo, corrects for each tanker's habitual bias, and places a shortage at loading, at sea or at discharge. It gives claims staff a figure for each receiver, with the differences that support it.
+An HTTP service on Postgres that compares shore and ship measurements of liquid cargo, corrects for each tanker's habitual bias, and places a shortage at loading, at sea or at discharge. It gives claims staff a figure for each receiver, with the differences that support it, and records what each has claimed and been paid.
 
 ## Running it
 Build it with `stet build`. It needs Postgres 14 or later, and creates its own tables.
@@ -32,7 +32,18 @@ api POST /voyages/1/close
 api GET /voyages/1/report
 ```
 
-The report shows a shortage of 5,975 liters: 890 at loading, 2,110 at sea and 2,975 at discharge. The allowance is 4,900, so 1,075 are payable.
+The report shows a shortage of 5,975 liters: 890 at loading, 2,110 at sea and 2,975 at discharge. The allowance is 4,900, so 1,075 are payable. Now Acme claims the whole shortage, and the desk settles:
+
+```sh
+api POST /voyages/1/claims '{"receiver": "Acme", "reference": "C1", "received_on": "2027-01-08",
+  "claimed_liters": 5975}'
+api GET /claims/1
+api POST /claims/1/settle '{"paid_liters": 1075}'
+api GET /voyages/1/report
+api GET /claims/1/report
+```
+
+The offer is 1,075. Once that's paid, the voyage's report has 1,075 paid and a balance of 0. The claim keeps the report as it was just before, with 0 paid and a balance of 1,075.
 
 ## Routes
 The roles are `surveyor`, `claims` and `admin`, and each may do all that the ones before it may.
@@ -44,13 +55,19 @@ The roles are `surveyor`, `claims` and `admin`, and each may do all that the one
 | `POST /vessels`, `/tables`, `/voyages` | claims | Adds one, and returns its `id` |
 | `GET /vessels`, `/tables`, `/voyages` | surveyor | Lists them, by `limit` and `after`. Voyages also take `vessel_id` |
 | `GET /tables/:id`, `/voyages/:id` | surveyor | Shows one |
-| `PUT /voyages/:id` | claims | Replaces an open voyage's terms |
+| `PUT /voyages/:id` | claims | Replaces an open voyage's terms. They have to keep each receiver who has a claim that isn't void |
 | `PUT`, `GET`, `DELETE /voyages/:id/calls/:number` | surveyor | One port call's survey. Calls are numbered from 1, in sailing order |
 | `GET /voyages/:id/calls` | surveyor | Lists the calls, with who entered each and when |
 | `POST /voyages/:id/close`, `/reopen` | claims | Freezes a complete voyage, or allows corrections again. Closing may `accept` doubts, with a `reason` |
 | `PUT`, `DELETE /voyages/:id/unreliable` | claims | Marks a voyage with a `reason`, or removes the mark |
 | `GET /voyages/:id/report` | claims | A closed voyage's `warnings`, and her figures, overall and for each receiver |
 | `GET /vessels/:id/bias` | claims | The vessel's bias now, and the voyages behind it |
+| `POST /voyages/:id/claims` | claims | Enters a claim, with its `receiver`, `reference`, `received_on` and `claimed_liters` |
+| `GET /claims` | claims | Lists them without their offers, by `limit` and `after`. It also takes `status` and `voyage_id` |
+| `GET /claims/:id` | claims | Shows one, with its `status`, `settlement`, `void_because` and `offer_liters` |
+| `POST /claims/:id/settle` | claims | Records `paid_liters`, with an optional `reason` |
+| `GET /claims/:id/report` | claims | The report that it was settled on, or 409 `not_settled` |
+| `POST /claims/:id/void` | claims | Voids an open or a settled claim, with a `reason` |
 | `GET /healthz` | anyone | Says whether it's taking requests. It doesn't ask the database |
 
 ## How the figures are made
@@ -89,6 +106,26 @@ A report's `warnings` lists the voyage's doubts, each with its `code` and the `r
 
 **What isn't caught.** A smaller slip, of 1% or less, raises no doubt, and nor does a copy with one reading changed. Nor do slips that leave these totals as they were, such as two bills that are swapped.
 
+## Claims
+A claim is `open`, `settled` or `void`. It can be entered on an open or a closed voyage, for a receiver who has a parcel (or it gets 422 `unknown_receiver`), and for 1 to a billion liters. Its reference can't be that of another of the voyage's claims, unless that one is void (409 `reference_taken`). New terms that would drop or rename its receiver get 409 `receiver_has_claim`, until it's void.
+
+**The offer.** In a report, each receiver has `paid_liters`, the total of their settled claims on that voyage, and `balance_liters`, which is payable less paid. That's negative if a correction has left them overpaid. An open claim on a closed voyage is offered the lesser of what's claimed and that balance, and never less than zero.
+
+**Settling.** Paying 0 rejects the claim. A payment is refused for the first of these that applies:
+
+| Refusal | It applies if |
+|-|-|
+| 409 `claim_not_open` | The claim is already settled or void |
+| 409 `voyage_open` | The voyage isn't closed |
+| 422 `above_offer` | The payment is above the offer, which the message gives |
+| 422 `reason_needed` | There's no reason, and the payment is below the offer or the report has a warning |
+
+The claim's `settlement` then has `paid_liters`, `reason`, `settled_by` and `settled_at`, and the claim keeps the voyage's whole report as it stood just before. The voyage can still be reopened, corrected and marked. Her own report follows those changes, and the kept one doesn't.
+
+**Voiding** is for a claim that was withdrawn or entered wrongly. Its payment stops counting, so those liters can be offered again, but its settlement and kept report can still be read. Voiding it again gets 409 `claim_void`. A claim can't otherwise be changed or deleted.
+
+**A limit.** A payment above the offer, such as for goodwill, can't be recorded.
+
 ## What's proved, and what isn't
 ### Proved
 These hold of the calculation in src/rules, whenever it returns a result:
@@ -101,8 +138,10 @@ These hold of the calculation in src/rules, whenever it returns a result:
 - **Each receiver's figures.** They're credited with their own deliveries. Their share of what was loaded, and of each difference, is less than a liter from the exact share by the table above. So nobody bears more than a whole difference, or any of a passage, discharge or residue after their last delivery. `other_receivers` is only what's left over, and doesn't show that anyone else got the oil.
 - **Adding up.** The three stages add up exactly to the shortage, for the voyage and for each receiver, and each stage is the sum of its listed differences. The receivers' shares of what was loaded, of each difference and of each stage add up to the voyage's.
 - **Payment.** The allowance that's shown is the contract's, rounded up. The payable figure is exactly what the receiver didn't get of their due, less the allowance, and never below zero.
+- **Balances.** Of the payments that a report is handed, a receiver's paid figure is the total of those in their name. Their balance is payable less paid.
+- **Offers and settling.** The offer is as described above. The check on a payment refuses it as above the offer, or else as needing a reason, exactly when the table above says so. One that passes is zero, or is no more than what's claimed and leaves the receiver's total within what's payable. The route doesn't succeed unless its payment has passed that check. Handing the check the right figures, and storing the payment, are only tested.
 
-The proofs start from the surveys, parcels, table, history, acceptance and reasons that the calculation is handed, and end before the report is written as JSON. They don't show that a good voyage is accepted, or that the calculation never panics.
+The proofs start from the surveys, parcels, table, history, payments, acceptance and reasons that the calculation is handed, and end before the report is written as JSON. They don't show that a good voyage is accepted, or that the calculation never panics.
 
 ### Checked as it runs
 The database refuses these, whether they come from a route or from another program:
@@ -110,6 +149,10 @@ The database refuses these, whether they come from a route or from another progr
 - A change to a correction table's entries.
 - Putting another row in the place of a table, a vessel, a voyage or an account that's in use.
 - A reopening that keeps the reason for which her doubts were accepted.
+- A claim that isn't void, if its receiver has no parcel or another such claim on the voyage has its reference.
+- Removing a claim, changing what was entered, or undoing its settlement or its voiding.
+- A change to a settlement or its kept report.
+- A payment that takes a receiver's total above the payable figure that's stored with it. The database doesn't work that figure out, or look at whether the voyage is closed.
 - Stored totals of a closed voyage, which later biases use, that aren't those of her loading surveys. It works them out again whenever they're written. Voyages that were closed before this check was added haven't been checked. To check them, run `update voyage set is_closed = true where is_closed`, which fails if any is wrong.
 
 A role that may disable triggers gets past these. And any program that may write can reopen a voyage, change her and close her again, even if she's then incomplete or has a doubt that nobody accepted. Her report still lists that doubt.
@@ -119,8 +162,9 @@ That the receivers' deliveries add up to the voyage's is checked on every report
 ### Only tested
 - Against plain models, on drawn inputs: who gets each odd liter, the call under which `other_receivers` is listed, and finding a vessel's earlier voyages, their order and their marks in the database.
 - On drawn inputs: that good voyages are accepted, that the bias never changes what's payable, that the database's totals agree with the program's, that only an account's latest token works, and that a report shows the mark while it's there.
+- Against a plain list, on drawn histories of claims, payments, voidings, corrections and marks: each offer, refusal and balance, and that a kept report is the one from just before its payment and stays so. On drawn voyages, that a payment changes no other figure.
 - On drawn voyages: that a last call left out, a call or a tank entered twice, or a mistyped bill either stops the closing or moves no receiver's shortage or payment by more than 1% of the cargo.
 - On each mix of doubts and acceptances: which doubt is refused first, that the reason reaches the report, and that accepting changes no figure. The figures are worked out without the acceptance.
-- By examples: that each call has the same ship's tanks, a refusal's message, that reopening ends an acceptance, the way from a request through the database to a report, and the database's checks above. A script runs this page's example.
-- Races: closing a voyage against each kind of change to her, with either request starting at each of the other's trips to the database, and a report against a correction. That's a sample of the possible orders.
+- By examples: that each call has the same ship's tanks, a refusal's message, that reopening ends an acceptance, entering and listing claims, that a kept report outlasts a change of bias, the way from a request through the database to a report, and the database's checks above. A script runs this page's example.
+- Races: closing a voyage against each kind of change to her, with either request starting at each of the other's trips to the database, and a report against a correction. In the same way, a payment against another, a reopening, a mark or a voiding, and a new claim against new terms or another with its reference. A script sends 60 payments at once to two copies of the server. That's a sample of the possible orders.
 - The roles, on every route.

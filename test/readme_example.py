@@ -22,8 +22,8 @@ def wait_until_up():
 
 
 def run_example():
-    """Returns the last reply, which is the report."""
-    example = re.search(r"```sh\n(.*?)```", README, re.DOTALL)[1]
+    """Returns each reply that has a body."""
+    example = "".join(re.findall(r"```sh\n(.*?)```", README, re.DOTALL))
     example = example.replace("127.0.0.1:8080", os.environ["URL"])
 
     # A refusal stops the example, and each reply ends its line.
@@ -32,13 +32,13 @@ def run_example():
         ["bash", "-e", "-c", strict + example], env=ENVIRONMENT, capture_output=True, text=True, timeout=120
     )
     assert done.returncode == 0, done.stdout + done.stderr
-    return json.loads(done.stdout.splitlines()[-1])
+    return [json.loads(line) for line in done.stdout.splitlines() if line]
 
 
 server = subprocess.Popen([os.environ["PROGRAM"]], env=ENVIRONMENT)
 try:
     wait_until_up()
-    report = run_example()
+    report, _, claim, paid, kept = run_example()[-5:]
 finally:
     server.terminate()
     server.wait()
@@ -48,4 +48,12 @@ sentence = (
     "The report shows a shortage of {shortage_liters:,} liters: {loading:,} at loading, {at_sea:,} at sea "
     "and {discharge:,} at discharge. The allowance is {allowance_liters:,}, so {payable_liters:,} are payable."
 ).format(**overall, **overall["stages"], **acme)
+assert sentence in README, sentence
+
+assert kept == report
+sentence = (
+    "The offer is {offer_liters:,}. Once that's paid, the voyage's report has {now[paid_liters]:,} paid and a "
+    "balance of {now[balance_liters]:,}. The claim keeps the report as it was just before, with "
+    "{then[paid_liters]:,} paid and a balance of {then[balance_liters]:,}."
+).format(**claim, now=paid["receivers"][0], then=kept["receivers"][0])
 assert sentence in README, sentence
