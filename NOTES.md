@@ -1,9 +1,14 @@
 # Notes
 
 ## Open questions about the spec
-- **Should a claim that was really paid be voidable?** Any settled claim is, and its payment then
-  stops counting, so the same liters are offered again. The service can't tell whether they were
-  paid back, and doesn't store who voided the claim or when.
+- **Should excluding a stage that shows a gain ever raise what's payable?** It doesn't. Say that the
+  shore loads 1,000,000 on a bill of 1,010,000, the ship takes 1,010,000, and the receiver gets
+  1,000,000. With `loading` excluded, they lost 10,000 at the other stages and are 10,000 short of
+  the bill, which would pay 4,950 on a shortage of 0. That breaks rule 5, so the loss that counts is
+  also never more than their shortage. It only matters if the excluded stages come to a gain and
+  the bill is above the receiver's share of what was loaded.
+- **Should `excluded_liters` be negative for a gain?** It is, as a stage's figure is. So the shortage
+  less `excluded_liters` is always the total of the other stages.
 
 ## Rules that must always hold
 1. The differences at loading, at sea and at discharge add up exactly to the overall difference, in
@@ -30,6 +35,9 @@
 17. A claim that isn't void has a receiver with a parcel, and a reference that no other such claim
     on the voyage has.
 18. A claim changes only by being settled, once, or voided, once. It's never deleted.
+19. A loss at a stage that the contract excludes is never recommended for payment.
+20. An exclusion changes no shortage, stage or difference, and nothing for another receiver.
+21. The bias never changes what's payable on a parcel that excludes nothing.
 
 ## Other rules
 - Figures are in liters, and never in money.
@@ -39,11 +47,17 @@
 - "Loaded" is the shore's total at the load ports, and is shared in proportion to the bills of lading.
 - Oil that a receiver leaves aboard is their shortage at discharge, under `other_receivers`, even if
   it's then lost at sea or stays as residue.
-- For now, the stage doesn't affect payment. A receiver's whole shortage is set against the
-  allowance, so a voyage that lost nothing can still have a figure to pay.
+- A receiver's own shortage is set against the allowance, so a voyage that lost nothing can still
+  have a figure to pay.
+- A gain at one stage that counts is set against a loss at another, and likewise among the stages
+  that are excluded.
+- Excluding `discharge` excludes all that the report places there, including residue and what went
+  to other receivers.
+- `"excluded_stages": null` gets 400.
 - A voyage's own report is worked out when it's asked for, so marking a voyage unreliable can move
-  a later voyage's shortage between stages, though not change what's payable. Reopening a voyage and
-  correcting her can change that. The earlier figures are kept only with a claim settled on them.
+  a later voyage's shortage between stages, and change what's payable on a parcel that excludes one.
+  Reopening a voyage and correcting her can change any figure. The earlier figures are kept only
+  with a claim settled on them.
 - `/healthz` doesn't ask the database, so it answers 200 while that's down.
 - One company uses the service, and anyone who's signed in sees all of its voyages and surveys.
 - A voyage is earlier only if it started on an earlier day. Among earlier voyages of the same day,
