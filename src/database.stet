@@ -292,5 +292,12 @@ pub Migrations is db.Schema {
             and other.status = 'settled')
         """,
     ),
+    db.step(
+      "exclude_stages",
+      """
+        alter table parcel add excluded_stages text[] not null default array[]::text[]
+          check (excluded_stages <@ array['loading', 'at_sea', 'discharge'])
+        """,
+    ),
   ]
 }

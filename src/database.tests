@@ -77,6 +77,10 @@ fn changes() -> List<(Sql, Text)> {
     ("delete from port_call where voyage_id = 1", "call_removed_while_open"),
     ("insert into parcel values (1, 1, 'Cygnus', 9, 0)", "parcel_added_while_open"),
     ("update parcel set allowance_percent = 0 where voyage_id = 1", "parcel_changed_while_open"),
+    (
+      "update parcel set excluded_stages = array['at_sea'] where voyage_id = 1",
+      "parcel_changed_while_open",
+    ),
     ("update parcel set voyage_id = 2 where voyage_id = 1", "parcel_changed_while_open"),
     ("update parcel set voyage_id = 1 where voyage_id = 2", "parcel_changed_while_open"),
     ("delete from parcel where voyage_id = 1", "parcel_removed_while_open"),
@@ -112,6 +116,12 @@ test "the database refuses a reopening that keeps the acceptance" {
   expect refusal_of([close(), "update voyage set accepted_because = 'Pump failed' where id = 1"])
     is none
   expect refusal_of([reopen()]) == "a value is invalid (violates accepted_while_closed)"
+}
+
+test "the database refuses to exclude a stage that it doesn't know" {
+  add_open_voyages()
+  expect refusal_of(["update parcel set excluded_stages = array['loading', 'harbor']"])
+    == "a value is invalid (violates parcel_excluded_stages_check)"
 }
 
 test "the database refuses a change to a table's factors" {

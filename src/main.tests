@@ -17,7 +17,7 @@ import ./requests {
 import ./rules/balance { Difference }
 import ./rules/bias { Bias }
 import ./rules/completion { NumberedSurvey }
-import ./rules/contract { BillLiters, Parcel, Parcels }
+import ./rules/contract { BillLiters, ExcludedStages, Parcel, Parcels }
 import ./rules/gauging { Liters }
 import ./rules/names { Name }
 import ./rules/report { Report }
@@ -1843,11 +1843,108 @@ test "a retry of a payment is answered as the first try was, even if a reply is 
   })
 }
 
+// ## Excluded stages
+
+fn excluding(stages: ExcludedStages) -> SentTerms {
+  SentTerms { parcels: [parcel("Acme", 1_000_000, excluding: stages)] }
+}
+
+// The usual terms, with `sent` as the JSON of the parcel's list, or with no such field.
+fn terms_with(sent: Str?) -> Text {
+  field = sent.map(list => `,"excluded_stages":` + list) else ""
+  json.encode(SentTerms {}).replace(`,"excluded_stages":[]`, field)
+}
+
+// 10,000 liters are lost at loading, 8,000 at sea and 12,000 at discharge.
+fn three_losses() -> List<Text> {
+  [loading(ship: 990_000), discharge(ship: 982_000, shore: 970_000)]
+}
+
+test "a parcel's excluded stages are set and replaced with the terms, and shown in their order" {
+  with_server(() => {
+    (desk, surveyor) = set_up()
+    first = `["discharge","loading"]`
+    expect desk.post("/voyages", terms_with(first)).status() == 201
+    expect surveyor.get("/voyages/1").json_at("parcels.0.excluded_stages") == first
+    for index, survey in three_losses() {
+      expect surveyor.put("/voyages/1/calls/{index + 1}", survey).status() == 204
+    }
+
+    lists: List<Str?> = [`["at_sea","discharge","loading"]`, none, first, "[]"]
+    for sent in lists {
+      expect desk.put("/voyages/1", terms_with(sent)).status() == 204
+      expect desk.post("/voyages/1/close", "").status() == 204
+      shown = sent else "[]"
+      expect surveyor.get("/voyages/1").json_at("parcels.0.excluded_stages") == shown
+      expect desk.get("/voyages/1/report").json_at("receivers.0.parcel.excluded_stages") == shown
+      expect desk.post("/voyages/1/reopen", "").status() == 204
+    }
+  })
+}
+
+test "anything but a list of distinct stages is refused, and changes nothing" {
+  with_server(() => {
+    (desk, _) = set_up()
+    path = "/voyages/{add_voyage(desk, SentTerms { ..excluding([:at_sea]), reference: "V0" })}"
+    before = (desk.get("/voyages").body, desk.get(path).body)
+    for sent in [
+      `["harbor"]`,
+      `["loading","loading"]`,
+      `"loading"`,
+      `["loading","at_sea","loading"]`,
+      `["Loading"]`,
+      `null`,
+      `[null]`,
+      `[0]`,
+      `{}`,
+      `[["loading"]]`,
+      `[{"loading":[]}]`,
+      `[{"loading":null}]`,
+      `[{"loading":{}}]`,
+    ] {
+      expect desk.post("/voyages", terms_with(sent)).status() == 400
+      expect desk.put(path, terms_with(sent)).status() == 400
+    }
+
+    expect (desk.get("/voyages").body, desk.get(path).body) == before
+  })
+}
+
+test "a stage can't be excluded on a closed voyage, or by a surveyor" {
+  with_server(() => {
+    (desk, surveyor) = set_up()
+    path = sail(desk, SentTerms {}, three_losses())
+    terms = terms_with(`["loading"]`)
+    expect_refusal(desk.put(path, terms), 409, "voyage_closed")
+
+    expect desk.post("{path}/reopen", "").status() == 204
+    expect surveyor.put(path, terms).status() == 403
+    expect surveyor.post("/voyages", terms).status() == 403
+    expect desk.get(path).json_at("parcels.0.excluded_stages") == "[]"
+  })
+}
+
+test "a parcel that was stored before stages could be excluded has none" {
+  closing: Sql = """
+    update voyage set is_closed = true, ship_loaded_liters = 1000000, shore_loaded_liters = 1000000
+    """
+  inserts = complete_voyage(last_call: discharge(shore: 980_000)) + [closing]
+  test_db.run(main, database.Migrations.steps[..31], inserts: inserts, () => {
+    expect admin().get("/voyages/1").json_at("parcels.0.excluded_stages") == "[]"
+    expect payable(admin().get("/voyages/1/report")) == [15_000]
+  })
+}
+
 // ## Every route
 
 fn set_up_desk(name: Str) -> Customer {
   (desk, surveyor) = (add_account(name, :claims), add_account("{name}'s surveyor", :surveyor))
-  terms = SentTerms { vessel_id: add_vessel(desk, name), table_id: add_table(desk, name) }
+  terms = SentTerms {
+    ..excluding([:loading, :at_sea]),
+    vessel_id: add_vessel(desk, name),
+    table_id: add_table(desk, name),
+  }
+
   closed = sail(desk, terms, [loading(), discharge()])
   _ = desk.get("{closed}/report")
   _ = pay(desk, add_claim(desk, closed), 0)

@@ -1,8 +1,11 @@
 // The account of a cargo, or of one receiver's part of it: what was loaded, what was received, and
 // the differences that explain the gap. A positive difference is a loss, and a negative one a gain.
 import json { Json }
+import sql { Row }
 
 pub type Stage = loading | at_sea | discharge
+pub Stage is Json
+pub Stage is Row
 
 pub table Cause   | stage: Stage {
   shore_to_ship   | :loading    // It left the shore tanks, and wasn't found aboard.

@@ -1,16 +1,21 @@
 // What each receiver was promised, and how much of a shortage the carrier should pay for.
 import json { Json }
 import sql { Row }
+import ./balance { Stage }
 import ./gauging { Liters, Percent }
 import ./names { Name }
 
 pub type BillLiters = Liters where it >= 1
+
+// The stages at which the carrier doesn't answer for a loss.
+pub type ExcludedStages = List<Stage> where Set.of(it).size == it.size, "can't list a stage twice"
 
 // One receiver's part of the cargo.
 pub data Parcel {
   receiver: Name,
   bill_of_lading_liters: BillLiters,
   allowance_percent: Percent,  // of the bill of lading
+  excluded_stages: ExcludedStages = [],
 }
 
 pub Parcel is Json

@@ -1,5 +1,5 @@
 // Short ways to write the values that tests need.
-import ./contract { BillLiters, Parcel }
+import ./contract { BillLiters, ExcludedStages, Parcel }
 import ./correction { Celsius, Entry, Table }
 import ./gauging { Liters, Reading }
 import ./names { Name }
@@ -42,6 +42,10 @@ pub fn discharge(ship: (Int, Int), received: [(Str, Int)]) -> Call {
   }
 }
 
-pub fn parcel(receiver: Name, bill_of_lading_liters: BillLiters) -> Parcel {
-  Parcel { receiver, bill_of_lading_liters, allowance_percent: 0.5 }
+pub fn parcel(
+  receiver: Name,
+  bill_of_lading_liters: BillLiters,
+  excluding: ExcludedStages = [],
+) -> Parcel {
+  Parcel { receiver, bill_of_lading_liters, allowance_percent: 0.5, excluded_stages: excluding }
 }
