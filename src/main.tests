@@ -1931,7 +1931,130 @@ test "a parcel that was stored before stages could be excluded has none" {
   inserts = complete_voyage(last_call: discharge(shore: 980_000)) + [closing]
   test_db.run(main, database.Migrations.steps[..31], inserts: inserts, () => {
     expect admin().get("/voyages/1").json_at("parcels.0.excluded_stages") == "[]"
-    expect payable(admin().get("/voyages/1/report")) == [15_000]
+    expect excluded_and_payable(admin().get("/voyages/1/report")) == (0, 15_000)
+  })
+}
+
+// What's excluded for the receiver who's listed at `index`, and what's payable.
+fn excluded_and_payable(report: Reply, index: Int = 0) -> (Int, Int) {
+  (report.int_at("receivers.{index}.excluded_liters"), payable(report)[index])
+}
+
+fn report_on(desk: TestClient, terms: SentTerms, surveys: [Text]) -> Reply {
+  desk.get("{sail(desk, terms, surveys)}/report")
+}
+
+test "a loss at an excluded stage isn't payable, and the whole allowance comes off the rest" {
+  cases: List<(ExcludedStages, (Int, Int))> = [
+    ([], (0, 25_000)),
+    ([:loading], (10_000, 15_000)),
+    ([:at_sea], (8_000, 17_000)),
+    ([:discharge], (12_000, 13_000)),
+    ([:discharge, :loading], (22_000, 3_000)),
+    ([:loading, :at_sea, :discharge], (30_000, 0)),
+  ]
+  (stages, expected) = cases[each(0..cases.size)]
+  with_server(() => {
+    report = report_on(set_up().0, excluding(stages), three_losses())
+    expect excluded_and_payable(report) == expected
+    expect report.json_at("receivers.0.parcel.excluded_stages") == json.encode(stages)
+    expect report.int_at("receivers.0.allowance_liters") == 5_000
+    expect report.int_at("receivers.0.figures.shortage_liters") == 30_000
+    expect report.json_at("receivers.0.figures.stages")
+      == `{"loading":10000,"at_sea":8000,"discharge":12000}`
+  })
+}
+
+test "an excluded loss uses up none of the allowance" {
+  (received, liters) = each((990_000, 0), (985_000, 0), (984_999, 1))
+  with_server(() => {
+    surveys = [loading(ship: 990_000), discharge(ship: 990_000, shore: received)]
+    expect excluded_and_payable(report_on(set_up().0, excluding([:loading]), surveys))
+      == (10_000, liters)
+  })
+}
+
+test "one receiver's exclusion takes their own share off, and nothing off another's" {
+  with_server(() => {
+    parcels: List<Parcel> = [
+      parcel("Acme", 1_000_000, excluding: [:loading]),
+      parcel("Borealis", 1_000_000),
+    ]
+    report = report_on(set_up().0, SentTerms { parcels }, [
+      loading(ship: 1_980_000, shore: 2_000_000),
+      discharge_into(1_964_000, 0, [
+        to("Acme", [gauged("T1", 0, 970_000)]),
+        to("Borealis", [gauged("T2", 0, 970_000)]),
+      ]),
+    ])
+    expect excluded_and_payable(report, 0) == (10_000, 15_000)
+    expect excluded_and_payable(report, 1) == (0, 25_000)
+  })
+}
+
+test "the loss at the other stages counts up to what's short of the bill" {
+  (aboard, expected) = each((1_006_000, (4_000, 15_000)), (995_000, (15_000, 10_000)))
+  with_server(() => {
+    surveys = [loading(ship: aboard, shore: 1_010_000), discharge(ship: aboard, shore: 980_000)]
+    expect excluded_and_payable(report_on(set_up().0, excluding([:loading]), surveys)) == expected
+  })
+}
+
+// This is NOTES.md's example.
+test "a receiver with no shortage is paid nothing, though an excluded stage shows a gain" {
+  with_server(() => {
+    terms = SentTerms { parcels: [parcel("Acme", 1_010_000, excluding: [:loading])] }
+    report = report_on(set_up().0, terms, [loading(ship: 1_010_000), discharge(ship: 1_010_000)])
+    expect excluded_and_payable(report) == (-10_000, 0)
+  })
+}
+
+test "a change of bias moves what's payable and offered on a parcel that excludes a stage" {
+  with_server(() => {
+    (desk, _) = set_up()
+    surveys = [loading(ship: 998_000), discharge(ship: 998_000, shore: 980_000)]
+    for day in 1..=5 {
+      _ = sail(desk, SentTerms { reference: "E{day}", started_on: "2027-01-0{day}" }, surveys)
+    }
+
+    voyage = sail(desk, excluding([:loading]), surveys)
+    path = add_claim(desk, voyage)
+    before = desk.get("{voyage}/report")
+    expect before.json_at("bias.factor") == "0.9980"
+    expect before.json_at("receivers.0.figures.stages")
+      == `{"loading":0,"at_sea":0,"discharge":20000}`
+    expect excluded_and_payable(before) == (0, 15_000)
+    expect desk.get(path).int_at("offer_liters") == 15_000
+
+    expect desk.put("/voyages/3/unreliable", because("Heavy swell")).status() == 204
+    after = desk.get("{voyage}/report")
+    expect after.json_at("receivers.0.figures.stages")
+      == `{"loading":2000,"at_sea":0,"discharge":18000}`
+    expect excluded_and_payable(after) == (2_000, 13_000)
+    expect desk.get(path).int_at("offer_liters") == 13_000
+    expect_refusal(pay(desk, path, 13_001), 422, "above_offer")
+    expect pay(desk, path, 13_000).status() == 204
+  })
+}
+
+test "an exclusion that's added after a payment moves the balance, and not the kept report" {
+  with_server(() => {
+    (desk, _) = set_up()
+    voyage = sail(desk, SentTerms {}, three_losses())
+    path = add_claim(desk, voyage, SentClaim { claimed_liters: 30_000 })
+    expect pay(desk, path, 25_000).status() == 204
+    kept = desk.get("{path}/report").body
+
+    for (terms, figures) in [
+      (terms_with(`["loading"]`), (15_000, 25_000, -10_000)),
+      (terms_with(none), (25_000, 25_000, 0)),
+    ] {
+      expect desk.post("{voyage}/reopen", "").status() == 204
+      expect desk.put(voyage, terms).status() == 204
+      expect desk.post("{voyage}/close", "").status() == 204
+      expect account(desk.get("{voyage}/report")) == figures
+      expect desk.get("{path}/report").body == kept
+    }
   })
 }
 

@@ -29,6 +29,14 @@ pub data Stages { loading: Int = 0, at_sea: Int = 0, discharge: Int = 0 }
 pub Difference is Json
 pub Stages is Json
 
+pub fn Stages.at(self, stage: Stage) -> Int {
+  match stage {
+    :loading => @loading
+    :at_sea => @at_sea
+    :discharge => @discharge
+  }
+}
+
 pub type Balance {
   pub readonly loaded: Int,
   pub readonly received: Int,

@@ -1,7 +1,7 @@
 // What each receiver was promised, and how much of a shortage the carrier should pay for.
 import json { Json }
 import sql { Row }
-import ./balance { Stage }
+import ./balance { Stage, Stages }
 import ./gauging { Liters, Percent }
 import ./names { Name }
 
@@ -32,19 +32,27 @@ pub fn Parcel.allowance_liters(self) -> Int {
   (@bill_of_lading_liters * @allowance_percent.units).ceil_div(gauging.units_in_100_percent)
 }
 
-pub fn Parcel.payable_liters(self, loaded: Int, received: Int) -> Int {
+// It's negative if those stages come to a gain.
+pub fn Parcel.excluded_liters(self, stages: Stages) -> Int {
+  Stage.all.sum(stage => if @excluded_stages.has(stage) { stages.at(stage) } else { 0 })
+}
+
+pub fn Parcel.payable_liters(self, loaded: Int, received: Int, excluded: Int) -> Int {
   // These are exact, in hundred-thousandths of a liter.
   spec allowance = @bill_of_lading_liters * @allowance_percent.units
   spec loss = (loaded - received) * 100_000
+  spec lost_elsewhere = loss - excluded * 100_000
   spec short_of_bill = (@bill_of_lading_liters - received) * 100_000
+  spec counted = min(min(loss, lost_elsewhere), short_of_bill)
 
-  // The carrier never pays for oil that arrived, was never loaded, isn't on the bill of lading or
-  // is within the allowance.
-  claim if result > 0 { result * 100_000 + allowance <= min(loss, short_of_bill) }
+  // The carrier never pays for oil that arrived, was never loaded, was lost at an excluded stage,
+  // isn't on the bill of lading or is within the allowance.
+  claim if result > 0 { result * 100_000 + allowance <= counted }
 
   // The receiver is never charged, and never loses a whole liter that's beyond the allowance.
-  claim result >= 0 and (result + 1) * 100_000 + allowance > min(loss, short_of_bill)
+  claim result >= 0 and (result + 1) * 100_000 + allowance > counted
 
-  due = min(loaded, @bill_of_lading_liters)
+  // A gain at the excluded stages isn't added back, or the carrier could pay beyond the shortage.
+  due = min(loaded - max(excluded, 0), @bill_of_lading_liters)
   max(due - received - @allowance_liters(), 0)
 }

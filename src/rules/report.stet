@@ -1,7 +1,7 @@
 // What claims staff are told about a voyage, with all that supports it.
 import json { Json }
 import sql { Row }
-import ./balance { Balance, Cause, Difference, Stages, listed }
+import ./balance { Balance, Cause, Difference, Stage, Stages, listed }
 import ./bias { Bias }
 import ./completion { CompleteVoyage }
 import ./contract { Parcel }
@@ -21,6 +21,7 @@ pub data Figures {
 pub data Recommendation {
   parcel: Parcel,
   figures: Figures,
+  excluded_liters: Int,  // It's negative if the excluded stages come to a gain.
   allowance_liters: Int,
   payable_liters: Int,
   paid_liters: Int,
@@ -55,6 +56,8 @@ pub fn Report.new(voyage: CompleteVoyage, ship_bias: Bias, paid: [Paid]) -> Repo
       and item.respects_allowance()
       and item.pays_exactly()
   }
+
+  claim every item in result.receivers { item.shows_excluded() and item.respects_exclusions() }
 
   // Each is charged with their own payments, and nobody else's.
   claim every item in result.receivers { item.shows_balance(paid) }
@@ -119,9 +122,27 @@ spec fn Recommendation.respects_allowance(self) -> Bool {
   0 <= @payable_liters <= max(@figures.shortage_liters - @allowance_liters, 0)
 }
 
+// What's lost at the stages that the contract excludes, or else at the others.
+spec fn Recommendation.lost_at(self, are_excluded: Bool) -> Int {
+  listed_stages = @parcel.excluded_stages
+  (if listed_stages.has(:loading) == are_excluded { @figures.stages.loading } else { 0 })
+    + (if listed_stages.has(:at_sea) == are_excluded { @figures.stages.at_sea } else { 0 })
+    + (if listed_stages.has(:discharge) == are_excluded { @figures.stages.discharge } else { 0 })
+}
+
+spec fn Recommendation.shows_excluded(self) -> Bool {
+  @excluded_liters == @lost_at(are_excluded: true)
+}
+
+// Each liter that's payable was lost at a stage for which the carrier answers.
+spec fn Recommendation.respects_exclusions(self) -> Bool {
+  @payable_liters <= max(@lost_at(are_excluded: false) - @allowance_liters, 0)
+}
+
 spec fn Recommendation.pays_exactly(self) -> Bool {
   bill = @parcel.bill_of_lading_liters
-  loss = min(@figures.loaded_liters, bill) - @figures.received_liters
+  short = min(@figures.loaded_liters, bill) - @figures.received_liters
+  loss = min(@lost_at(are_excluded: false), short)
   beyond = (loss * 100_000 - bill * @parcel.allowance_percent.units).floor_div(100_000)
   @payable_liters == max(beyond, 0)
 }
@@ -158,11 +179,13 @@ fn recommend_all(parcels: [Parcel], parts: [Balance], paid: [Paid]) -> List<Reco
 }
 
 fn recommend(parcel: Parcel, part: Balance, paid: [Paid]) -> Recommendation {
-  payable_liters = parcel.payable_liters(part.loaded, part.received)
+  excluded_liters = parcel.excluded_liters(part.stages)
+  payable_liters = parcel.payable_liters(part.loaded, part.received, excluded_liters)
   paid_liters = paid.filter(item => item.receiver == parcel.receiver).sum(item => item.liters)
   Recommendation {
     parcel,
     figures: figures_of(part),
+    excluded_liters,
     allowance_liters: parcel.allowance_liters(),
     payable_liters,
     paid_liters,
