@@ -1553,6 +1553,7 @@ type ClaimStep =
   | void(pick: u8)
   | correct(Receiver, lost: Thousands)
   | reorder
+  | exclude_or_include(Receiver)
   | close_or_reopen
   | mark_or_unmark
 
@@ -1573,13 +1574,18 @@ data Claimed {
 data Ledger {
   claims: List<Claimed> = [],
   lost: [Int; 2] = [20_000, 10_000],
+  is_excluded: [Bool; 2] = [false, false],  // All of the loss is at discharge.
   order: List<Receiver> = [:acme, :borealis],
   is_closed: Bool = true,
   is_marked: Bool = false,
 }
 
 fn Ledger.terms(self) -> SentTerms {
-  SentTerms { parcels: @order.map(receiver => parcel(receiver.name, 1_000_000)) }
+  parcels = @order.map(receiver => {
+    parcel(receiver.name, 1_000_000, if @is_excluded[Int(receiver)] { [:discharge] } else { [] })
+  })
+
+  SentTerms { parcels }
 }
 
 fn Ledger.discharge(self) -> Text {
@@ -1589,7 +1595,7 @@ fn Ledger.discharge(self) -> Text {
 }
 
 fn Ledger.account(self, receiver: Receiver) -> (Int, Int, Int) {
-  due = max(@lost[Int(receiver)] - 5_000, 0)
+  due = if @is_excluded[Int(receiver)] { 0 } else { max(@lost[Int(receiver)] - 5_000, 0) }
   paid = @claims
     .filter(item => item.receiver == receiver and not item.is_void)
     .sum(item => item.paid else 0)
@@ -1630,7 +1636,7 @@ fn Ledger.settle(edit self, desk: TestClient, at: Int, beyond_offer: Int, reason
 
 // Takes a step on the server and in the model.
 fn Ledger.apply(edit self, desk: TestClient, step: ClaimStep) {
-  is_change = step is :correct(_, _) | :reorder
+  is_change = step is :correct(_, _) | :reorder | :exclude_or_include(_)
   if is_change { expect desk.post("/voyages/1/reopen", "").status() == 204 }
 
   match step {
@@ -1654,6 +1660,10 @@ fn Ledger.apply(edit self, desk: TestClient, step: ClaimStep) {
     }
     :reorder => {
       @order.reverse()
+      expect desk.put("/voyages/1", json.encode(@terms())).status() == 204
+    }
+    :exclude_or_include(receiver) => {
+      @is_excluded[Int(receiver)] = not @is_excluded[Int(receiver)]
       expect desk.put("/voyages/1", json.encode(@terms())).status() == 204
     }
     :close_or_reopen => {

@@ -18,7 +18,10 @@ data DischargePlan { ship: Levels, outturns: Map<Receiver, Liters> } where outtu
 data Plan { loads: List<LoadPlan>, discharges: List<DischargePlan>, bills: [BillLiters; 3] }
   where loads.size > 0 and discharges.size > 0
 
-fn Plan.voyage(self) -> CompleteVoyage {
+// Each receiver's stages, in the order of Receiver.
+type Exclusions = [Set<Stage>; 3]
+
+fn Plan.voyage(self, excluded: Exclusions? = none) -> CompleteVoyage {
   loads = @loads.map(load => Survey.loading(Loading {
     port: "Sullom Voe",
     ship: one_tank(load.ship.low, load.ship.high),
@@ -36,7 +39,9 @@ fn Plan.voyage(self) -> CompleteVoyage {
 
   surveys = loads + discharges
   numbered = List.filled_by(surveys.size, i => NumberedSurvey { number: i + 1, survey: surveys[i] })
-  completion.check_voyage(numbered, crude, @served().map(to => parcel(to.name, @bills[Int(to)])))
+  parcels = @served()
+    .map(to => parcel(to.name, @bills[Int(to)], excluded.map(all => all[Int(to)].keys()) else []))
+  completion.check_voyage(numbered, crude, parcels)
 }
 
 // The textbook's way, from the voyage's totals and not call by call.
@@ -202,7 +207,10 @@ test "a receiver is credited with their own deliveries, and bears nothing after 
   }
 }
 
-test "the bias never changes what's payable" (plan: Plan, factor: BiasFactor) {
+test "the bias never changes what's payable, if nothing is excluded" (
+  plan: Plan,
+  factor: BiasFactor,
+) {
   corrected = Report(plan.voyage(), Bias { factor }, paid: []).receivers
   uncorrected = Report(plan.voyage(), Bias {}, paid: []).receivers
   expect corrected.map(item => item.payable_liters) == uncorrected.map(item => item.payable_liters)
@@ -226,4 +234,53 @@ test "a payment changes its receiver's paid and balance, and no other figure" (
   }
 
   expect Report(plan.voyage(), Bias {}, paid) == expected
+}
+
+// ## Excluded stages
+
+test "what's excluded and payable agree with a plain model" (
+  plan: Plan,
+  factor: BiasFactor?,
+  excluded: Exclusions,
+) {
+  report = Report(plan.voyage(excluded), Bias { factor }, paid: [])
+  for position, to in plan.served() {
+    own = plan.expected_figures(factor, position)
+    var left_out = 0, counted = 0
+    for item in own.differences {
+      if excluded[Int(to)].has(item.cause.stage) {
+        left_out += item.liters
+      } else {
+        counted += item.liters
+      }
+    }
+
+    counted = min(min(counted, plan.bill(to) - own.received_liters), own.shortage_liters)
+    expect report.receivers[position].excluded_liters == left_out
+    expect report.receivers[position].payable_liters
+      == max(counted - plan.bill(to).ceil_div(200), 0)
+  }
+}
+
+test "an exclusion can lower what's payable to its own receiver, and changes nothing else" (
+  plan: Plan,
+  factor: BiasFactor?,
+  excluded: Exclusions,
+) {
+  report = Report(plan.voyage(excluded), Bias { factor }, paid: [])
+  var expected = Report(plan.voyage(), Bias { factor }, paid: [])
+  for position, item in report.receivers {
+    if item.parcel.excluded_stages.is_empty() { continue }
+    edit plain = expected.receivers[position]
+    expect item.payable_liters <= plain.payable_liters
+    plain = Recommendation {
+      ..plain,
+      parcel: item.parcel,
+      excluded_liters: item.excluded_liters,
+      payable_liters: item.payable_liters,
+      balance_liters: item.payable_liters,
+    }
+  }
+
+  expect report == expected
 }
