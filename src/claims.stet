@@ -15,6 +15,7 @@ import ./reports
 import ./rules/names { Name }
 import ./rules/reasons { Reason }
 import ./rules/settlement { ClaimedLiters, Payment }
+import ./vessels
 import ./voyages
 
 pub fn add_routes(edit router: http.Router<Text>) {
@@ -157,6 +158,11 @@ fn settle(staff: ClaimsStaff, edit tx: Tx, id: Int, payment: Payment) {
   refusals.explain(() => {
     settlement.check_payment(payment, found.entered.claimed_liters, own, current.warnings)
   })
+
+  // With an exclusion, what's payable rests on the bias, and so on the vessel's other voyages.
+  if not own.parcel.excluded_stages.is_empty() {
+    vessels.hold_history(staff, edit tx, voyage.vessel_id)
+  }
 
   tx.must_change("""
     update {access.claims_to_edit(staff)}

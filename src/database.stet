@@ -299,5 +299,19 @@ pub Migrations is db.Schema {
           check (excluded_stages <@ array['loading', 'at_sea', 'discharge'])
         """,
     ),
+
+    // Each change to a vessel's history reads her row, which `vessels.hold_history` writes.
+    db.step(
+      "history_reads_vessel",
+      """
+        create function read_vessel() returns trigger language plpgsql as $$
+        begin
+          perform from vessel where id = new.vessel_id;
+          return null;
+        end $$;
+        create trigger history_reads_vessel after update of is_closed, unreliable_because on voyage
+        for each row execute function read_vessel()
+        """,
+    ),
   ]
 }

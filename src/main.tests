@@ -2068,6 +2068,75 @@ test "an exclusion that's added after a payment moves the balance, and not the k
   })
 }
 
+// Each of these changes the bias of voyage 1, by way of voyage 2. A payment of the offer from
+// before it gets `code` if it comes just after.
+table HistoryChange | offer: Int | code: Str {
+  mark              | 15_000     | "above_offer"
+  reopen            | 15_000     | "above_offer"
+  unmark            | 13_000     | "reason_needed"
+  close             | 13_000     | "reason_needed"
+}
+
+fn HistoryChange.send(self) -> Reply {
+  match self {
+    :mark => admin().put("/voyages/2/unreliable", because("Heavy swell"))
+    :reopen => admin().post("/voyages/2/reopen", "")
+    :unmark => admin().delete("/voyages/2/unreliable")
+    :close => admin().post("/voyages/2/close", "")
+  }
+}
+
+// Starts with claim 1 open on voyage 1, which excludes loading. Her vessel has five earlier
+// voyages, and reads 0.2% low on all six.
+fn with_biased_claim(scene: fn()) {
+  inserts: List<Sql> = [
+    "update port_call set survey = {loading(ship: 998_000)}::text::jsonb where number = 1",
+    """
+      insert into voyage (vessel_id, reference, started_on, table_id)
+      select 1, 'E' || n, '2027-01-01', 1 from generate_series(1, 5) as n
+      """,
+    "insert into parcel select id, 0, 'Acme', 1000000, 0.5 from voyage where id > 1",
+    """
+      insert into port_call select id, number, survey, 1, now() from voyage, port_call where id > 1
+      """,
+    "update parcel set excluded_stages = array['loading'] where voyage_id = 1",
+    "update voyage set is_closed = true, ship_loaded_liters = 998000, shore_loaded_liters = 1000000",
+    """
+      insert into claim (voyage_id, receiver, reference, received_on, claimed_liters)
+      values (1, 'Acme', 'C1', '2027-03-01', 20000)
+      """,
+  ]
+  voyage = complete_voyage(discharge(ship: 998_000, shore: 980_000))
+  test_db.run(main, database.Migrations.steps, inserts: voyage + inserts, scene)
+}
+
+test "a payment isn't made on the old bias once a change to the vessel's history has been answered" {
+  (change, trips) = (each(HistoryChange.all), each(-36..26))
+  with_biased_claim(() => {
+    if change == :unmark { expect HistoryChange.mark.send().status() == 204 }
+    if change == :close { expect HistoryChange.reopen.send().status() == 204 }
+    before = admin().get("/voyages/1/report")
+
+    (replies, lead) = stagger(trips, i => if i == 0 {
+      pay(admin(), "/claims/1", change.offer)
+    } else {
+      change.send()
+    })
+
+    expect replies[1].status() == 204
+
+    kept = admin().get("/claims/1/report")
+    if replies[0].status() == 204 {
+      expect lead < 10ms and kept.body == before.body
+    } else {
+      expect replies[0].text_at("code") == change.code and kept.text_at("code") == "not_settled"
+    }
+
+    // At each end, one has finished before the other starts.
+    if trips is -36 | 25 { expect (replies[0].status() == 204) == (trips < 0) }
+  })
+}
+
 // ## Every route
 
 fn set_up_desk(name: Str) -> Customer {

@@ -43,9 +43,9 @@ def tank(before, after):
     return [{"name": "1", "before": {"liters": before, "celsius": 15}, "after": {"liters": after, "celsius": 15}}]
 
 
-def add_claims(reference):
+def add_claims(reference, excluded):
     """Closes a voyage with 15,000 liters payable. Returns her path, and her claims for 1,000 each."""
-    parcels = [{"receiver": "Acme", "bill_of_lading_liters": 10**6, "allowance_percent": 0.5}]
+    parcels = [{"receiver": "Acme", "bill_of_lading_liters": 10**6, "allowance_percent": 0.5, "excluded_stages": excluded}]
     terms = {"vessel_id": 1, "reference": reference, "started_on": "2027-02-01", "table_id": 1, "parcels": parcels}
     path = f"/voyages/{must('POST', '/voyages', terms)['id']}"
     must("PUT", f"{path}/calls/1", {"kind": "loading", "port": "A", "ship": tank(0, 10**6), "shore": tank(10**6, 0)})
@@ -62,10 +62,8 @@ def pay(claim):
     return "paid" if status == 204 else reply["code"]
 
 
-def check_payments():
-    must("POST", "/vessels", {"name": "Tern"})
-    must("POST", "/tables", {"name": "Brent", "entries": [{"celsius": 15, "factor": 1}]})
-    voyages = dict(add_claims(f"V{n}") for n in range(VOYAGES))
+def check_payments(prefix, excluded):
+    voyages = dict(add_claims(f"{prefix}{n}", excluded) for n in range(VOYAGES))
 
     started = time.monotonic()
     everyone = [claim for claims in voyages.values() for claim in claims]
@@ -89,7 +87,10 @@ servers = [
 try:
     for port in PORTS:
         wait_until_up(port)
-    check_payments()
+    must("POST", "/vessels", {"name": "Tern"})
+    must("POST", "/tables", {"name": "Brent", "entries": [{"celsius": 15, "factor": 1}]})
+    check_payments("V", excluded=[])
+    check_payments("X", excluded=["loading"])  # These also take turns with the vessel's other voyages.
 finally:
     for server in servers:
         server.terminate()
