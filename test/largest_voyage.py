@@ -117,6 +117,29 @@ def check_claims():
     assert [item["status"] for item in send("GET", "/claims")["items"]] == ["void"] + ["settled"] * 5
 
 
+def check_exclusions():
+    """Every receiver excludes every stage, so the last has been overpaid."""
+    before, voyage = send("GET", "/voyages/1/report"), send("GET", "/voyages/1")
+    terms = {name: voyage[name] for name in ["vessel_id", "reference", "started_on", "table_id"]}
+    parcels = [{**item, "excluded_stages": ["discharge", "at_sea", "loading"]} for item in voyage["parcels"]]
+    send("POST", "/voyages/1/reopen", expected=204)
+    send("PUT", "/voyages/1", {**terms, "parcels": parcels}, 204)
+    send("POST", "/voyages/1/close", ACCEPT_ALL, 204)
+    sent = {"receiver": RECEIVERS[-1], "reference": "X", "received_on": "9999-12-31", "claimed_liters": 1}
+    path = f"/claims/{send('POST', '/voyages/1/claims', sent, 201)['id']}"
+
+    started = time.monotonic()
+    send("POST", f"{path}/settle", {"paid_liters": 0, "reason": "x"}, 204)
+    report = send("GET", f"{path}/report")
+    print(f"settled with the most exclusions in {time.monotonic() - started:.1f} s")
+
+    assert [item["parcel"] for item in report["receivers"]] == parcels
+    for now, then in zip(report["receivers"], before["receivers"]):
+        assert now["figures"] == then["figures"]
+        assert (now["excluded_liters"], now["payable_liters"]) == (now["figures"]["shortage_liters"], 0)
+    assert report["receivers"][-1]["balance_liters"] == -5
+
+
 def check_most_loadings():
     """The database works out every loading's readings again as a voyage is closed."""
     parcels = [{"receiver": "Acme", "bill_of_lading_liters": MAX_LITERS, "allowance_percent": 0.5}]
@@ -172,6 +195,7 @@ try:
     enter_voyage()
     check_report()
     check_claims()
+    check_exclusions()
     check_most_loadings()
     check_most_shore_tanks()
     send("POST", "/vessels", {"name": "x" * MAX_BODY}, 413)
