@@ -56,8 +56,8 @@
 - `"excluded_stages": null` gets 400.
 - A voyage's own report is worked out when it's asked for, so marking a voyage unreliable can move
   a later voyage's shortage between stages, and change what's payable on a parcel that excludes one.
-  Reopening a voyage and correcting her can change any figure. The earlier figures are kept only
-  with a claim settled on them.
+  So can reopening her, until she's closed again. Correcting a voyage can change any of her figures.
+  The earlier figures are kept only with a claim settled on them.
 - `/healthz` doesn't ask the database, so it answers 200 while that's down.
 - One company uses the service, and anyone who's signed in sees all of its voyages and surveys.
 - A voyage is earlier only if it started on an earlier day. Among earlier voyages of the same day,

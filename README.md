@@ -45,6 +45,19 @@ api GET /claims/1/report
 
 The offer is 1,075. Once that's paid, the voyage's report has 1,075 paid and a balance of 0. The claim keeps the report as it was just before, with 0 paid and a balance of 1,075.
 
+Say that Acme's contract turns out to exclude what's lost at loading:
+
+```sh
+api POST /voyages/1/reopen
+api PUT /voyages/1 '{"vessel_id": 1, "reference": "V1", "started_on": "2027-01-02", "table_id": 1,
+  "parcels": [{"receiver": "Acme", "bill_of_lading_liters": 980000, "allowance_percent": 0.5,
+    "excluded_stages": ["loading"]}]}'
+api POST /voyages/1/close
+api GET /voyages/1/report
+```
+
+The shortage and its stages are the same. Now 890 are excluded and 185 are payable, so the balance is -890.
+
 ## Routes
 The roles are `surveyor`, `claims` and `admin`, and each may do all that the ones before it may.
 
@@ -87,6 +100,10 @@ The roles are `surveyor`, `claims` and `admin`, and each may do all that the one
 
 **Payment.** A receiver is due their share of what was loaded, up to their bill of lading. What they didn't receive of that, less the allowance, is payable.
 
+**Excluded stages.** A parcel's `excluded_stages` lists any of `loading`, `at_sea` and `discharge`, each at most once, and is empty if the terms leave it out. The report's `excluded_liters` is the total of the receiver's own figures at those stages, and is negative if they come to a gain. The loss that counts is the total at the other stages, but never more than they're short of their due, so an exclusion never raises what's payable. The whole allowance comes off that.
+
+The stages are those after the bias. So **where a parcel excludes a stage, a change of bias can move what's payable,** and the balance and offers with it. Marking, unmarking, closing or reopening one of the vessel's earlier voyages can do that, even after a claim is paid. On a parcel that excludes nothing, the bias never changes what's payable.
+
 ## Doubts
 A slip in the entries can look like lost cargo. So closing a complete voyage looks for these, in order. Quantities are net standard liters before any bias, and "loaded" is the shore's total at the load ports.
 
@@ -109,7 +126,7 @@ A report's `warnings` lists the voyage's doubts, each with its `code` and the `r
 ## Claims
 A claim is `open`, `settled` or `void`. It can be entered on an open or a closed voyage, for a receiver who has a parcel (or it gets 422 `unknown_receiver`), and for 1 to a billion liters. Its reference can't be that of another of the voyage's claims, unless that one is void (409 `reference_taken`). New terms that would drop or rename its receiver get 409 `receiver_has_claim`, until it's void.
 
-**The offer.** In a report, each receiver has `paid_liters`, the total of their settled claims on that voyage, and `balance_liters`, which is payable less paid. That's negative if a correction has left them overpaid. An open claim on a closed voyage is offered the lesser of what's claimed and that balance, and never less than zero.
+**The offer.** In a report, each receiver has `paid_liters`, the total of their settled claims on that voyage, and `balance_liters`, which is payable less paid. That's negative if a correction, new terms or a change of bias has left them overpaid. An open claim on a closed voyage is offered the lesser of what's claimed and that balance, and never less than zero.
 
 **Settling.** Paying 0 rejects the claim. A payment is refused for the first of these that applies:
 
@@ -122,7 +139,7 @@ A claim is `open`, `settled` or `void`. It can be entered on an open or a closed
 
 The claim's `settlement` then has `paid_liters`, `reason`, `settled_by` and `settled_at`, and the claim keeps the voyage's whole report as it stood just before. The voyage can still be reopened, corrected and marked. Her own report follows those changes, and the kept one doesn't.
 
-**Voiding** is for a claim that was withdrawn or entered wrongly. Its payment stops counting, so those liters can be offered again, but its settlement and kept report can still be read. Voiding it again gets 409 `claim_void`. A claim can't otherwise be changed or deleted.
+**Voiding** is for a claim that was withdrawn or entered wrongly. Its payment stops counting, so those liters can be offered again, but its settlement and kept report can still be read. Any settled claim can be voided, but **void one only if its payment was never made, or has been paid back.** Voiding it again gets 409 `claim_void`. A claim can't otherwise be changed or deleted.
 
 **A limit.** A payment above the offer, such as for goodwill, can't be recorded.
 
@@ -137,7 +154,7 @@ These hold of the calculation in src/rules, whenever it returns a result:
 - **The voyage's figures.** What was loaded and received, each difference and each stage are those that the report's calls show, with the report's bias.
 - **Each receiver's figures.** They're credited with their own deliveries. Their share of what was loaded, and of each difference, is less than a liter from the exact share by the table above. So nobody bears more than a whole difference, or any of a passage, discharge or residue after their last delivery. `other_receivers` is only what's left over, and doesn't show that anyone else got the oil.
 - **Adding up.** The three stages add up exactly to the shortage, for the voyage and for each receiver, and each stage is the sum of its listed differences. The receivers' shares of what was loaded, of each difference and of each stage add up to the voyage's.
-- **Payment.** The allowance that's shown is the contract's, rounded up. The payable figure is exactly what the receiver didn't get of their due, less the allowance, and never below zero.
+- **Payment.** The allowance that's shown is the contract's, rounded up. The excluded figure is the total of the receiver's stages that their parcel lists. The payable figure is exactly the lesser of their total at the other stages and what they didn't get of their due, less the allowance, and never below zero. So it's never more than they lost beyond the allowance, either overall or at the stages that count.
 - **Balances.** Of the payments that a report is handed, a receiver's paid figure is the total of those in their name. Their balance is payable less paid.
 - **Offers and settling.** The offer is as described above. The check on a payment refuses it as above the offer, or else as needing a reason, exactly when the table above says so. One that passes is zero, or is no more than what's claimed and leaves the receiver's total within what's payable. The route doesn't succeed unless its payment has passed that check. Handing the check the right figures, and storing the payment, are only tested.
 
@@ -147,6 +164,7 @@ The proofs start from the surveys, parcels, table, history, payments, acceptance
 The database refuses these, whether they come from a route or from another program:
 - A change to a closed voyage's surveys, parcels or terms, or her removal.
 - A change to a correction table's entries.
+- An excluded stage that isn't one of the three. It doesn't look for one that's listed twice.
 - Putting another row in the place of a table, a vessel, a voyage or an account that's in use.
 - A reopening that keeps the reason for which her doubts were accepted.
 - A claim that isn't void, if its receiver has no parcel or another such claim on the voyage has its reference.
@@ -161,10 +179,10 @@ That the receivers' deliveries add up to the voyage's is checked on every report
 
 ### Only tested
 - Against plain models, on drawn inputs: who gets each odd liter, the call under which `other_receivers` is listed, and finding a vessel's earlier voyages, their order and their marks in the database.
-- On drawn inputs: that good voyages are accepted, that the bias never changes what's payable, that the database's totals agree with the program's, that only an account's latest token works, and that a report shows the mark while it's there.
-- Against a plain list, on drawn histories of claims, payments, voidings, corrections and marks: each offer, refusal and balance, and that a kept report is the one from just before its payment and stays so. On drawn voyages, that a payment changes no other figure.
+- On drawn inputs: that good voyages are accepted, that the bias never changes what's payable on a parcel that excludes nothing, that an exclusion changes no shortage, stage or difference and nothing for another receiver, that the database's totals agree with the program's, that only an account's latest token works, and that a report shows the mark while it's there.
+- Against a plain list, on drawn histories of claims, payments, voidings, corrections, exclusions and marks: each offer, refusal and balance, and that a kept report is the one from just before its payment and stays so. On drawn voyages, that a payment changes no other figure.
 - On drawn voyages: that a last call left out, a call or a tank entered twice, or a mistyped bill either stops the closing or moves no receiver's shortage or payment by more than 1% of the cargo.
 - On each mix of doubts and acceptances: which doubt is refused first, that the reason reaches the report, and that accepting changes no figure. The figures are worked out without the acceptance.
-- By examples: that each call has the same ship's tanks, a refusal's message, that reopening ends an acceptance, entering and listing claims, that a kept report outlasts a change of bias, the way from a request through the database to a report, and the database's checks above. A script runs this page's example.
-- Races: closing a voyage against each kind of change to her, with either request starting at each of the other's trips to the database, and a report against a correction. In the same way, a payment against another, a reopening, a mark or a voiding, and a new claim against new terms or another with its reference. A script sends 60 payments at once to two copies of the server. That's a sample of the possible orders.
+- By examples: that each call has the same ship's tanks, a refusal's message, that reopening ends an acceptance, storing a parcel's excluded stages and refusing a bad list, entering and listing claims, that a kept report outlasts a change of bias, the way from a request through the database to a report, and the database's checks above. A script runs this page's example.
+- Races: closing a voyage against each kind of change to her, with either request starting at each of the other's trips to the database, and a report against a correction. In the same way, a payment against another, a reopening, a mark, a voiding or a change to the vessel's history, and a new claim against new terms or another with its reference. A script sends 60 payments at once to two copies of the server. That's a sample of the possible orders.
 - The roles, on every route.

@@ -38,7 +38,7 @@ def run_example():
 server = subprocess.Popen([os.environ["PROGRAM"]], env=ENVIRONMENT)
 try:
     wait_until_up()
-    report, _, claim, paid, kept = run_example()[-5:]
+    report, _, claim, paid, kept, excluding = run_example()[-6:]
 finally:
     server.terminate()
     server.wait()
@@ -56,4 +56,9 @@ sentence = (
     "balance of {now[balance_liters]:,}. The claim keeps the report as it was just before, with "
     "{then[paid_liters]:,} paid and a balance of {then[balance_liters]:,}."
 ).format(**claim, now=paid["receivers"][0], then=kept["receivers"][0])
+assert sentence in README, sentence
+
+sentence = (
+    "Now {excluded_liters:,} are excluded and {payable_liters:,} are payable, so the balance is {balance_liters:,}."
+).format(**excluding["receivers"][0])
 assert sentence in README, sentence
