@@ -77,12 +77,22 @@ pub fn check_voyage(surveys: [NumberedSurvey], factors: Table, parcels: Parcels)
     }
   }
 
+  check_delivered(parcels, calls)
+  CompleteVoyage { calls, parcels, transfers: transfers_in(surveys, factors) }
+}
+
+fn check_delivered(parcels: [Parcel], calls: [Call]) {
+  // This is quick to prove here, away from all that's known of the surveys.
+  claim if succeeds {
+    every parcel in parcels {
+      any call in calls { call.outturns.any(item => item.receiver == parcel.receiver) }
+    }
+  }
+
   delivered = Set.of(calls.flat_map(call => call.outturns.map(outturn => outturn.receiver)))
   for index, parcel in parcels {
     if not delivered.has(parcel.receiver) { fail Gap.no_delivery(index + 1) }
   }
-
-  CompleteVoyage { calls, parcels, transfers: transfers_in(surveys, factors) }
 }
 
 fn transfers_in(surveys: [NumberedSurvey], factors: Table) -> List<Transfer> {
