@@ -54,6 +54,8 @@
 - Excluding `discharge` excludes all that the report places there, including residue and what went
   to other receivers.
 - `"excluded_stages": null` gets 400.
+- A report that was kept before stages could be excluded has no `excluded_stages` or
+  `excluded_liters`.
 - A voyage's own report is worked out when it's asked for, so marking a voyage unreliable can move
   a later voyage's shortage between stages, and change what's payable on a parcel that excludes one.
   So can reopening her, until she's closed again. Correcting a voyage can change any of her figures.
