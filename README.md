@@ -147,18 +147,22 @@ The claim's `settlement` then has `paid_liters`, `reason`, `settled_by` and `set
 ### Proved
 These hold of the calculation in src/rules, whenever it returns a result:
 - **Readings.** A factor is the table's own, or is on the line between the entries on each side, and there's none outside the table. A reading's net liters follow the formula above, and a call's figures are the totals of its tanks.
-- **A complete voyage.** One is accepted only if its calls are numbered from 1 with no gap, its loading comes first, cargo moves the right way at each call, each delivery has a parcel and each parcel a delivery. That doesn't show that the last call was entered, or that none was entered twice.
-- **Doubts.** A voyage's doubts are exactly those in the table above. She passes the check at closing exactly when each is accepted by name, with a reason, and the route doesn't succeed unless that check has passed.
-- **Warnings.** They list each of the voyage's doubts once, in order, and no other, and then the unreliable mark if there is one. Each has the reason that it was handed.
-- **Bias.** It rests on the first 20 reliable voyages of the history that it's given. Each gets the verdict described above. There's a factor exactly when five or more qualify, and it's the ratio of their totals, to four places. Without one, the ship's figures stay as they are. An unreliable voyage, anywhere in a history, leaves the bias as it would be without that voyage.
+- **A complete voyage.** One is accepted only if its calls are numbered from 1 with no gap, its loading comes first, cargo moves the right way at each call, each delivery has a parcel and each parcel a delivery.
+- **Doubts.** A voyage's doubts are exactly those in the table above. She passes the check at closing exactly when each is accepted by name, with a reason. A request to close her can't succeed without passing that check.
+- **Warnings.** They list each of the voyage's doubts once, in order, and no other, and then the unreliable mark if there is one. Each has its reason.
+- **Bias.** It rests on the latest 20 reliable voyages, each kept or dropped as described above. There's a bias exactly when five or more are kept, and it's the ratio of their totals, to four places. Without one, the ship's figures stay as they are. An unreliable voyage leaves the bias as it would be without her.
 - **The voyage's figures.** What was loaded and received, each difference and each stage are those that the report's calls show, with the report's bias.
-- **Each receiver's figures.** They're credited with their own deliveries. Their share of what was loaded, and of each difference, is less than a liter from the exact share by the table above. So nobody bears more than a whole difference, or any of a passage, discharge or residue after their last delivery. `other_receivers` is only what's left over, and doesn't show that anyone else got the oil.
-- **Adding up.** The three stages add up exactly to the shortage, for the voyage and for each receiver, and each stage is the sum of its listed differences. The receivers' shares of what was loaded, of each difference and of each stage add up to the voyage's.
-- **Payment.** The allowance that's shown is the contract's, rounded up. The excluded figure is the total of the receiver's stages that their parcel lists. The payable figure is exactly the lesser of their total at the other stages and what they didn't get of their due, less the allowance, and never below zero. So it's never more than they lost beyond the allowance, either overall or at the stages that count.
-- **Balances.** Of the payments that a report is handed, a receiver's paid figure is the total of those in their name. Their balance is payable less paid.
-- **Offers and settling.** The offer is as described above. The check on a payment refuses it as above the offer, or else as needing a reason, exactly when the table above says so. One that passes is zero, or is no more than what's claimed and leaves the receiver's total within what's payable. The route doesn't succeed unless its payment has passed that check. Handing the check the right figures, and storing the payment, are only tested.
+- **Each receiver's figures.** They're credited with their own deliveries. Their share of what was loaded, and of each difference, is less than a liter from the exact share by the table of stages. So nobody's share is more than the whole difference, and nobody shares in a passage, discharge or residue after their last delivery. The rest of their shortage is listed as `other_receivers`, which doesn't show that anyone else got the oil.
+- **Adding up.** The three stages add up exactly to the shortage, for the voyage and for each receiver, and each stage is the sum of its listed differences. The receivers' shares of what was loaded, of each difference and of each stage add up to the voyage's. For discharge, that rests on a check of their deliveries that's made on every report.
+- **Payment.** The allowance is the contract's, rounded up. The excluded and payable figures are exactly as described above. So what's payable is never more than the receiver's own shortage beyond the allowance, or their own loss beyond it at the stages that count.
+- **Balances.** A receiver's paid figure is the total of the payments in their name. Their balance is payable less paid.
+- **Offers and settling.** An offer is the lesser of what's claimed and the balance, and never below zero. The check on a payment gives `above_offer` or `reason_needed` exactly when the table of refusals says so. A payment that passes is zero, or is no more than what's claimed and leaves the receiver's total within what's payable. A request to settle can't succeed without passing that check.
 
-The proofs start from the surveys, parcels, table, history, payments, acceptance and reasons that the calculation is handed, and end before the report is written as JSON. They don't show that a good voyage is accepted, or that the calculation never panics.
+They don't show:
+- **That the right records are used.** Finding a voyage's surveys, terms, earlier voyages and payments, handing them and the request to the calculation, and storing or sending its answer are only tested. The `claim_not_open` and `voyage_open` refusals aren't proved either, and nor is what happens when requests arrive together.
+- **That the entries are right.** A call can be left out or entered twice. A mistyped delivery, however far out, can become payable with no warning.
+- **That the voyage lost what's paid for.** Payment goes by each receiver's own stages, and `other_receivers` counts as discharge. So if one receiver takes their whole bill, their share of a loss at loading or at sea becomes the others' loss at discharge. It can then be payable even if every parcel excludes the stage where it was lost.
+- That a good voyage is accepted, or that the calculation never panics.
 
 ### Checked as it runs
 The database refuses these, whether they come from a route or from another program:
