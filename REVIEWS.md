@@ -60,3 +60,56 @@ says otherwise. No report here had a warning, except in gap 6.
 8. **The other limits in README.md can be large.** Swapped bills of 2,000,000 and 1,000,000 make
    990,000 payable on a voyage that lost nothing. The 1% is of the whole cargo, so on 100 million
    liters, a last call of 900,000 can be left out, and 895,000 are payable on a bill of 1,000,000.
+
+## 2027-01-08, at 939552c
+**No bug was found.** This second review of the same code looked where the one above didn't.
+
+### What was tried
+All of it was on the built server and Postgres.
+- 100 voyages with claims, payments and voidings, while the database's connections were cut 1,138
+  times. Each failure got 503, and retries with an idempotency key did everything exactly once.
+- A backup and restore, with a new `ADMIN_TOKEN`. Each voyage, claim and report read the same, byte
+  for byte, and the old token was refused.
+- Getting around the database's rules by SQL, as with `truncate`, `merge` or undoing a voiding. Each
+  change that README.md says is refused was.
+- Three servers starting at once on an empty database, and then racing for the same name,
+  reference, terms or token. Each race left one winner.
+- Up to 48 callers entering and settling their own voyages without a pause. With 16, no request
+  failed. With 48, 8 of about 3,400 got 503, and worked when sent again.
+- 613 drawn voyages at the edges: tanks of 0 to a billion liters, factors of 0.00001 to 2, and the
+  whole range of temperatures. Each closed and was settled, its surveys read back as sent, and what
+  was loaded and received agreed with an exact model. A bias from ten huge voyages was right too.
+- Paging through each list with its filters, odd ways to write a number or send a body, and one
+  idempotency key used by other accounts, on other claims and after a refusal.
+- 50,000 closed voyages and 100,000 claims. Entering, closing, settling and listing took under 10 ms.
+
+### For the owner to decide
+These follow the tickets, README.md or NOTES.md, and are numbered on from the list above. Each was
+seen, and the worst is first. Factors are 1, allowances 0.5% and vessels new, unless it says otherwise.
+
+9. **A load port that always overstates becomes the ship's bias, and undoes the exclusion.** Sail the
+   ticket's own example six times with one vessel and one receiver, who excludes `loading`. The shore
+   says 100 million, and she takes and delivers 99. The first five pay 0. The sixth has a bias of
+   0.99 and stages of 0, 0 and 1,000,000, and **500,000 were paid, with no warning or reason**. Yet
+   ship and shore agreed to the liter at all six discharges. A ship on a regular run could meet this.
+   Should a bias apply when her discharges don't bear it out?
+10. **Accepting a doubt also accepts what staff weren't shown.** A and B have bills of 1,000,000, and
+    get 1,000,000 and 900,000, so 95,000 are payable to B. Each rightly lists a tank "Line", 0→100.
+    Enter A's T2, 0→100,000, under B as well. Closing names only "Line". Accept that, and **0 are
+    payable**, with a warning that names no tank.
+    The entries can also change before staff accept. Closing says that 10,001 were left aboard, a
+    surveyor deletes the last call, and staff accept with "10,001 of sludge". She closes with 500,000
+    aboard, and **495,000 are payable** under that reason.
+    Should a refusal name every repeated tank, and an acceptance cover only what was shown?
+11. **A mistyped factor in a table raises no doubt.** The factors at 15, 25 and 35 °C are 1, 0.992 and
+    0.984. On a bill of 992,000, that much is loaded at 15 °C, and 1,000,000 are delivered at 25 °C,
+    so 0 are payable. Type 0.929 for 0.992, and **58,040 are payable**, as a loss at sea with no
+    warning. Should a table be refused if a factor rises with the temperature?
+12. **One stray voyage can disqualify five that agree.** In gap 3's example, close a sixth earlier
+    voyage with a ratio of 0.99. All six are now `far_from_average`, there's no bias, and what's
+    payable goes **from 5,000 to 14,900**, with no warning. Should the furthest be dropped first?
+13. **The readings behind a payment can be lost.** A gets 980,000 of 1,000,000 and is paid 15,000.
+    Once she's reopened, any surveyor can replace another's survey. With 950,000, she closes with no
+    warning and a balance of 30,000. The kept report has each call's totals, but not the tanks,
+    temperatures, table or surveyor. Nor does it name the vessel or the voyage's reference, and new
+    terms can change both. Should a settlement keep those too?
