@@ -1,14 +1,7 @@
 # Notes
 
 ## Open questions about the spec
-- **Should excluding a stage that shows a gain ever raise what's payable?** It doesn't. Say that the
-  shore loads 1,000,000 on a bill of 1,010,000, the ship takes 1,010,000, and the receiver gets
-  1,000,000. With `loading` excluded, they lost 10,000 at the other stages and are 10,000 short of
-  the bill, which would pay 4,950 on a shortage of 0. That breaks rule 5, so the loss that counts is
-  also never more than their shortage. It only matters if the excluded stages come to a gain and
-  the bill is above the receiver's share of what was loaded.
-- **Should `excluded_liters` be negative for a gain?** It is, as a stage's figure is. So the shortage
-  less `excluded_liters` is always the total of the other stages.
+None.
 
 ## Rules that must always hold
 1. The differences at loading, at sea and at discharge add up exactly to the overall difference, in

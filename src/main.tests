@@ -2010,7 +2010,6 @@ test "the loss at the other stages counts up to what's short of the bill" {
   })
 }
 
-// This is NOTES.md's example.
 test "a receiver with no shortage is paid nothing, though an excluded stage shows a gain" {
   with_server(() => {
     terms = SentTerms { parcels: [parcel("Acme", 1_010_000, excluding: [:loading])] }
