@@ -2002,6 +2002,58 @@ test "one receiver's exclusion takes their own share off, and nothing off anothe
   })
 }
 
+// Acme is served at call 2, and Borealis gets the rest of what `arrived` at call 3.
+fn two_stops(loaded: Liters, taken: Liters, arrived: Liters, to_acme: Liters) -> List<Text> {
+  rest = arrived - to_acme
+  [
+    loading(ship: taken, shore: loaded),
+    discharge_into(arrived, rest, [to("Acme", [gauged("T1", 0, to_acme)])]),
+    discharge_into(rest, 0, [to("Borealis", [gauged("T2", 0, rest)])]),
+  ]
+}
+
+test "an excluded loss at loading isn't paid to the receiver who's served last" {
+  cases: List<(ExcludedStages, Liters, Liters, (Int, Int))> = [
+    ([:loading], 99_000_000, 50_000_000, (1_000_000, 0)),
+    ([], 99_000_000, 50_000_000, (0, 750_000)),
+    ([:loading], 99_000_000, 50_400_000, (1_000_000, 150_000)),
+    ([:loading], 100_000_000, 51_000_000, (0, 750_000)),
+  ]
+  (stages, taken, to_acme, expected) = cases[each(0..cases.size)]
+  parcels: List<Parcel> = [
+    parcel("Acme", 50_000_000, excluding: [:loading]),
+    parcel("Borealis", 50_000_000, excluding: stages),
+  ]
+  with_server(() => {
+    surveys = two_stops(100_000_000, taken, taken, to_acme)
+    report = report_on(set_up().0, SentTerms { parcels }, surveys)
+    expect excluded_and_payable(report, 1) == expected
+    if to_acme == 50_000_000 {
+      expect excluded_and_payable(report, 0) == (500_000, 0)
+      expect report.json_at("receivers.1.figures.stages")
+        == `{"loading":500000,"at_sea":0,"discharge":500000}`
+    }
+  })
+}
+
+test "another's loss at sea is excluded only along with that stage, and never twice" {
+  cases: List<(ExcludedStages, (Int, Int))> = [
+    ([:at_sea], (40_000, 0)),
+    ([:loading], (0, 35_000)),
+    ([:loading, :discharge], (20_000, 15_000)),
+    ([:at_sea, :discharge], (40_000, 0)),
+  ]
+  (stages, expected) = cases[each(0..cases.size)]
+  parcels: List<Parcel> = [parcel("Acme", 1_000_000), parcel("Borealis", 1_000_000, stages)]
+  with_server(() => {
+    surveys = two_stops(2_000_000, 2_000_000, 1_960_000, to_acme: 1_000_000)
+    report = report_on(set_up().0, SentTerms { parcels }, surveys)
+    expect excluded_and_payable(report, 1) == expected
+    expect report.json_at("receivers.1.figures.stages")
+      == `{"loading":0,"at_sea":20000,"discharge":20000}`
+  })
+}
+
 test "the loss at the other stages counts up to what's short of the bill" {
   (aboard, expected) = each((1_006_000, (4_000, 15_000)), (995_000, (15_000, 10_000)))
   with_server(() => {
