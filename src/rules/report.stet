@@ -58,6 +58,7 @@ pub fn Report.new(voyage: CompleteVoyage, ship_bias: Bias, paid: [Paid]) -> Repo
   }
 
   claim every item in result.receivers { item.shows_excluded() and item.respects_exclusions() }
+  claim every item in result.receivers { item.is_not_paid_for_excluded(result.overall.stages) }
 
   // Each is charged with their own payments, and nobody else's.
   claim every item in result.receivers { item.shows_balance(paid) }
@@ -137,6 +138,27 @@ spec fn Recommendation.shows_excluded(self) -> Bool {
 // Each liter that's payable was lost at a stage for which the carrier answers.
 spec fn Recommendation.respects_exclusions(self) -> Bool {
   @payable_liters <= max(@lost_at(are_excluded: false) - @allowance_liters, 0)
+}
+
+spec fn Recommendation.lost_to_others(self) -> Int {
+  @figures.differences.sum(item => if item.cause == :other_receivers { item.liters } else { 0 })
+}
+
+// What the whole voyage lost at the stages that this contract excludes.
+spec fn Recommendation.excluded_from(self, overall: Stages) -> Int {
+  listed_stages = @parcel.excluded_stages
+  (if listed_stages.has(:loading) { overall.loading } else { 0 })
+    + (if listed_stages.has(:at_sea) { overall.at_sea } else { 0 })
+    + (if listed_stages.has(:discharge) { overall.discharge } else { 0 })
+}
+
+// A receiver may be left short by all that the voyage lost at the stages that they exclude. They're
+// still paid only for their share of what she lost at the others.
+spec fn Recommendation.is_not_paid_for_excluded(self, overall: Stages) -> Bool {
+  left_to_them = if @parcel.excluded_stages.has(:discharge) { 0 } else { @lost_to_others() }
+  share = @lost_at(are_excluded: false) - left_to_them
+  @figures.shortage_liters > share + @excluded_from(overall)
+    or @payable_liters <= max(share - @allowance_liters, 0)
 }
 
 spec fn Recommendation.pays_exactly(self) -> Bool {

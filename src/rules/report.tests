@@ -284,3 +284,38 @@ test "an exclusion can lower what's payable to its own receiver, and changes not
 
   expect report == expected
 }
+
+type LargeBill = Int where 1_000_000 <= it <= 2_000_000
+
+// One receiver's bill, and what's lost on the way to them and at their berth.
+data Turn { bill: LargeBill, at_sea: u16, at_berth: u16 }
+
+// She loses oil only at these stages. Two receivers take their whole bills, and the last the rest.
+fn losing_only_at(lossy: Set<Stage>, at_loading: u16, turns: [Turn; 3]) -> Plan {
+  loaded = turns.sum(turn => Int(turn.bill))
+  var aboard = loaded - if lossy.has(:loading) { Int(at_loading) } else { 0 }
+  load = LoadPlan { ship: Levels { low: 0, high: aboard }, shore: loaded }
+
+  var discharges = List<DischargePlan>()
+  for index, turn in turns {
+    arrived = aboard - if lossy.has(:at_sea) { Int(turn.at_sea) } else { 0 }
+    spilled = if lossy.has(:discharge) { Int(turn.at_berth) } else { 0 }
+    taken = if index == 2 { arrived - spilled } else { turn.bill }
+    aboard = arrived - spilled - taken
+    discharges.push(DischargePlan {
+      ship: Levels { low: aboard, high: arrived },
+      outturns: Map.of_pairs([(Receiver.all[index], Liters(taken))]),
+    })
+  }
+
+  Plan { loads: [load], discharges, bills: [turns[0].bill, turns[1].bill, turns[2].bill] }
+}
+
+test "nothing is payable if all that was lost is excluded, though the last is left short" (
+  lossy: Set<Stage>,
+  at_loading: u16,
+  turns: [Turn; 3],
+) {
+  voyage = losing_only_at(lossy, at_loading, turns).voyage([lossy, lossy, lossy])
+  expect Report(voyage, Bias {}, paid: []).receivers.map(item => item.payable_liters) == [0, 0, 0]
+}
