@@ -31,6 +31,8 @@ None.
 19. A loss at a stage that the contract excludes is never recommended for payment.
 20. An exclusion changes no shortage, stage or difference, and nothing for another receiver.
 21. The bias never changes what's payable on a parcel that excludes nothing.
+22. A loss at an excluded stage doesn't become payable because another receiver took their whole
+    bill.
 
 ## Other rules
 - Figures are in liters, and never in money.

@@ -100,7 +100,13 @@ The roles are `surveyor`, `claims` and `admin`, and each may do all that the one
 
 **Payment.** A receiver is due their share of what was loaded, up to their bill of lading. What they didn't receive of that, less the allowance, is payable.
 
-**Excluded stages.** A parcel's `excluded_stages` lists any of `loading`, `at_sea` and `discharge`, each at most once, and is empty if the terms leave it out. The report's `excluded_liters` is the total of the receiver's own figures at those stages, and is negative if they come to a gain. The loss that counts is the total at the other stages, but never more than they're short of their due, so an exclusion never raises what's payable. The whole allowance comes off that.
+**Excluded stages.** A parcel's `excluded_stages` lists any of `loading`, `at_sea` and `discharge`, each at most once, and is empty if the terms leave it out. The report's `excluded_liters` is the total of these two, and is negative if that's a gain:
+- The receiver's own figures at those stages.
+- Unless they exclude `discharge`, their loss under `other_receivers`, up to the other receivers' total loss at the stages that this receiver excludes. If either figure is a gain, this is 0. So an excluded loss stays excluded when others take their whole bills and leave this receiver short.
+
+The loss that counts is their shortage less what's excluded, but never more than they're short of their due, so an exclusion never raises what's payable. The whole allowance comes off that.
+
+**This can pay a receiver too little.** The cargo is commingled, so the readings can't say whose loss it was. Oil that was really delivered to the wrong receiver is excluded too, as far as the others' loss at those stages goes. It also looks only at their total, in which a gain hides a loss.
 
 The stages are those after the bias. So **where a parcel excludes a stage, a change of bias can move what's payable,** and the balance and offers with it. Marking, unmarking, closing or reopening one of the vessel's earlier voyages can do that, even after a claim is paid. On a parcel that excludes nothing, the bias never changes what's payable.
 
@@ -154,14 +160,14 @@ These hold of the calculation in src/rules, whenever it returns a result:
 - **The voyage's figures.** What was loaded and received, each difference and each stage are those that the report's calls show, with the report's bias.
 - **Each receiver's figures.** They're credited with their own deliveries. Their share of what was loaded, and of each difference, is less than a liter from the exact share by the table of stages. So nobody's share is more than the whole difference, and nobody shares in a passage, discharge or residue after their last delivery. The rest of their shortage is listed as `other_receivers`, which doesn't show that anyone else got the oil.
 - **Adding up.** The three stages add up exactly to the shortage, for the voyage and for each receiver, and each stage is the sum of its listed differences. The receivers' shares of what was loaded, of each difference and of each stage add up to the voyage's. For discharge, that rests on a check of their deliveries that's made on every report.
-- **Payment.** The allowance is the contract's, rounded up. The excluded and payable figures are exactly as described above. So what's payable is never more than the receiver's own shortage beyond the allowance, or their own loss beyond it at the stages that count.
+- **Payment.** The allowance is the contract's, rounded up. The excluded and payable figures are exactly as described above. So what's payable is never more than the receiver's own shortage beyond the allowance, or their own loss beyond it at the stages that count. If others leave them short by no more than those others lost at the stages that this receiver excludes, none of that is payable.
 - **Balances.** A receiver's paid figure is the total of the payments in their name. Their balance is payable less paid.
 - **Offers and settling.** An offer is the lesser of what's claimed and the balance, and never below zero. The check on a payment gives `above_offer` or `reason_needed` exactly when the table of refusals says so. A payment that passes is zero, or is no more than what's claimed and leaves the receiver's total within what's payable. A request to settle can't succeed without passing that check.
 
 They don't show:
 - **That the right records are used.** Finding a voyage's surveys, terms, earlier voyages and payments, handing them and the request to the calculation, and storing or sending its answer are only tested. The `claim_not_open` and `voyage_open` refusals aren't proved either, and nor is what happens when requests arrive together.
 - **That the entries are right.** A call can be left out or entered twice. A mistyped delivery, however far out, can become payable with no warning.
-- **That the voyage lost what's paid for.** Payment goes by each receiver's own stages, and `other_receivers` counts as discharge. So if one receiver takes their whole bill, their share of a loss at loading or at sea becomes the others' loss at discharge. It can then be payable even if every parcel excludes the stage where it was lost.
+- **Whose loss it was.** What's excluded of `other_receivers` follows the rule above, and the rest counts as discharge. So a receiver can be paid on a voyage that lost nothing, or be paid too little.
 - That a good voyage is accepted, or that the calculation never panics.
 
 ### Checked as it runs
@@ -183,7 +189,7 @@ That the receivers' deliveries add up to the voyage's is checked on every report
 
 ### Only tested
 - Against plain models, on drawn inputs: who gets each odd liter, the call under which `other_receivers` is listed, and finding a vessel's earlier voyages, their order and their marks in the database.
-- On drawn inputs: that good voyages are accepted, that the bias never changes what's payable on a parcel that excludes nothing, that an exclusion changes no shortage, stage or difference and nothing for another receiver, that the database's totals agree with the program's, that only an account's latest token works, and that a report shows the mark while it's there.
+- On drawn inputs: that good voyages are accepted, that the bias never changes what's payable on a parcel that excludes nothing, that an exclusion changes no shortage, stage or difference and nothing for another receiver, that nothing is payable if the voyage lost oil only at excluded stages and the first receivers took their whole bills, that the database's totals agree with the program's, that only an account's latest token works, and that a report shows the mark while it's there.
 - Against a plain list, on drawn histories of claims, payments, voidings, corrections, exclusions and marks: each offer, refusal and balance, and that a kept report is the one from just before its payment and stays so. On drawn voyages, that a payment changes no other figure.
 - On drawn voyages: that a last call left out, a call or a tank entered twice, or a mistyped bill either stops the closing or moves no receiver's shortage or payment by more than 1% of the cargo.
 - On each mix of doubts and acceptances: which doubt is refused first, that the reason reaches the report, and that accepting changes no figure. The figures are worked out without the acceptance.

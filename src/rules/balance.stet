@@ -67,6 +67,10 @@ pub fn Balance.new(loaded: Int, received: Int) -> Balance { Balance { loaded, re
 
 pub fn Balance.shortage(self) -> Int { @loaded - @received }
 
+pub fn Balance.to_others(self) -> Int {
+  @differences.sum(item => if item.cause == :other_receivers { item.liters } else { 0 })
+}
+
 pub fn Balance.unexplained(self) -> Int {
   @shortage() - @stages.loading - @stages.at_sea - @stages.discharge
 }

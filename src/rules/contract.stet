@@ -32,8 +32,18 @@ pub fn Parcel.allowance_liters(self) -> Int {
   (@bill_of_lading_liters * @allowance_percent.units).ceil_div(gauging.units_in_100_percent)
 }
 
-// It's negative if those stages come to a gain.
-pub fn Parcel.excluded_liters(self, stages: Stages) -> Int {
+// `own` are the receiver's stages, which include `to_others`, and `overall` are the voyage's. It's
+// negative if what's excluded comes to a gain.
+pub fn Parcel.excluded_liters(self, own: Stages, overall: Stages, to_others: Int) -> Int {
+  own_loss = @at_excluded_stages(own)
+  if @excluded_stages.has(:discharge) { return own_loss }
+
+  // Others who take their whole bills pass their loss on to whoever is left short.
+  others_loss = @at_excluded_stages(overall) - own_loss
+  own_loss + max(min(to_others, others_loss), 0)
+}
+
+fn Parcel.at_excluded_stages(self, stages: Stages) -> Int {
   Stage.all.sum(stage => if @excluded_stages.has(stage) { stages.at(stage) } else { 0 })
 }
 

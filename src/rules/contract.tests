@@ -24,7 +24,22 @@ test "a receiver who got all of their bill is owed nothing, however much was loa
 
 test "a gain at one excluded stage is set against a loss at another" {
   stages = Stages { loading: -300, at_sea: 20, discharge: 100 }
-  expect parcel("Acme", 9, excluding: [:discharge, :loading]).excluded_liters(stages) == -200
+  acme = parcel("Acme", 9, excluding: [:discharge, :loading])
+  expect acme.excluded_liters(stages, stages, to_others: 0) == -200
+}
+
+test "a loss to other receivers is excluded up to their total loss, and a gain adds nothing" {
+  acme = parcel("Acme", 9, excluding: [:loading, :at_sea])
+  own = Stages { loading: 100 }
+  for (overall, to_others, excluded) in [
+    (Stages { loading: 300 }, 50, 150),
+    (Stages { loading: 300, discharge: 900 }, 500, 300),
+    (Stages { loading: 300, at_sea: -150 }, 500, 150),
+    (Stages { loading: 300, at_sea: -250 }, 500, 100),
+    (Stages { loading: 300 }, -50, 100),
+  ] {
+    expect acme.excluded_liters(own, overall, to_others) == excluded
+  }
 }
 
 test "a gain at an excluded stage earns nothing, even on a bill for more than was loaded" {

@@ -54,10 +54,13 @@ pub fn Report.new(voyage: CompleteVoyage, ship_bias: Bias, paid: [Paid]) -> Repo
     item.figures.add_up()
       and item.shows_allowance()
       and item.respects_allowance()
-      and item.pays_exactly()
+      and item.pays_exactly(result.overall.stages)
   }
 
-  claim every item in result.receivers { item.shows_excluded() and item.respects_exclusions() }
+  claim every item in result.receivers {
+    item.shows_excluded(result.overall.stages) and item.respects_exclusions()
+  }
+
   claim every item in result.receivers { item.is_not_paid_for_excluded(result.overall.stages) }
 
   // Each is charged with their own payments, and nobody else's.
@@ -86,7 +89,7 @@ pub fn Report.new(voyage: CompleteVoyage, ship_bias: Bias, paid: [Paid]) -> Repo
   parts = receivers.apportion(cargo, voyage.calls, voyage.parcels)
   Report {
     overall: figures_of(cargo),
-    receivers: recommend_all(voyage.parcels, parts, paid),
+    receivers: recommend_all(voyage.parcels, parts, cargo.stages, paid),
     bias: ship_bias,
     calls: voyage.calls,
   }
@@ -131,8 +134,19 @@ spec fn Recommendation.lost_at(self, are_excluded: Bool) -> Int {
     + (if listed_stages.has(:discharge) == are_excluded { @figures.stages.discharge } else { 0 })
 }
 
-spec fn Recommendation.shows_excluded(self) -> Bool {
-  @excluded_liters == @lost_at(are_excluded: true)
+// The part of their loss to other receivers that those lost at the stages that are excluded here.
+spec fn Recommendation.passed_on(self, overall: Stages) -> Int {
+  own = @lost_to_others()
+  theirs = @excluded_from(overall) - @lost_at(are_excluded: true)
+  if @parcel.excluded_stages.has(:discharge) or own < 0 or theirs < 0 {
+    0
+  } else {
+    min(own, theirs)
+  }
+}
+
+spec fn Recommendation.shows_excluded(self, overall: Stages) -> Bool {
+  @excluded_liters == @lost_at(are_excluded: true) + @passed_on(overall)
 }
 
 // Each liter that's payable was lost at a stage for which the carrier answers.
@@ -161,10 +175,10 @@ spec fn Recommendation.is_not_paid_for_excluded(self, overall: Stages) -> Bool {
     or @payable_liters <= max(share - @allowance_liters, 0)
 }
 
-spec fn Recommendation.pays_exactly(self) -> Bool {
+spec fn Recommendation.pays_exactly(self, overall: Stages) -> Bool {
   bill = @parcel.bill_of_lading_liters
   short = min(@figures.loaded_liters, bill) - @figures.received_liters
-  loss = min(@lost_at(are_excluded: false), short)
+  loss = min(@lost_at(are_excluded: false) - @passed_on(overall), short)
   beyond = (loss * 100_000 - bill * @parcel.allowance_percent.units).floor_div(100_000)
   @payable_liters == max(beyond, 0)
 }
@@ -184,7 +198,12 @@ fn figures_of(part: Balance) -> Figures {
   }
 }
 
-fn recommend_all(parcels: [Parcel], parts: [Balance], paid: [Paid]) -> List<Recommendation> {
+fn recommend_all(
+  parcels: [Parcel],
+  parts: [Balance],
+  overall: Stages,
+  paid: [Paid],
+) -> List<Recommendation> {
   // These are quick to prove here, away from all that's known of the voyage.
   claim result.sum(item => item.figures.loaded_liters) == parts.sum(part => part.loaded)
   claim result.sum(item => item.figures.received_liters) == parts.sum(part => part.received)
@@ -197,11 +216,14 @@ fn recommend_all(parcels: [Parcel], parts: [Balance], paid: [Paid]) -> List<Reco
       == parts.sum(part => listed(part.differences, cause, number))
   }
 
-  List.filled_by(parts.size, i => recommend(parcels[i], parts[i], paid))
+  List.filled_by(parts.size, i => recommend(parcels[i], parts[i], overall, paid))
 }
 
-fn recommend(parcel: Parcel, part: Balance, paid: [Paid]) -> Recommendation {
-  excluded_liters = parcel.excluded_liters(part.stages)
+fn recommend(parcel: Parcel, part: Balance, overall: Stages, paid: [Paid]) -> Recommendation {
+  claim result.shows_excluded(overall) and result.shows_balance(paid)
+  claim if part.adds_up() { result.pays_exactly(overall) }
+
+  excluded_liters = parcel.excluded_liters(part.stages, overall, part.to_others())
   payable_liters = parcel.payable_liters(part.loaded, part.received, excluded_liters)
   paid_liters = paid.filter(item => item.receiver == parcel.receiver).sum(item => item.liters)
   Recommendation {

@@ -255,6 +255,19 @@ test "what's excluded and payable agree with a plain model" (
       }
     }
 
+    to_others = own.differences.first_where(item => item.cause == :other_receivers)?.liters else 0
+    var theirs = 0
+    for other in 0..plan.served().size {
+      for item in plan.expected_figures(factor, other).differences {
+        if other != position and excluded[Int(to)].has(item.cause.stage) { theirs += item.liters }
+      }
+    }
+
+    if not excluded[Int(to)].has(:discharge) and to_others > 0 and theirs > 0 {
+      left_out += min(to_others, theirs)
+      counted -= min(to_others, theirs)
+    }
+
     counted = min(min(counted, plan.bill(to) - own.received_liters), own.shortage_liters)
     expect report.receivers[position].excluded_liters == left_out
     expect report.receivers[position].payable_liters
