@@ -960,6 +960,48 @@ test "the bills may be exactly 1% above or below what was loaded, and no more" {
   })
 }
 
+test "a delivery may be 3% of the larger figure from what left the ship, and no more" {
+  (within, liters, beyond) =
+    each((970_000, 25_000, 969_999), (1_030_927, 0, 1_030_928), (998_000, 0, 99_800))
+  with_server(() => {
+    (desk, _) = set_up()
+    path = enter(desk, SentTerms {}, [loading(), discharge(shore: beyond)])
+    expect expect_doubt(desk, path, "large_difference")
+      == "these figures are more than 3% apart: ship_to_shore at call 2, 1000000 and {beyond} liters"
+
+    expect desk.put("{path}/calls/2", discharge(shore: within)).status() == 204
+    expect close_without_doubt(desk, path) == [liters]
+  })
+}
+
+test "claims staff may accept a large difference" {
+  with_server(() => {
+    (desk, _) = set_up()
+    path = enter(desk, SentTerms {}, [loading(), discharge(shore: 99_800)])
+    expect desk.post("{path}/close", accepting(["large_difference"], "Hose burst")).status() == 204
+    report = desk.get("{path}/report")
+    expect payable(report) == [895_200]
+    expect report.json_at("warnings") == `[{"code":"large_difference","reason":"Hose burst"}]`
+  })
+}
+
+test "the refusal gives each large difference, and no other" {
+  (taken, arrived, listed) = each(
+    (
+      9_700_000,
+      970_000,
+      "shore_to_ship at call 1, 1000000 and 9700000 liters; passage at call 2, 9700000 and 970000 liters",
+    ),
+    (1_000_000, 500_000, "passage at call 2, 1000000 and 500000 liters"),
+  )
+  with_server(() => {
+    (desk, _) = set_up()
+    surveys = [loading(ship: taken), discharge(ship: arrived, shore: arrived)]
+    expect expect_doubt(desk, enter(desk, SentTerms {}, surveys), "large_difference")
+      == "these figures are more than 3% apart: {listed}"
+  })
+}
+
 const doubt_codes: List<Str> = [
   "repeated_readings", "cargo_left_aboard", "bills_differ_from_loaded",
 ]
