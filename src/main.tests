@@ -1164,6 +1164,29 @@ test "a slip stops the closing, or moves no receiver's figure by more than 1% of
   })
 }
 
+type Figure = shore_loaded | ship_took | ship_arrived | delivered
+
+// Nothing was lost. 30,927 is the most that's within 3% of the larger figure.
+test "a mistyped reading stops the closing, or shows no loss or gain of over 3%" {
+  mistyped = each(Figure.all)
+  liters = each(1, 100_000, 969_000, 970_000, 1_030_927, 1_030_928, 10_000_000)
+  typed = Figure.all.map(figure => if figure == mistyped { liters } else { 1_000_000 })
+  with_server(() => {
+    (desk, _) = set_up()
+    path = enter(desk, SentTerms {}, [
+      loading(ship: typed[Int(Figure.ship_took)], shore: typed[Int(Figure.shore_loaded)]),
+      discharge(ship: typed[Int(Figure.ship_arrived)], shore: typed[Int(Figure.delivered)]),
+    ])
+    if desk.post("{path}/close", "").status() == 422 { return }
+
+    report = desk.get("{path}/report")
+    expect payable(report)[0] <= 25_000
+    for stage in ["loading", "at_sea", "discharge"] {
+      expect report.int_at("overall.stages.{stage}").abs() <= 30_927
+    }
+  })
+}
+
 // ## Claims
 
 // Acme gets 980,000 of 1,000,000 liters, so 15,000 are payable.

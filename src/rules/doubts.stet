@@ -3,10 +3,10 @@
 import json { Json }
 import ./completion { CompleteVoyage, Transfer }
 import ./reasons { Reason }
-import ./survey { Tank }
+import ./survey { Call, Tank }
 
 // In the order that they're looked for.
-pub type Code = repeated_readings | cargo_left_aboard | bills_differ_from_loaded
+pub type Code = repeated_readings | cargo_left_aboard | bills_differ_from_loaded | large_difference
 pub Code is Json
 
 pub type Doubt =
@@ -128,8 +128,20 @@ spec fn arises(code: Code, voyage: CompleteVoyage) -> Bool {
       billed = voyage.parcels.sum(parcel => Int(parcel.bill_of_lading_liters))
       not 99 * loaded <= 100 * billed <= 101 * loaded
     }
+    :large_difference => any i in 0..voyage.calls.size { is_wild_at(i, voyage.calls) }
   }
 }
+
+// Whether the figures disagree at the call with this index, or on the passage to it.
+spec fn is_wild_at(index: Int, calls: [Call]) -> Bool {
+  call = calls.get(index) else return false
+  ship_gain = call.ship_after_liters - call.ship_before_liters
+  (call.kind == :loading and disagree(call.loaded_liters, ship_gain))
+    or (call.kind == :discharge and disagree(-ship_gain, call.received_liters))
+    or (index > 0 and disagree(calls[index - 1].ship_after_liters, call.ship_before_liters))
+}
+
+spec fn disagree(one: Int, other: Int) -> Bool { 100 * min(one, other) < 97 * max(one, other) }
 
 spec fn is_repeated(tank: Tank, transfers: [Transfer]) -> Bool {
   any later in 0..transfers.size {
