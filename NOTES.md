@@ -33,6 +33,7 @@ None.
 21. The bias never changes what's payable on a parcel that excludes nothing.
 22. A loss at an excluded stage doesn't become payable because another receiver took their whole
     bill.
+23. No voyage closes with a large difference unless staff accept it by name, with a reason.
 
 ## Other rules
 - Figures are in liters, and never in money.
@@ -68,6 +69,8 @@ None.
 - A closing's body is checked first, so a bad one gets 400 even if the voyage has no doubt, is
   incomplete or is already closed. One with a reason and no `accept` accepts nothing, and `{}` gets
   400.
+- A large difference has no least size, so 10 liters against 9 is one. The message lists them in
+  sailing order, each with the figure that was measured first before the other.
 - The reason for accepting doubts is shown only in the report. Who gave it isn't stored, and it's
   dropped when the voyage is reopened.
 - A claim's body is checked before its id. An unknown receiver is refused before a taken reference.

@@ -118,16 +118,17 @@ A slip in the entries can look like lost cargo. So closing a complete voyage loo
 | `repeated_readings` | A shore tank whose net liters changed appears more than once, with the same name and all the same readings, at any port and under any receiver |
 | `cargo_left_aboard` | What's aboard after the last call, less what was aboard before the first, is more than 1% of what was loaded |
 | `bills_differ_from_loaded` | The bills' total is above or below what was loaded by more than 1% of that |
+| `large_difference` | The two figures behind any `shore_to_ship`, `passage` or `ship_to_shore` difference are apart by more than 3% of the larger |
 
-The first doubt that isn't accepted gets 422 with its code, and the voyage stays open. The message gives the two quantities, or the first tank that's repeated and its calls. If the entries are right, claims staff close her with a body that names each doubt:
+The first doubt that isn't accepted gets 422 with its code, and the voyage stays open. The message gives the first tank that's repeated and its calls, or the two quantities, or each large difference's cause, call and two figures. If the entries are right, claims staff close her with a body that names each doubt:
 
     {"accept": ["cargo_left_aboard"], "reason": "Pump failed"}
 
 A body needs a reason of 1 to 2,000 characters that isn't blank, and an unknown code gets 400. Naming a doubt that doesn't arise has no effect. Reopening ends the acceptance.
 
-A report's `warnings` lists the voyage's doubts, each with its `code` and the `reason` given at closing. That's null if she was closed before doubts were looked for. Last comes `unreliable`, with the mark's reason, while she's so marked. A doubt changes no figure, and doesn't keep a voyage out of her vessel's history.
+A report's `warnings` lists the voyage's doubts, each with its `code` and the `reason` given at closing. That's null if she was closed before that doubt was looked for, and she stays closed. Last comes `unreliable`, with the mark's reason, while she's so marked. A doubt changes no figure, and doesn't keep a voyage out of her vessel's history.
 
-**What isn't caught.** A smaller slip, of 1% or less, raises no doubt, and nor does a copy with one reading changed. Nor do slips that leave these totals as they were, such as two bills that are swapped.
+**What isn't caught.** A smaller slip, of 1% or less, raises no doubt, and nor does a copy with one reading changed. Nor do slips that leave these totals as they were, such as two bills that are swapped. A reading that's out by 3% or less isn't a large difference, though that's six times an allowance of 0.5%, and several such differences aren't added up. The figures are a call's totals, so a small receiver's delivery can be far out beside a large one's. And a large difference doesn't say whether ship or shore is right, or whether the oil was really lost.
 
 ## Claims
 A claim is `open`, `settled` or `void`. It can be entered on an open or a closed voyage, for a receiver who has a parcel (or it gets 422 `unknown_receiver`), and for 1 to a billion liters. Its reference can't be that of another of the voyage's claims, unless that one is void (409 `reference_taken`). New terms that would drop or rename its receiver get 409 `receiver_has_claim`, until it's void.
@@ -166,7 +167,7 @@ These hold of the calculation in src/rules, whenever it returns a result:
 
 They don't show:
 - **That the right records are used.** Finding a voyage's surveys, terms, earlier voyages and payments, handing them and the request to the calculation, and storing or sending its answer are only tested. The `claim_not_open` and `voyage_open` refusals aren't proved either, and nor is what happens when requests arrive together.
-- **That the entries are right.** A call can be left out or entered twice. A mistyped delivery, however far out, can become payable with no warning.
+- **That the entries are right.** A call can be left out or entered twice. A mistyped delivery can become payable with no warning, if its call's total stays within 3%.
 - **Whose loss it was.** What's excluded of `other_receivers` follows the rule above, and the rest counts as discharge. So a receiver can be paid on a voyage that lost nothing, or be paid too little.
 - That a good voyage is accepted, or that the calculation never panics.
 

@@ -35,11 +35,12 @@ fn close(staff: ClaimsStaff, edit tx: Tx, id: Int, body: http.Body, sent: http.L
   acceptance: Acceptance? = if body.bytes.is_empty() { none } else { sent.read() }
   voyage = voyages.get_open(edit tx, id)
   complete = refusals.explain(() => load_complete(edit tx, voyage))
-  reason = refusals.explain(() => doubts.check_accepted(complete, acceptance))
+  kept = refusals.explain(() => doubts.check_accepted(complete, acceptance))
   tx.must_change("""
     update {access.voyages_to_edit(staff)}
     set is_closed = true, ship_loaded_liters = {complete.ship_loaded()},
-      shore_loaded_liters = {complete.shore_loaded()}, accepted_because = {reason}
+      shore_loaded_liters = {complete.shore_loaded()}, accepted_because = {kept?.reason},
+      accepted_doubts = {kept?.accept else []}::text[]
     where id = {id}
     """)
 }
@@ -48,7 +49,7 @@ fn reopen(staff: ClaimsStaff, edit tx: Tx, id: Int) {
   tx.must_change("""
     update {access.voyages_to_edit(staff)}
     set is_closed = false, ship_loaded_liters = null, shore_loaded_liters = null,
-      accepted_because = null
+      accepted_because = null, accepted_doubts = null
     where id = {id}
     """)
 }

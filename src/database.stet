@@ -198,8 +198,7 @@ pub Migrations is db.Schema {
         """,
     ),
 
-    // A voyage closes only if all of her doubts are accepted, and she can't gain one while she's
-    // closed. So the reason is all that has to be kept.
+    // One reason covers all of the doubts that are accepted at a closing.
     db.step(
       "accept_doubts",
       """
@@ -311,6 +310,16 @@ pub Migrations is db.Schema {
         end $$;
         create trigger history_reads_vessel after update of is_closed, unreliable_because on voyage
         for each row execute function read_vessel()
+        """,
+    ),
+
+    // A closed voyage can gain a doubt when a later build looks for more, and nobody accepted that.
+    db.step(
+      "keep_accepted_doubts",
+      """
+        alter table voyage
+          add accepted_doubts text[],
+          add constraint doubts_while_closed check (is_closed or accepted_doubts is null)
         """,
     ),
   ]

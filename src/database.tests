@@ -118,6 +118,13 @@ test "the database refuses a reopening that keeps the acceptance" {
   expect refusal_of([reopen()]) == "a value is invalid (violates accepted_while_closed)"
 }
 
+test "the database refuses a reopening that keeps the doubts that were accepted" {
+  add_open_voyages()
+  accept: Sql = "update voyage set accepted_doubts = array['large_difference'] where id = 1"
+  expect refusal_of([close(), accept]) is none
+  expect refusal_of([reopen()]) == "a value is invalid (violates doubts_while_closed)"
+}
+
 test "the database refuses to exclude a stage that it doesn't know" {
   add_open_voyages()
   expect refusal_of(["update parcel set excluded_stages = array['loading', 'harbor']"])

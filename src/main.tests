@@ -328,7 +328,7 @@ test "a survey that races with the closing is either counted or refused" {
   with_complete_voyage(() => {
     replies = simulate(only: [], () => tasks.map_index(2, i => {
       if i == 0 {
-        admin().post("/voyages/1/close", "")
+        admin().post("/voyages/1/close", accepting(["large_difference"], "Gauge stuck"))
       } else {
         admin().put("/voyages/1/calls/1", loading(ship: 2_000))
       }
@@ -366,9 +366,9 @@ fn Rival.send(self) -> Reply {
 }
 
 // With a negative head start, the closing has it. Under the halving table, only half of the bill is
-// loaded, so the closing accepts that doubt.
+// loaded, and a replaced call is far from the shore's figure. So the closing accepts those doubts.
 fn Rival.race(self, head_start: Duration = 0ms) -> List<Reply> {
-  body = accepting(["bills_differ_from_loaded"], "Billed warm")
+  body = accepting(["bills_differ_from_loaded", "large_difference"], "Checked")
   tasks.map_index(2, i => {
     _ = tasks.sleep(max(if i == 0 { head_start } else { head_start * -1 }, 0ms))
     if i == 0 { admin().post("/voyages/1/close", body) } else { @send() }
@@ -741,6 +741,10 @@ fn close_without_doubt(desk: TestClient, path: Str) -> List<Int> {
   payable(report)
 }
 
+fn warning_codes(report: Reply) -> List<Text> {
+  List.filled_by(report.int_at("warnings.size"), i => report.text_at("warnings.{i}.code"))
+}
+
 fn payable(report: Reply) -> List<Int> {
   List.filled_by(
     report.int_at("receivers.size"),
@@ -1002,8 +1006,48 @@ test "the refusal gives each large difference, and no other" {
   })
 }
 
+test "a reason that was given before large differences were looked for doesn't cover one" {
+  earlier = `{"code":"bills_differ_from_loaded","reason":"Billed warm"}`
+  kept = `{"warnings":[` + earlier + "]}"
+  settled: List<Sql> = [
+    "update parcel set bill_of_lading_liters = 1100000",
+    """
+      update voyage set is_closed = true, ship_loaded_liters = 1000000,
+        shore_loaded_liters = 1000000, accepted_because = 'Billed warm'
+      """,
+    """
+      insert into claim (voyage_id, receiver, reference, received_on, claimed_liters)
+      values (1, 'Acme', 'C1', '2027-03-01', 9)
+      """,
+    """
+      update claim set status = 'settled', paid_liters = 9, payable_liters = 894700,
+        settled_because = 'Agreed', settled_by = 1, settled_at = now(), kept_report = {kept}
+      """,
+  ]
+  inserts = complete_voyage(last_call: discharge(shore: 99_800)) + settled
+  test_db.run(main, database.Migrations.steps[..33], inserts: inserts, () => {
+    expect admin().get("/voyages/1/report").json_at("warnings")
+      == "[" + earlier + `,{"code":"large_difference","reason":null}]`
+    expect admin().get("/claims/1/report").body == kept
+
+    expect admin().post("/voyages/1/reopen", "").status() == 204
+    as_before = accepting(["bills_differ_from_loaded"], "Billed warm")
+    _ = expect_doubt(admin(), "/voyages/1", "large_difference", as_before)
+  })
+}
+
+// With the bias, 969,999 liters would be only 2.8% from what left the ship.
+test "a large difference takes no account of the bias" {
+  with_server(() => {
+    (desk, _) = set_up()
+    for day in 1..=5 { _ = sail_reading_high(desk, "2027-01-0{day}") }
+    path = enter(desk, SentTerms {}, [loading(), discharge(shore: 969_999)])
+    _ = expect_doubt(desk, path, "large_difference")
+  })
+}
+
 const doubt_codes: List<Str> = [
-  "repeated_readings", "cargo_left_aboard", "bills_differ_from_loaded",
+  "repeated_readings", "cargo_left_aboard", "bills_differ_from_loaded", "large_difference",
 ]
 
 test "each doubt has to be accepted, and naming one that doesn't arise has no effect" {
@@ -1045,11 +1089,14 @@ test "with any doubts and any accepted, the first other one is refused, or the r
   second_tank = gauged(if arising.has("repeated_readings") { "T1" } else { "T2" }, 0, 400_000)
   left = if arising.has("cargo_left_aboard") { 150_000 } else { 0 }
   bill = if arising.has("bills_differ_from_loaded") { 900_000 } else { 1_000_000 }
+  lost = if arising.has("large_difference") { 40_000 } else { 10_000 }
   parcels: Parcels = [parcel("Acme", bill)]
   surveys = [
     loading(),
     discharge_into(1_000_000, 600_000, [to("Acme", [gauged("T1", 0, 400_000)])]),
-    discharge_into(600_000, left, [to("Acme", [second_tank])]),
+    discharge_into(600_000, left, [
+      to("Acme", [second_tank, gauged("T3", 0, 200_000 - left - lost)]),
+    ]),
   ]
 
   with_server(() => {
@@ -1148,14 +1195,21 @@ test "a slip stops the closing, or moves no receiver's figure by more than 1% of
   with_server(() => {
     (desk, _) = set_up()
     right = enter(desk, SentTerms { parcels: truth.parcels() }, truth.surveys())
-    expect close_without_doubt(desk, right) == truth.payable()
+
+    // She may really have lost over 3% at a stop, so it takes another doubt to catch the slip.
+    body = accepting(["large_difference"], "Hose burst")
+    expect desk.post("{right}/close", body).status() == 204
+    real = desk.get("{right}/report")
+    is_large = truth.stops.any(stop => 97 * Int(stop.lost) > 3 * stop.taken)
+    expect warning_codes(real) == if is_large { ["large_difference"] } else { [] }
+    expect payable(real) == truth.payable()
 
     (parcels, surveys) = truth.entered_with(slip)
     wrong = enter(desk, SentTerms { reference: "V2", parcels }, surveys)
-    closing = desk.post("{wrong}/close", "")
+    closing = desk.post("{wrong}/close", body)
     if closing.status() == 422 { return }
 
-    (reported, real) = (desk.get("{wrong}/report"), desk.get("{right}/report"))
+    reported = desk.get("{wrong}/report")
     for i in 0..parcels.size {
       for at in ["receivers.{i}.payable_liters", "receivers.{i}.figures.shortage_liters"] {
         expect (reported.int_at(at) - real.int_at(at)).abs() <= truth.loaded().ceil_div(100)

@@ -3,7 +3,7 @@ import error
 import json
 import server/http
 import ./rules/completion { Gap }
-import ./rules/doubts { Doubt }
+import ./rules/doubts { Comparison, Doubt }
 import ./rules/settlement { Objection }
 import ./rules/survey { Flaw }
 
@@ -75,7 +75,16 @@ fn of_doubt(doubt: Doubt) -> error.Error {
       "the bills total {billed} liters, which is more than 1% from the {loaded} that were loaded",
       code: "bills_differ_from_loaded",
     )
+    :large_difference(large) => error.with_sentence(
+      error.new(422, "two figures are more than 3% apart", code: "large_difference"),
+      `these figures are more than 3% apart: {figures}`,
+      [("figures", large.map(item => describe_figures(item)).join("; "))],
+    )
   }
+}
+
+fn describe_figures(item: Comparison) -> Text {
+  "{item.cause.name} at call {item.call}, {item.sent} and {item.found} liters"
 }
 
 fn of_objection(objection: Objection) -> error.Error {

@@ -40,11 +40,7 @@ pub fn report_of(staff: ClaimsStaff, edit tx: Tx, voyage: Voyage) -> WarnedRepor
   ship_bias = bias_of(edit tx, voyage.vessel_id, before: voyage.started_on)
   complete = refusals.explain(() => closing.load_complete(edit tx, voyage))
   WarnedReport {
-    warnings: doubts.warnings(
-      complete,
-      voyage.accepted_because(edit tx),
-      voyage.unreliable_because,
-    ),
+    warnings: doubts.warnings(complete, voyage.acceptance(edit tx), voyage.unreliable_because),
     report: format.Flat(Report(complete, ship_bias, paid_on(staff, edit tx, voyage.id))),
   }
 }

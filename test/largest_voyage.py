@@ -13,7 +13,7 @@ MAX_BODY, MAX_CALLS, MAX_PARCELS, MAX_LITERS = 256 << 10, 50, 100, 10**9
 SHIP_TANKS, TANKS_PER_RECEIVER = 1300, 12  # as many as fit in a body
 SHORE_TANKS = 3030  # the same, if the ship has one
 RECEIVERS = [f"{n:>100}" for n in range(MAX_PARCELS)]
-DOUBTS = ["repeated_readings", "cargo_left_aboard", "bills_differ_from_loaded"]
+DOUBTS = ["repeated_readings", "cargo_left_aboard", "bills_differ_from_loaded", "large_difference"]
 ACCEPT_ALL = {"accept": DOUBTS, "reason": "x" * 2000}
 
 
@@ -153,6 +153,13 @@ def check_most_loadings():
     survey = {"kind": "discharge", "port": "B", "ship": shore, "deliveries": deliveries}
     send("PUT", f"/voyages/2/calls/{MAX_CALLS}", survey, 204)
 
+    # She arrives empty at each load port, and hardly any of her cargo comes ashore.
+    sailed, pumped = 2 * SHIP_TANKS * (MAX_LITERS - 1), 2 * SHIP_TANKS * MAX_LITERS
+    large = [f"passage at call {number}, {sailed} and 0 liters" for number in range(2, MAX_CALLS)]
+    large.append(f"ship_to_shore at call {MAX_CALLS}, {pumped} and 2000 liters")
+    refusal = send("POST", "/voyages/2/close", {**ACCEPT_ALL, "accept": DOUBTS[:-1]}, 422)
+    assert refusal["error"] == "these figures are more than 3% apart: " + "; ".join(large)
+
     started = time.monotonic()
     send("POST", "/voyages/2/close", ACCEPT_ALL, 204)
     print(f"closed the most loadings in {time.monotonic() - started:.1f} s")
@@ -186,7 +193,8 @@ def check_most_shore_tanks():
     )
 
     send("POST", "/voyages/3/close", ACCEPT_ALL, 204)
-    assert [item["code"] for item in send("GET", "/voyages/3/report")["warnings"]] == ["repeated_readings"]
+    warnings = send("GET", "/voyages/3/report")["warnings"]
+    assert [item["code"] for item in warnings] == ["repeated_readings", "large_difference"]
 
 
 server = subprocess.Popen([os.environ["PROGRAM"]], env={**os.environ, "ADMIN_TOKEN": TOKEN})

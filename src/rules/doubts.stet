@@ -1,6 +1,8 @@
 // Looks in a complete voyage for signs of a slip in the entries. Each could also be true, so claims
 // staff decide. The quantities are net standard liters, before any bias.
 import json { Json }
+import sql { Row }
+import ./balance { Cause }
 import ./completion { CompleteVoyage, Transfer }
 import ./reasons { Reason }
 import ./survey { Call, Tank }
@@ -8,17 +10,23 @@ import ./survey { Call, Tank }
 // In the order that they're looked for.
 pub type Code = repeated_readings | cargo_left_aboard | bills_differ_from_loaded | large_difference
 pub Code is Json
+pub Code is Row
+
+// The two figures behind a difference, in the order that the oil was measured.
+pub data Comparison { cause: Cause, call: Int, sent: Int, found: Int }
 
 pub type Doubt =
   | repeated_readings(tank: Text, calls: List<Int>)
   | cargo_left_aboard(left: Int, loaded: Int)
   | bills_differ_from_loaded(billed: Int, loaded: Int)
+  | large_difference(List<Comparison>)
 
 pub fn Doubt.code(self) -> Code {
   match self {
     :repeated_readings(_, _) => :repeated_readings
     :cargo_left_aboard(_, _) => :cargo_left_aboard
     :bills_differ_from_loaded(_, _) => :bills_differ_from_loaded
+    :large_difference(_) => :large_difference
   }
 }
 
@@ -45,6 +53,9 @@ pub fn find(voyage: CompleteVoyage) -> List<Doubt> {
     found.push(:bills_differ_from_loaded(billed, loaded))
   }
 
+  large = large_differences(voyage.calls)
+  if not large.is_empty() { found.push(:large_difference(large)) }
+
   found
 }
 
@@ -66,49 +77,96 @@ fn first_repeat(transfers: [Transfer]) -> Tank? {
 
 fn is_over_one_percent(liters: Int, loaded: Int) -> Bool { liters * 100 > loaded }
 
+fn large_differences(calls: [Call]) -> List<Comparison> {
+  claim result.is_empty() == not any i in 0..calls.size { is_wild_at(i, calls) }
+
+  var large = List<Comparison>()
+  for index in 0..calls.size {
+    large.append(comparisons_at(index, calls).filter(item => item.is_large()))
+  }
+
+  large
+}
+
+// The passage to a call, unless it's the first, and then the transfer there.
+fn comparisons_at(index: Int, calls: [Call]) -> List<Comparison> {
+  (here, call) = (calls[index], index + 1)
+  taken = here.ship_after_liters - here.ship_before_liters
+  transfer = match here.kind {
+    :loading => Comparison { cause: :shore_to_ship, call, sent: here.loaded_liters, found: taken }
+    :discharge => Comparison {
+      cause: :ship_to_shore,
+      call,
+      sent: -taken,
+      found: here.received_liters,
+    }
+  }
+
+  if index == 0 { return [transfer] }
+  sailed = calls[index - 1].ship_after_liters
+  [Comparison { cause: :passage, call, sent: sailed, found: here.ship_before_liters }, transfer]
+}
+
+fn Comparison.is_large(self) -> Bool { (@sent - @found).abs() * 100 > max(@sent, @found) * 3 }
+
 // What claims staff may send as they close a voyage.
 pub data Acceptance { accept: List<Code> = [], reason: Reason }
 pub Acceptance is Json
+pub Acceptance is Row
 
-// Fails with the first Doubt that isn't accepted. Returns the reason to keep, if there's any doubt.
-pub fn check_accepted(voyage: CompleteVoyage, acceptance: Acceptance?) -> Reason? {
+// Fails with the first Doubt that isn't accepted. If there's any doubt, it returns the acceptance
+// to keep, which names just those that arose.
+pub fn check_accepted(voyage: CompleteVoyage, acceptance: Acceptance?) -> Acceptance? {
   claim succeeds == every code: Code {
     if arises(code, voyage) { is_accepted(code, acceptance) }
   }
 
   claim if succeeds {
-    result == if codes_of(voyage).is_empty() { none } else { acceptance?.reason }
+    result?.reason == if codes_of(voyage).is_empty() { none } else { acceptance?.reason }
   }
+
+  claim if succeeds and result is some(kept) { kept.accept == codes_of(voyage) }
 
   found = find(voyage)
   accepted = acceptance?.accept else []
   if found.first_where(doubt => not accepted.has(doubt.code())) is some(doubt) { fail doubt }
-  if found.is_empty() { none } else { acceptance?.reason }
+  if found.is_empty() { return none }
+  Acceptance { accept: found.map(doubt => doubt.code()), reason: try acceptance?.reason }
 }
 
 pub data Warning { code: Text, reason: Text? }
 pub Warning is Json { writes_null = true }
 
-// `accepted_because` is the reason that was given at closing.
+// `acceptance` was kept at closing. It doesn't cover a doubt that wasn't yet looked for then.
 pub fn warnings(
   voyage: CompleteVoyage,
-  accepted_because: Text?,
+  acceptance: Acceptance?,
   unreliable_because: Text?,
 ) -> List<Warning> {
-  spec doubts = codes_of(voyage).map(code => Warning { code: code.name, reason: accepted_because })
+  spec doubts = codes_of(voyage).map(code => warning_of(code, acceptance))
   claim if unreliable_because is none {
     result == doubts
   } else {
     result == doubts + [Warning { code: "unreliable", reason: unreliable_because }]
   }
 
-  var listed =
-    find(voyage).map(doubt => Warning { code: doubt.code().name, reason: accepted_because })
+  var listed = find(voyage).map(doubt => warning_of(doubt.code(), acceptance))
   if unreliable_because is not none {
     listed.push(Warning { code: "unreliable", reason: unreliable_because })
   }
 
   listed
+}
+
+fn warning_of(code: Code, acceptance: Acceptance?) -> Warning {
+  claim result.code == code.name
+  claim result.reason == if is_accepted(code, acceptance) { acceptance?.reason } else { none }
+
+  if acceptance is some(given) and given.accept.has(code) {
+    return Warning { code: code.name, reason: given.reason }
+  }
+
+  Warning { code: code.name, reason: none }
 }
 
 // ## Terms for the claims
