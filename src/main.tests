@@ -2307,6 +2307,35 @@ test "a payment isn't made on the old bias once a change to the vessel's history
   })
 }
 
+// ## Warnings about the vessel's history
+
+test "a bias that undoes an exclusion brings a warning, so the payment needs a reason" {
+  with_server(() => {
+    (desk, _) = set_up()
+    surveys = [
+      loading(ship: 99_000_000, shore: 100_000_000),
+      discharge(ship: 99_000_000, shore: 99_000_000),
+    ]
+    terms = SentTerms { parcels: [parcel("Acme", 100_000_000, excluding: [:loading])] }
+    for day in 1..=5 {
+      earlier = SentTerms { ..terms, reference: "E{day}", started_on: "2027-01-0{day}" }
+      expect close_without_doubt(desk, enter(desk, earlier, surveys)) == [0]
+    }
+
+    voyage = sail(desk, terms, surveys)
+    report = desk.get("{voyage}/report")
+    expect report.json_at("bias.factor") == "0.9900" and payable(report) == [500_000]
+    expect report.json_at("warnings") == `[{"code":"bias_raises_payment","reason":null}]`
+
+    path = add_claim(desk, voyage, SentClaim { claimed_liters: 1_000_000 })
+    expect_refusal(pay(desk, path, 500_000), 422, "reason_needed")
+    expect pay(desk, path, 500_000, "Her gauges read low").status() == 204
+
+    plain = SentTerms { reference: "V2", parcels: [parcel("Acme", 100_000_000)] }
+    expect close_without_doubt(desk, enter(desk, plain, surveys)) == [500_000]
+  })
+}
+
 // ## Every route
 
 fn set_up_desk(name: Str) -> Customer {
