@@ -2336,6 +2336,44 @@ test "a bias that undoes an exclusion brings a warning, so the payment needs a r
   })
 }
 
+// Gives vessel 1 five earlier voyages, on which the shore loaded 1,000,000 liters.
+fn sail_five(desk: TestClient, ship: Liters) {
+  for day in 1..=5 {
+    terms = SentTerms { reference: "E{day}", started_on: "2027-01-0{day}" }
+    _ = sail(desk, terms, [loading(ship: ship), discharge(ship: ship)])
+  }
+}
+
+test "a report warns exactly when it pays someone more than the same voyage of a new vessel" {
+  ship = each(990_000, 1_000_000, 1_010_000)
+  choices: List<ExcludedStages> = [[], [:loading], [:at_sea], [:discharge]]
+  surveys = [
+    loading(ship: 1_980_000, shore: 2_000_000),
+    discharge_into(1_964_000, 0, [
+      to("Acme", [gauged("T1", 0, 970_000)]),
+      to("Borealis", [gauged("T2", 0, 970_000)]),
+    ]),
+  ]
+  with_server(() => {
+    (desk, _) = set_up()
+    sail_five(desk, ship)
+    vessel_id = add_vessel(desk, "Skua")
+    for first in choices {
+      for second in choices {
+        terms = SentTerms {
+          reference: "{first} and {second}",
+          parcels: [parcel("Acme", 1_000_000, first), parcel("Borealis", 1_000_000, second)],
+        }
+
+        report = report_on(desk, terms, surveys)
+        unbiased = payable(report_on(desk, SentTerms { ..terms, vessel_id }, surveys))
+        pays_more = [0, 1].any(i => payable(report)[i] > unbiased[i])
+        expect warning_codes(report) == if pays_more { ["bias_raises_payment"] } else { [] }
+      }
+    }
+  })
+}
+
 // ## Every route
 
 fn set_up_desk(name: Str) -> Customer {
