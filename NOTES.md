@@ -34,6 +34,7 @@ None.
 22. A loss at an excluded stage doesn't become payable because another receiver took their whole
     bill.
 23. No voyage closes with a large difference unless staff accept it by name, with a reason.
+24. A report has `bias_raises_payment` exactly when it applies, and no warning changes a figure.
 
 ## Other rules
 - Figures are in liters, and never in money.

@@ -110,6 +110,14 @@ The loss that counts is their shortage less what's excluded, but never more than
 
 The stages are those after the bias. So **where a parcel excludes a stage, a change of bias can move what's payable,** and the balance and offers with it. Marking, unmarking, closing or reopening one of the vessel's earlier voyages can do that, even after a claim is paid. On a parcel that excludes nothing, the bias never changes what's payable.
 
+**Warnings about her history.** These come after all of a report's other warnings, in this order, with a null reason. They change no figure and don't stop a closing, but like any warning they make a payment need a reason.
+
+| Code | A report has it if |
+|-|-|
+| `bias_raises_payment` | More is payable to any receiver than would be with no bias |
+
+The bias takes the shore to be right. A load port that always overstates looks just like a ship that reads low, and the warning can't say which it is. It doesn't name the receiver or the amount, and there's none if the bias lowers a payment.
+
 ## Doubts
 A slip in the entries can look like lost cargo. So closing a complete voyage looks for these, in order. Quantities are net standard liters before any bias, and "loaded" is the shore's total at the load ports.
 
@@ -126,7 +134,7 @@ The first doubt that isn't accepted gets 422 with its code, and the voyage stays
 
 A body needs a reason of 1 to 2,000 characters that isn't blank, and an unknown code gets 400. Naming a doubt that doesn't arise has no effect. Reopening ends the acceptance.
 
-A report's `warnings` lists the voyage's doubts, each with its `code` and the `reason` given at closing. That's null if she was closed before that doubt was looked for, and she stays closed. Last comes `unreliable`, with the mark's reason, while she's so marked. A doubt changes no figure, and doesn't keep a voyage out of her vessel's history.
+A report's `warnings` lists the voyage's doubts, each with its `code` and the `reason` given at closing. That's null if she was closed before that doubt was looked for, and she stays closed. Next comes `unreliable`, with the mark's reason, while she's so marked. A doubt changes no figure, and doesn't keep a voyage out of her vessel's history.
 
 **What isn't caught.** A smaller slip, of 1% or less, raises no doubt, and nor does a copy with one reading changed. Nor do slips that leave these totals as they were, such as two bills that are swapped. A reading that's out by 3% or less isn't a large difference, though that's six times an allowance of 0.5%, and several such differences aren't added up. The figures are a call's totals, so a small receiver's delivery can be far out beside a large one's. And a large difference doesn't say whether ship or shore is right, or whether the oil was really lost.
 

@@ -2239,12 +2239,12 @@ test "an exclusion that's added after a payment moves the balance, and not the k
 }
 
 // Each of these changes the bias of voyage 1, by way of voyage 2. A payment of the offer from
-// before it gets `code` if it comes just after.
-table HistoryChange | offer: Int | code: Str {
-  mark              | 15_000     | "above_offer"
-  reopen            | 15_000     | "above_offer"
-  unmark            | 13_000     | "reason_needed"
-  close             | 13_000     | "reason_needed"
+// before it, with a reason if there was a warning, gets `code` if it comes just after.
+table HistoryChange | offer: Int | was_warned: Bool | code: Str {
+  mark              | 15_000     | true             | "above_offer"
+  reopen            | 15_000     | true             | "above_offer"
+  unmark            | 13_000     | false            | "reason_needed"
+  close             | 13_000     | false            | "reason_needed"
 }
 
 fn HistoryChange.send(self) -> Reply {
@@ -2288,7 +2288,7 @@ test "a payment isn't made on the old bias once a change to the vessel's history
     before = admin().get("/voyages/1/report")
 
     (replies, lead) = stagger(trips, i => if i == 0 {
-      pay(admin(), "/claims/1", change.offer)
+      pay(admin(), "/claims/1", change.offer, if change.was_warned { "Agreed" } else { none })
     } else {
       change.send()
     })

@@ -13,6 +13,7 @@ import ./closing
 import ./refusals
 import ./rules/bias { Bias, PastVoyage }
 import ./rules/doubts { Warning }
+import ./rules/history
 import ./rules/report { Paid, Report }
 import ./voyages { Voyage }
 
@@ -39,9 +40,11 @@ pub fn report_of(staff: ClaimsStaff, edit tx: Tx, voyage: Voyage) -> WarnedRepor
 
   ship_bias = bias_of(edit tx, voyage.vessel_id, before: voyage.started_on)
   complete = refusals.explain(() => closing.load_complete(edit tx, voyage))
+  figures = Report(complete, ship_bias, paid_on(staff, edit tx, voyage.id))
   WarnedReport {
-    warnings: doubts.warnings(complete, voyage.acceptance(edit tx), voyage.unreliable_because),
-    report: format.Flat(Report(complete, ship_bias, paid_on(staff, edit tx, voyage.id))),
+    warnings: doubts.warnings(complete, voyage.acceptance(edit tx), voyage.unreliable_because)
+      + history.warnings(complete, figures),
+    report: format.Flat(figures),
   }
 }
 
@@ -59,13 +62,13 @@ fn show_bias(_: ClaimsStaff, edit tx: Tx, id: Int) -> Bias {
 
 // This reads the unreliable voyages too, since Bias.from_history is proved to leave them out.
 fn bias_of(edit tx: Tx, vessel_id: Int, before: Date?) -> Bias {
-  var history = access.voyages().where("vessel_id = {vessel_id} and is_closed")
-  if before is some(day) { history = history.where("started_on < {day}") }
+  var closed = access.voyages().where("vessel_id = {vessel_id} and is_closed")
+  if before is some(day) { closed = closed.where("started_on < {day}") }
 
   Bias.from_history(tx.all<PastVoyage>("""
     select id, ship_loaded_liters as ship_liters, shore_loaded_liters as shore_liters,
       unreliable_because is null as is_reliable
-    from {history} where ship_loaded_liters is not null and shore_loaded_liters is not null
+    from {closed} where ship_loaded_liters is not null and shore_loaded_liters is not null
     order by started_on desc, id desc
     """))
 }

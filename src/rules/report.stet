@@ -95,6 +95,11 @@ pub fn Report.new(voyage: CompleteVoyage, ship_bias: Bias, paid: [Paid]) -> Repo
   }
 }
 
+// The bias moves a shortage between stages, which changes a payment only if a stage is excluded.
+pub fn Report.rests_on_history(self) -> Bool {
+  @receivers.any(item => not item.parcel.excluded_stages.is_empty())
+}
+
 spec fn Figures.add_up(self) -> Bool {
   @shortage_liters == @loaded_liters - @received_liters
     and @shortage_liters == @stages.loading + @stages.at_sea + @stages.discharge

@@ -1,0 +1,40 @@
+// Warns where what's payable leans on the vessel's other voyages. These warnings follow all others.
+import ./bias { Bias }
+import ./completion { CompleteVoyage }
+import ./doubts { Warning }
+import ./report { Report }
+
+// `figures` is the voyage's report.
+pub fn warnings(voyage: CompleteVoyage, figures: Report) -> List<Warning> {
+  require figures.receivers.size == voyage.parcels.size
+
+  spec unbiased = Report(voyage, Bias {}, paid: []).receivers
+  spec has_exclusion = any item in figures.receivers { item.parcel.excluded_stages.size > 0 }
+  spec is_raised = has_exclusion and figures.bias.factor is not none and any i in 0..unbiased.size {
+    figures.receivers[i].payable_liters > unbiased[i].payable_liters
+  }
+
+  claim result == only_if(is_raised, bias_raises_payment)
+
+  var listed = List<Warning>()
+  if not figures.rests_on_history() { return listed }
+
+  if figures.bias.factor is not none and pays_more_than_unbiased(voyage, figures) {
+    listed.push(bias_raises_payment)
+  }
+
+  listed
+}
+
+const bias_raises_payment = Warning { code: "bias_raises_payment", reason: none }
+
+fn pays_more_than_unbiased(voyage: CompleteVoyage, figures: Report) -> Bool {
+  unbiased = Report(voyage, Bias {}, paid: []).receivers
+  any i in 0..unbiased.size {
+    figures.receivers[i].payable_liters > unbiased[i].payable_liters
+  }
+}
+
+spec fn only_if(applies: Bool, warning: Warning) -> [Warning] {
+  if applies { [warning] } else { [] }
+}
