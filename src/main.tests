@@ -928,6 +928,32 @@ test "a shore tank that's entered under two receivers keeps the voyage open" {
   })
 }
 
+fn repeat_of(name: Str, calls: Str) -> Text {
+  "shore tank {name} is listed more than once with the same readings, at {calls}"
+}
+
+test "a tank that's rightly repeated doesn't hide one that's entered twice by mistake" {
+  with_server(() => {
+    (desk, _) = set_up()
+    (line, twice) = (gauged("Line", 0, 100), gauged("T2", 0, 100_000))
+    acme: Tanks = [line, twice, gauged("T1", 0, 899_900)]
+    borealis: Tanks = [line, gauged("T3", 0, 899_900), twice]
+    expect expect_doubt(desk, enter_shared_cargo(desk, acme, borealis), "repeated_readings")
+      == "{repeat_of("Line", "call 2")}; {repeat_of("T2", "call 2")}"
+  })
+}
+
+test "past twenty repeated tanks, the refusal says how many more there are" {
+  (count, ending) = each((20, ""), (21, "; and 1 more tank"), (23, "; and 3 more tanks"))
+  tanks = List.filled_by(count, i => gauged("𝕋".repeat(98) + "{99 - i}", 0, 100))
+  with_server(() => {
+    (desk, _) = set_up()
+    path = enter_shared_cargo(desk, tanks, tanks.reversed())
+    expect expect_doubt(desk, path, "repeated_readings")
+      == tanks[..20].map(item => repeat_of(item.name, "call 2")).join("; ") + ending
+  })
+}
+
 test "two receivers may fill one tank in turn, or both list one that didn't change" {
   (most, acme, borealis) = each(
     (980_000, gauged("T2", 0, 20_000), gauged("T2", 20_000, 40_000)),
