@@ -954,6 +954,28 @@ test "past twenty repeated tanks, the refusal says how many more there are" {
   })
 }
 
+type Filling = Int where 0 <= it <= 4
+
+// Fillings 0 and 4 are of one tank, with different readings.
+test "the refusal names each repeat with its calls, in order of first appearance" (
+  fillings: [Filling; 8],
+) {
+  var expected = List<Text>()
+  for index, filling in fillings {
+    calls = List.filled_by(8, i => i).filter(i => fillings[i] == filling).map(i => "{i + 2}")
+    if calls.size == 1 or fillings[..index].has(filling) { continue }
+    last = calls.size - 1
+    expected.push(repeat_of("T{filling % 4}", "calls {calls[..last].join(", ")} and {calls[last]}"))
+  }
+
+  stops = fillings.map(n => discharge_into(9, 0, [to("Acme", [gauged("T{n % 4}", n, 9)])]))
+  with_server(() => {
+    (desk, _) = set_up()
+    path = enter(desk, SentTerms {}, [loading()] + stops)
+    expect expect_doubt(desk, path, "repeated_readings") == expected.join("; ")
+  })
+}
+
 test "two receivers may fill one tank in turn, or both list one that didn't change" {
   (most, acme, borealis) = each(
     (980_000, gauged("T2", 0, 20_000), gauged("T2", 20_000, 40_000)),
