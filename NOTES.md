@@ -70,6 +70,7 @@ None.
 - A closing's body is checked first, so a bad one gets 400 even if the voyage has no doubt, is
   incomplete or is already closed. One with a reason and no `accept` accepts nothing, and `{}` gets
   400.
+- A tank that's repeated with two different sets of readings is named, and counted, once for each.
 - A large difference has no least size, so 10 liters against 9 is one. The message lists them in
   sailing order, each with the figure that was measured first before the other.
 - The reason for accepting doubts is shown only in the report. Who gave it isn't stored, and it's

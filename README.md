@@ -128,7 +128,7 @@ A slip in the entries can look like lost cargo. So closing a complete voyage loo
 | `bills_differ_from_loaded` | The bills' total is above or below what was loaded by more than 1% of that |
 | `large_difference` | The two figures behind any `shore_to_ship`, `passage` or `ship_to_shore` difference are apart by more than 3% of the larger |
 
-The first doubt that isn't accepted gets 422 with its code, and the voyage stays open. The message gives the first tank that's repeated and its calls, or the two quantities, or each large difference's cause, call and two figures. If the entries are right, claims staff close her with a body that names each doubt:
+The first doubt that isn't accepted gets 422 with its code, and the voyage stays open. For repeats, the message names each tank with its calls, in order of first appearance, and past 20 says how many more there are. Otherwise it gives the two quantities, or each large difference's cause, call and two figures. If the entries are right, claims staff close her with a body that names each doubt:
 
     {"accept": ["cargo_left_aboard"], "reason": "Pump failed"}
 

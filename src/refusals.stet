@@ -3,7 +3,7 @@ import error
 import json
 import server/http
 import ./rules/completion { Gap }
-import ./rules/doubts { Comparison, Doubt }
+import ./rules/doubts { Comparison, Doubt, Repeat }
 import ./rules/settlement { Objection }
 import ./rules/survey { Flaw }
 
@@ -60,10 +60,10 @@ fn of_gap(gap: Gap) -> error.Error {
 
 fn of_doubt(doubt: Doubt) -> error.Error {
   match doubt {
-    :repeated_readings(tank, calls) => error.with_sentence(
+    :repeated_readings(repeats) => error.with_sentence(
       error.new(422, "a shore tank's readings are repeated", code: "repeated_readings"),
-      `shore tank {tank} is listed more than once with the same readings, at {calls}`,
-      [("calls", list_calls(calls)), ("tank", tank)],
+      `{repeats}`,
+      [("repeats", describe_repeats(repeats))],
     )
     :cargo_left_aboard(left, loaded) => error.new(
       422,
@@ -81,6 +81,22 @@ fn of_doubt(doubt: Doubt) -> error.Error {
       [("figures", large.map(item => describe_figures(item)).join("; "))],
     )
   }
+}
+
+const most_tanks_named = 20
+
+fn describe_repeats(repeats: [Repeat]) -> Text {
+  var parts = repeats.first_items(most_tanks_named).map(item => {
+    calls = list_calls(item.calls)
+    "shore tank {item.tank} is listed more than once with the same readings, at {calls}"
+  })
+
+  unnamed = repeats.size - parts.size
+  if unnamed > 0 {
+    parts.push("and {unnamed} more {if unnamed == 1 { "tank" } else { "tanks" }}")
+  }
+
+  parts.join("; ")
 }
 
 fn describe_figures(item: Comparison) -> Text {

@@ -153,6 +153,11 @@ def check_most_loadings():
     survey = {"kind": "discharge", "port": "B", "ship": shore, "deliveries": deliveries}
     send("PUT", f"/voyages/2/calls/{MAX_CALLS}", survey, 204)
 
+    calls = ", ".join(map(str, range(1, MAX_CALLS - 1))) + f" and {MAX_CALLS - 1}"
+    named = [f"shore tank {n} is listed more than once with the same readings, at calls {calls}" for n in range(20)]
+    refusal = send("POST", "/voyages/2/close", expected=422)
+    assert refusal["error"] == "; ".join(named) + f"; and {SHIP_TANKS - 20} more tanks"
+
     # She arrives empty at each load port, and hardly any of her cargo comes ashore.
     sailed, pumped = 2 * SHIP_TANKS * (MAX_LITERS - 1), 2 * SHIP_TANKS * MAX_LITERS
     large = [f"passage at call {number}, {sailed} and 0 liters" for number in range(2, MAX_CALLS)]

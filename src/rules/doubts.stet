@@ -12,18 +12,20 @@ pub type Code = repeated_readings | cargo_left_aboard | bills_differ_from_loaded
 pub Code is Json
 pub Code is Row
 
+pub data Repeat { tank: Text, calls: List<Int> }
+
 // The two figures behind a difference, in the order that the oil was measured.
 pub data Comparison { cause: Cause, call: Int, sent: Int, found: Int }
 
 pub type Doubt =
-  | repeated_readings(tank: Text, calls: List<Int>)
+  | repeated_readings(List<Repeat>)
   | cargo_left_aboard(left: Int, loaded: Int)
   | bills_differ_from_loaded(billed: Int, loaded: Int)
   | large_difference(List<Comparison>)
 
 pub fn Doubt.code(self) -> Code {
   match self {
-    :repeated_readings(_, _) => :repeated_readings
+    :repeated_readings(_) => :repeated_readings
     :cargo_left_aboard(_, _) => :cargo_left_aboard
     :bills_differ_from_loaded(_, _) => :bills_differ_from_loaded
     :large_difference(_) => :large_difference
@@ -39,11 +41,8 @@ pub fn find(voyage: CompleteVoyage) -> List<Doubt> {
   var found = List<Doubt>()
   loaded = voyage.shore_loaded()
 
-  if first_repeat(voyage.transfers) is some(tank) {
-    var calls = voyage.transfers.filter(item => item.tank == tank).map(item => item.call)
-    calls.dedup()
-    found.push(:repeated_readings(tank.name, calls))
-  }
+  repeats = repeats_in(voyage.transfers)
+  if not repeats.is_empty() { found.push(:repeated_readings(repeats)) }
 
   left = voyage.calls[voyage.calls.size - 1].ship_after_liters - voyage.calls[0].ship_before_liters
   if is_over_one_percent(left, loaded) { found.push(:cargo_left_aboard(left, loaded)) }
@@ -59,20 +58,32 @@ pub fn find(voyage: CompleteVoyage) -> List<Doubt> {
   found
 }
 
-fn first_repeat(transfers: [Transfer]) -> Tank? {
-  claim (result is not none) == has_repeat(transfers)
-  claim if result is some(tank) { is_repeated(tank, transfers) }
+// In order of first appearance.
+fn repeats_in(transfers: [Transfer]) -> List<Repeat> {
+  claim result.is_empty() == not has_repeat(transfers)
 
-  var seen = Set<Tank>()
+  repeated = repeated_tanks(transfers)
+  by_tank = transfers.filter(item => repeated.has(item.tank)).group_by(item => item.tank)
+  by_tank.map((tank, listings) => {
+    var calls = listings.map(item => item.call)
+    calls.dedup()
+    Repeat { tank: tank.name, calls }
+  })
+}
+
+fn repeated_tanks(transfers: [Transfer]) -> Set<Tank> {
+  claim every tank: Tank { result.has(tank) == is_repeated(tank, transfers) }
+
+  var seen = Set<Tank>(), repeated = Set<Tank>()
   for at, item in transfers {
     invariant every tank: Tank {
       seen.has(tank) == any earlier in 0..at { transfers[earlier].tank == tank }
     }
 
-    if not seen.add(item.tank) { return item.tank }
+    if not seen.add(item.tank) { repeated.add(item.tank) }
   }
 
-  none
+  repeated
 }
 
 fn is_over_one_percent(liters: Int, loaded: Int) -> Bool { liters * 100 > loaded }

@@ -29,7 +29,8 @@ fn is_repeat(first: Tank, second: Tank) -> Bool {
 
 test "a repeat counts at a loading too, and a ship's tank is never one" {
   (emptied, filled) = (gauged("T7", 1_000, 0), gauged("T1", 0, 1_000))
-  expect repeat_among([emptied, emptied], [filled]) == :repeated_readings("T7", [1, 2])
+  expect repeat_among([emptied, emptied], [filled])
+    == :repeated_readings([Repeat { tank: "T7", calls: [1, 2] }])
   expect repeat_among([emptied, gauged("T8", 1_000, 0)], [filled]) is none
 }
 
