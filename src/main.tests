@@ -2422,6 +2422,55 @@ test "a report warns exactly when it pays someone more than the same voyage of a
   })
 }
 
+test "a report warns while an earlier voyage is reopened, unless she's marked unreliable" {
+  with_server(() => {
+    (desk, _) = set_up()
+    sail_five(desk, ship: 1_010_000)
+    surveys = [loading(ship: 999_900), discharge(ship: 999_900, shore: 980_000)]
+    voyage = enter(desk, excluding([:loading]), surveys)
+    expect close_without_doubt(desk, voyage) == [5_000]
+    before = desk.get("{voyage}/report")
+
+    expect desk.post("/voyages/3/reopen", "").status() == 204
+    reopened = desk.get("{voyage}/report")
+    expect payable(reopened) == [14_900]
+    expect reopened.json_at("warnings") == `[{"code":"earlier_voyage_open","reason":null}]`
+    expect_refusal(pay(desk, add_claim(desk, voyage), 14_900), 422, "reason_needed")
+    expect close_without_doubt(desk, enter(desk, SentTerms { reference: "V2" }, surveys))
+      == [15_000]
+
+    expect desk.put("/voyages/3/unreliable", because("Heavy swell")).status() == 204
+    marked = desk.get("{voyage}/report")
+    expect payable(marked) == [14_900] and marked.json_at("warnings") == "[]"
+
+    expect desk.delete("/voyages/3/unreliable").status() == 204
+    expect desk.post("/voyages/3/close", "").status() == 204
+    _ = add_voyage(desk, SentTerms { reference: "The same day" })
+    expect desk.get("{voyage}/report").body == before.body
+  })
+}
+
+test "the warnings about her history come last, and change no figure or kept report" {
+  with_server(() => {
+    (desk, _) = set_up()
+    sail_five(desk, ship: 990_000)
+    surveys = [loading(ship: 990_000), discharge(ship: 990_000, shore: 900_000)]
+    voyage = enter(desk, excluding([:loading]), surveys)
+    expect desk.post("{voyage}/close", accepting(doubt_codes, "Hose burst")).status() == 204
+    expect desk.put("{voyage}/unreliable", because("Heavy swell")).status() == 204
+    (path, before) = (add_claim(desk, voyage), desk.get("{voyage}/report"))
+    expect pay(desk, path, 0, "Too late").status() == 204
+
+    _ = add_voyage(desk, SentTerms { reference: "Never closed", started_on: "2020-01-01" })
+    warnings = `[{"code":"large_difference","reason":"Hose burst"},`
+      + `{"code":"unreliable","reason":"Heavy swell"},`
+      + `{"code":"bias_raises_payment","reason":null},{"code":"earlier_voyage_open","reason":null}]`
+    expect desk.get("{voyage}/report").body
+      == before.body.replace(before.json_at("warnings"), warnings)
+    expect desk.get("{path}/report").body == before.body
+  })
+}
+
 // ## Every route
 
 fn set_up_desk(name: Str) -> Customer {
