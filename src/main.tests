@@ -630,8 +630,15 @@ data Sailed {
 }
 
 fn Sailed.terms(self) -> SentTerms {
-  SentTerms { vessel_id: @vessel_id, reference: "V{@id}", started_on: "2027-01-0{@day}" }
+  SentTerms {
+    ..excluding(if @has_exclusion() { [:at_sea] } else { [] }),
+    vessel_id: @vessel_id,
+    reference: "V{@id}",
+    started_on: "2027-01-0{@day}",
+  }
 }
+
+fn Sailed.has_exclusion(self) -> Bool { @id != 1 }
 
 // Takes an action on the server and in the model. A change is made by reopening the voyage.
 fn Action.apply(self, desk: TestClient, edit voyage: Sailed) {
@@ -678,7 +685,19 @@ fn expect_history(reply: Reply, at: Str, model: [Sailed], vessel_id: Int, before
   }
 }
 
-test "the voyages behind each bias agree with a plain list" (actions: Actions) {
+fn expect_open_history_shown(desk: TestClient, model: [Sailed]) {
+  open = model.filter(other => not other.is_closed and not other.is_marked)
+  for voyage in model.filter(voyage => voyage.is_closed) {
+    applies = voyage.has_exclusion()
+      and open.any(other => other.vessel_id == voyage.vessel_id and other.day < voyage.day)
+    codes = warning_codes(desk.get("/voyages/{voyage.id}/report"))
+    expect codes.has("earlier_voyage_open") == applies
+  }
+}
+
+test "the voyages behind each bias, and the warnings of open ones, agree with a plain list" (
+  actions: Actions,
+) {
   with_server(() => {
     (desk, _) = set_up()
     _ = add_vessel(desk, "Skua")
@@ -692,6 +711,7 @@ test "the voyages behind each bias agree with a plain list" (actions: Actions) {
 
     for (id, action) in actions {
       action.apply(desk, edit model[id - 1])
+      expect_open_history_shown(desk, model)
       for vessel_id in 1..=2 {
         expect_history(desk.get("/vessels/{vessel_id}/bias"), "evidence", model, vessel_id, 4)
       }
@@ -2468,6 +2488,63 @@ test "the warnings about her history come last, and change no figure or kept rep
     expect desk.get("{voyage}/report").body
       == before.body.replace(before.json_at("warnings"), warnings)
     expect desk.get("{path}/report").body == before.body
+  })
+}
+
+// Each of these gives voyage 1's vessel an earlier voyage that's open, and not marked.
+type Opening = add | move_earlier | unmark
+
+// Starts with claim 1 open for Acme, who excludes nothing. Borealis, on the same voyage, does.
+fn Opening.with_scene(self, scene: fn()) {
+  started_on = if self == :unmark { "2027-01-01" } else { "2027-03-01" }
+  deliveries = discharge_into(1_000_000, 0, [
+    to("Acme", [gauged("T1", 0, 980_000)]),
+    to("Borealis", [gauged("T2", 0, 9)]),
+  ])
+  inserts: List<Sql> = [
+    "insert into parcel values (1, 1, 'Borealis', 9, 0.5, array['loading'])",
+    "update voyage set is_closed = true, ship_loaded_liters = 1000000, shore_loaded_liters = 1000000",
+    """
+      insert into voyage (vessel_id, reference, started_on, table_id, unreliable_because)
+      values (1, 'V2', {started_on}::text::date, 1, case when {self == :unmark} then 'Swell' end)
+      """,
+    """
+      insert into claim (voyage_id, receiver, reference, received_on, claimed_liters)
+      values (1, 'Acme', 'C1', '2027-03-01', 10000)
+      """,
+  ]
+  test_db.run(
+    main,
+    database.Migrations.steps,
+    inserts: complete_voyage(deliveries) + inserts,
+    scene,
+  )
+}
+
+fn Opening.send(self) -> Reply {
+  terms = json.encode(SentTerms { reference: "E1", started_on: "2027-01-01" })
+  match self {
+    :add => admin().post("/voyages", terms)
+    :move_earlier => admin().put("/voyages/2", terms)
+    :unmark => admin().delete("/voyages/2/unreliable")
+  }
+}
+
+test "no receiver is paid without a reason once an earlier voyage is known to be open" {
+  (opening, trips) = (each(Opening.all), each(-38..20))
+  opening.with_scene(() => {
+    (replies, lead) =
+      stagger(trips, i => if i == 0 { pay(admin(), "/claims/1", 10_000) } else { opening.send() })
+    expect replies[1].status() == if opening == :add { 201 } else { 204 }
+
+    if replies[0].status() == 204 {
+      expect lead < 10ms and admin().get("/claims/1/report").json_at("warnings") == "[]"
+    } else {
+      expect_refusal(replies[0], 422, "reason_needed")
+    }
+
+    // At each end, one has finished before the other starts.
+    if trips is -38 | 19 { expect (replies[0].status() == 204) == (trips < 0) }
   })
 }
 
