@@ -1,7 +1,9 @@
 # Notes
 
 ## Open questions about the spec
-None.
+- **Does rule 20's "nothing for another receiver" cover only their figures?** It's taken to. A
+  warning belongs to the whole report, so one receiver's exclusion can bring `bias_raises_payment`
+  or `earlier_voyage_open`, and then a payment to another needs a reason too.
 
 ## Rules that must always hold
 1. The differences at loading, at sea and at discharge add up exactly to the overall difference, in
@@ -34,7 +36,8 @@ None.
 22. A loss at an excluded stage doesn't become payable because another receiver took their whole
     bill.
 23. No voyage closes with a large difference unless staff accept it by name, with a reason.
-24. A report has `bias_raises_payment` exactly when it applies, and no warning changes a figure.
+24. A report has `bias_raises_payment` and `earlier_voyage_open` exactly when each applies, and no
+    warning changes a figure.
 
 ## Other rules
 - Figures are in liters, and never in money.

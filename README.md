@@ -115,6 +115,7 @@ The stages are those after the bias. So **where a parcel excludes a stage, a cha
 | Code | A report has it if |
 |-|-|
 | `bias_raises_payment` | More is payable to any receiver than would be with no bias |
+| `earlier_voyage_open` | Any parcel excludes a stage, and the vessel has an earlier voyage that's open and not marked unreliable, whether or not it was ever closed |
 
 The bias takes the shore to be right. A load port that always overstates looks just like a ship that reads low, and the warning can't say which it is. It doesn't name the receiver or the amount, and there's none if the bias lowers a payment.
 
@@ -164,7 +165,8 @@ These hold of the calculation in src/rules, whenever it returns a result:
 - **Readings.** A factor is the table's own, or is on the line between the entries on each side, and there's none outside the table. A reading's net liters follow the formula above, and a call's figures are the totals of its tanks.
 - **A complete voyage.** One is accepted only if its calls are numbered from 1 with no gap, its loading comes first, cargo moves the right way at each call, each delivery has a parcel and each parcel a delivery.
 - **Doubts.** A voyage's doubts are exactly those in the table above. She passes the check at closing exactly when each is accepted by name, with a reason. A request to close her can't succeed without passing that check.
-- **Warnings.** They list each of the voyage's doubts once, in order, and no other, and then the unreliable mark if there is one. Each has its reason.
+- **Warnings.** They list each of the voyage's doubts once, in order, and no other, and then the unreliable mark if there is one. A doubt has the reason from the closing exactly if it was accepted then.
+- **Warnings about her history.** If there's a bias and an exclusion, `bias_raises_payment` is given exactly when some receiver's payable figure is above that in a report with no bias. Otherwise it's never given, and that it can't apply then is only tested. `earlier_voyage_open` is given exactly when there's an exclusion and such a voyage was found. Finding her is only tested.
 - **Bias.** It rests on the latest 20 reliable voyages, each kept or dropped as described above. There's a bias exactly when five or more are kept, and it's the ratio of their totals, to four places. Without one, the ship's figures stay as they are. An unreliable voyage leaves the bias as it would be without her.
 - **The voyage's figures.** What was loaded and received, each difference and each stage are those that the report's calls show, with the report's bias.
 - **Each receiver's figures.** They're credited with their own deliveries. Their share of what was loaded, and of each difference, is less than a liter from the exact share by the table of stages. So nobody's share is more than the whole difference, and nobody shares in a passage, discharge or residue after their last delivery. The rest of their shortage is listed as `other_receivers`, which doesn't show that anyone else got the oil.
@@ -197,11 +199,13 @@ A role that may disable triggers gets past these. And any program that may write
 That the receivers' deliveries add up to the voyage's is checked on every report.
 
 ### Only tested
-- Against plain models, on drawn inputs: who gets each odd liter, the call under which `other_receivers` is listed, and finding a vessel's earlier voyages, their order and their marks in the database.
+- Against plain models, on drawn inputs: who gets each odd liter, the call under which `other_receivers` is listed, and finding a vessel's earlier voyages, their order, their marks and which are open in the database, and the repeated tanks that a refusal names.
 - On drawn inputs: that good voyages are accepted, that the bias never changes what's payable on a parcel that excludes nothing, that an exclusion changes no shortage, stage or difference and nothing for another receiver, that nothing is payable if the voyage lost oil only at excluded stages and the first receivers took their whole bills, that the database's totals agree with the program's, that only an account's latest token works, and that a report shows the mark while it's there.
 - Against a plain list, on drawn histories of claims, payments, voidings, corrections, exclusions and marks: each offer, refusal and balance, and that a kept report is the one from just before its payment and stays so. On drawn voyages, that a payment changes no other figure.
 - On drawn voyages: that a last call left out, a call or a tank entered twice, or a mistyped bill either stops the closing or moves no receiver's shortage or payment by more than 1% of the cargo.
+- On each kind of reading, mistyped by a few amounts: that it stops the closing, or shows no loss or gain of over 3%.
+- On mixes of three biases and two receivers' exclusions: that `bias_raises_payment` is given exactly when a new vessel would pay someone less.
 - On each mix of doubts and acceptances: which doubt is refused first, that the reason reaches the report, and that accepting changes no figure. The figures are worked out without the acceptance.
-- By examples: that each call has the same ship's tanks, a refusal's message, that reopening ends an acceptance, storing a parcel's excluded stages and refusing a bad list, entering and listing claims, that a kept report outlasts a change of bias, the way from a request through the database to a report, and the database's checks above. A script runs this page's example.
+- By examples: that each call has the same ship's tanks, a refusal's message, that reopening ends an acceptance, that an older one doesn't cover a large difference, that the warnings about her history come last and change no figure, storing a parcel's excluded stages and refusing a bad list, entering and listing claims, that a kept report outlasts a change of bias, the way from a request through the database to a report, and the database's checks above. A script runs this page's example.
 - Races: closing a voyage against each kind of change to her, with either request starting at each of the other's trips to the database, and a report against a correction. In the same way, a payment against another, a reopening, a mark, a voiding or a change to the vessel's history, and a new claim against new terms or another with its reference. A script sends 60 payments at once to two copies of the server. That's a sample of the possible orders.
 - The roles, on every route.

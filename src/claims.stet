@@ -159,8 +159,9 @@ fn settle(staff: ClaimsStaff, edit tx: Tx, id: Int, payment: Payment) {
     settlement.check_payment(payment, found.entered.claimed_liters, own, current.warnings)
   })
 
-  // With an exclusion, what's payable rests on the bias, and so on the vessel's other voyages.
-  if not own.parcel.excluded_stages.is_empty() {
+  // If any parcel has an exclusion, the warnings rest on the vessel's other voyages, and so may
+  // what's payable.
+  if current.report.value.rests_on_history() {
     vessels.hold_history(staff, edit tx, voyage.vessel_id)
   }
 

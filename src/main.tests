@@ -2312,7 +2312,7 @@ table HistoryChange | offer: Int | was_warned: Bool | code: Str {
   mark              | 15_000     | true             | "above_offer"
   reopen            | 15_000     | true             | "above_offer"
   unmark            | 13_000     | false            | "reason_needed"
-  close             | 13_000     | false            | "reason_needed"
+  close             | 13_000     | true             | "above_offer"
 }
 
 fn HistoryChange.send(self) -> Reply {
@@ -2324,9 +2324,9 @@ fn HistoryChange.send(self) -> Reply {
   }
 }
 
-// Starts with claim 1 open on voyage 1, which excludes loading. Her vessel has five earlier
-// voyages, and reads 0.2% low on all six.
-fn with_biased_claim(scene: fn()) {
+// Starts with claim 1 open on voyage 1, which excludes loading, and on which the ship reads 0.2%
+// low. On each of five earlier voyages she took `earlier` liters, of the shore's 1,000,000.
+fn with_biased_claim(earlier: Liters, scene: fn()) {
   inserts: List<Sql> = [
     "update port_call set survey = {loading(ship: 998_000)}::text::jsonb where number = 1",
     """
@@ -2338,7 +2338,14 @@ fn with_biased_claim(scene: fn()) {
       insert into port_call select id, number, survey, 1, now() from voyage, port_call where id > 1
       """,
     "update parcel set excluded_stages = array['loading'] where voyage_id = 1",
-    "update voyage set is_closed = true, ship_loaded_liters = 998000, shore_loaded_liters = 1000000",
+    """
+      update port_call set survey = {loading(ship: earlier)}::text::jsonb
+      where number = 1 and voyage_id > 1
+      """,
+    """
+      update voyage set is_closed = true, shore_loaded_liters = 1000000,
+        ship_loaded_liters = case when id = 1 then 998000 else {earlier}::bigint end
+      """,
     """
       insert into claim (voyage_id, receiver, reference, received_on, claimed_liters)
       values (1, 'Acme', 'C1', '2027-03-01', 20000)
@@ -2350,7 +2357,9 @@ fn with_biased_claim(scene: fn()) {
 
 test "a payment isn't made on the old bias once a change to the vessel's history has been answered" {
   (change, trips) = (each(HistoryChange.all), each(-36..26))
-  with_biased_claim(() => {
+
+  // A payment with a reason is refused only if the offer falls, so the closing has to lower it.
+  with_biased_claim(if change == :close { 1_002_000 } else { 998_000 }, () => {
     if change == :unmark { expect HistoryChange.mark.send().status() == 204 }
     if change == :close { expect HistoryChange.reopen.send().status() == 204 }
     before = admin().get("/voyages/1/report")

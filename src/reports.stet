@@ -41,11 +41,22 @@ pub fn report_of(staff: ClaimsStaff, edit tx: Tx, voyage: Voyage) -> WarnedRepor
   ship_bias = bias_of(edit tx, voyage.vessel_id, before: voyage.started_on)
   complete = refusals.explain(() => closing.load_complete(edit tx, voyage))
   figures = Report(complete, ship_bias, paid_on(staff, edit tx, voyage.id))
+  follows_open = figures.rests_on_history() and follows_open_voyage(edit tx, voyage)
   WarnedReport {
     warnings: doubts.warnings(complete, voyage.acceptance(edit tx), voyage.unreliable_because)
-      + history.warnings(complete, figures),
+      + history.warnings(complete, figures, follows_open),
     report: format.Flat(figures),
   }
+}
+
+fn follows_open_voyage(edit tx: Tx, voyage: Voyage) -> Bool {
+  earlier = tx.one<Int>("""
+    select id from {access.voyages()}
+    where vessel_id = {voyage.vessel_id} and started_on < {voyage.started_on}
+      and not is_closed and unreliable_because is null
+    order by started_on, id limit 1
+    """)
+  earlier is not none
 }
 
 fn paid_on(staff: ClaimsStaff, edit tx: Tx, voyage_id: Int) -> List<Paid> {

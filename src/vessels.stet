@@ -28,8 +28,9 @@ fn list_vessels(_: SignedIn<Text>, paging: Paging) -> Page<Named> {
 }
 
 // For a transaction that has read her history, and mustn't commit after a change to it. A trigger
-// has each such change read the row that this writes. So if the two overlap, each has read what the
-// other writes, and the database has the later one start again.
+// has each closing, reopening or change of a mark read the row that this writes, and so does the
+// check of terms that name her. So if the two overlap, each has read what the other writes, and the
+// database has the later one start again.
 pub fn hold_history(staff: ClaimsStaff, edit tx: Tx, id: Int) {
   tx.must_change("update {access.vessels_to_edit(staff)} set name = name where id = {id}")
 }

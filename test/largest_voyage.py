@@ -202,6 +202,27 @@ def check_most_shore_tanks():
     assert [item["code"] for item in warnings] == ["repeated_readings", "large_difference"]
 
 
+def check_history_warnings():
+    """With a bias and exclusions, the largest report is worked out twice."""
+    parcels = [{"receiver": "Acme", "bill_of_lading_liters": 2000, "allowance_percent": 0.5}]
+    terms = {"vessel_id": 1, "started_on": "2027-01-01", "table_id": 1, "parcels": parcels}
+    loading = {"kind": "loading", "port": "A", "ship": tanks(1, 0, 990), "shore": tanks(1, 1000, 0)}
+    deliveries = [{"receiver": "Acme", "shore": tanks(1, 0, 990)}]
+    discharge = {"kind": "discharge", "port": "B", "ship": tanks(1, 990, 0), "deliveries": deliveries}
+    for n in range(5):
+        path = f"/voyages/{send('POST', '/voyages', {**terms, 'reference': f'E{n}'}, 201)['id']}"
+        send("PUT", f"{path}/calls/1", loading, 204)
+        send("PUT", f"{path}/calls/2", discharge, 204)
+        send("POST", f"{path}/close", expected=204)
+    send("POST", "/voyages", {**terms, "reference": "Open"}, 201)
+
+    started = time.monotonic()
+    report = send("GET", "/voyages/1/report")
+    print(f"reported with a bias and exclusions in {time.monotonic() - started:.1f} s")
+    assert report["bias"]["factor"] == 0.99
+    assert [item["code"] for item in report["warnings"]] == DOUBTS + ["earlier_voyage_open"]
+
+
 server = subprocess.Popen([os.environ["PROGRAM"]], env={**os.environ, "ADMIN_TOKEN": TOKEN})
 try:
     wait_until_up()
@@ -211,6 +232,7 @@ try:
     check_exclusions()
     check_most_loadings()
     check_most_shore_tanks()
+    check_history_warnings()
     send("POST", "/vessels", {"name": "x" * MAX_BODY}, 413)
 finally:
     server.terminate()

@@ -4,8 +4,12 @@ import ./completion { CompleteVoyage }
 import ./doubts { Warning }
 import ./report { Report }
 
-// `figures` is the voyage's report.
-pub fn warnings(voyage: CompleteVoyage, figures: Report) -> List<Warning> {
+const bias_raises_payment = Warning { code: "bias_raises_payment", reason: none }
+const earlier_voyage_open = Warning { code: "earlier_voyage_open", reason: none }
+
+// `figures` is the voyage's report. `follows_open` says whether her vessel has an earlier voyage
+// that's open, and not marked unreliable.
+pub fn warnings(voyage: CompleteVoyage, figures: Report, follows_open: Bool) -> List<Warning> {
   require figures.receivers.size == voyage.parcels.size
 
   spec unbiased = Report(voyage, Bias {}, paid: []).receivers
@@ -14,7 +18,9 @@ pub fn warnings(voyage: CompleteVoyage, figures: Report) -> List<Warning> {
     figures.receivers[i].payable_liters > unbiased[i].payable_liters
   }
 
-  claim result == only_if(is_raised, bias_raises_payment)
+  claim result
+    == only_if(is_raised, bias_raises_payment)
+      + only_if(has_exclusion and follows_open, earlier_voyage_open)
 
   var listed = List<Warning>()
   if not figures.rests_on_history() { return listed }
@@ -23,10 +29,9 @@ pub fn warnings(voyage: CompleteVoyage, figures: Report) -> List<Warning> {
     listed.push(bias_raises_payment)
   }
 
+  if follows_open { listed.push(earlier_voyage_open) }
   listed
 }
-
-const bias_raises_payment = Warning { code: "bias_raises_payment", reason: none }
 
 fn pays_more_than_unbiased(voyage: CompleteVoyage, figures: Report) -> Bool {
   unbiased = Report(voyage, Bias {}, paid: []).receivers
