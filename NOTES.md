@@ -1,43 +1,35 @@
 # Notes
 
-## Open questions about the spec
-- **Does rule 20's "nothing for another receiver" cover only their figures?** It's taken to. A
-  warning belongs to the whole report, so one receiver's exclusion can bring `bias_raises_payment`
-  or `earlier_voyage_open`, and then a payment to another needs a reason too.
-
 ## Rules that must always hold
 1. The differences at loading, at sea and at discharge add up exactly to the overall difference, in
    whole liters, for the voyage and for each receiver.
 2. No liter is counted twice or dropped: the receivers' figures add up to the voyage's.
-3. A voyage that's marked unreliable never influences a vessel's bias.
-4. With too little history, the ship's readings aren't corrected for bias.
-5. Only loss beyond the contract's allowance is recommended for payment.
-6. No figure rests on a guess. A temperature outside the table is refused, an incomplete voyage has
+3. A receiver bears only the differences that their oil was exposed to, in proportion to its part.
+4. No figure rests on a guess. A temperature outside the table is refused, an incomplete voyage has
    no report, and a closed voyage's surveys, parcels and terms can't change until it's reopened.
-7. A surveyor can't change a contract, a table or a voyage's standing, or see a report.
-8. A receiver bears only the differences that their oil was exposed to, in proportion to its part.
-9. What a closed voyage adds to her vessel's history is what her loading surveys show.
-10. Only an account's latest token works. For account 1, that's `ADMIN_TOKEN`.
-11. A voyage can't be closed with a doubt unless claims staff accept that doubt by name, with a
-    reason.
-12. A report shows every doubt that its voyage has, and no other.
-13. Accepting a doubt never changes a figure.
+5. What a closed voyage adds to her vessel's history is what her loading surveys show.
+6. A voyage that's marked unreliable never influences a vessel's bias.
+7. With too little history, the ship's readings aren't corrected for bias.
+8. The bias never changes what's payable on a parcel that excludes nothing.
+9. Only loss beyond the contract's allowance is recommended for payment.
+10. A loss at a stage that the contract excludes is never recommended for payment, even if it's left
+    to one receiver because another took their whole bill.
+11. An exclusion changes no shortage, stage or difference, and no figure of another receiver. It can
+    bring a warning, which belongs to the whole report, so a payment to another may need a reason.
+12. A voyage can't be closed with any doubt, a large difference included, unless claims staff accept
+    that doubt by name, with a reason.
+13. A report has each warning exactly when it applies, whether it's for a doubt, the unreliable mark
+    or the vessel's history. Neither a warning nor the acceptance of a doubt changes a figure.
 14. No payment takes a receiver's total for a voyage above what's payable to them at that moment,
     even when requests arrive together.
-15. A settlement and its kept report never change, whatever later happens to the voyage or her
-    vessel's history.
-16. A surveyor can't see or change a claim.
-17. A claim that isn't void has a receiver with a parcel, and a reference that no other such claim
+15. A claim that isn't void has a receiver with a parcel, and a reference that no other such claim
     on the voyage has.
-18. A claim changes only by being settled, once, or voided, once. It's never deleted.
-19. A loss at a stage that the contract excludes is never recommended for payment.
-20. An exclusion changes no shortage, stage or difference, and nothing for another receiver.
-21. The bias never changes what's payable on a parcel that excludes nothing.
-22. A loss at an excluded stage doesn't become payable because another receiver took their whole
-    bill.
-23. No voyage closes with a large difference unless staff accept it by name, with a reason.
-24. A report has `bias_raises_payment` and `earlier_voyage_open` exactly when each applies, and no
-    warning changes a figure.
+16. A claim changes only by being settled, once, or voided, once, and it's never deleted. Its
+    settlement and kept report never change, whatever later happens to the voyage or her vessel's
+    history.
+17. A surveyor can't change a contract, a table or a voyage's standing, see a report, or see or
+    change a claim.
+18. Only an account's latest token works. For account 1, that's `ADMIN_TOKEN`.
 
 ## Other rules
 - Figures are in liters, and never in money.
