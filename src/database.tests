@@ -3,12 +3,12 @@ import fake_net
 import json
 import sql
 import server/test_db
-import ./requests { discharge, loading }
 import ./rules/completion { NumberedSurvey }
 import ./rules/correction { Celsius, Entry, Factor, Table }
 import ./rules/gauging { Liters, Percent, Reading }
 import ./rules/samples
 import ./rules/survey { Loading, Survey, Tank }
+import ./scenes/helpers/requests { discharge, loading }
 
 with fake_net.Network = test_db.network(),
   Net = fake_net.FakeNet {},

@@ -1,19 +1,11 @@
 // These tests run the real server beside an empty database, on a simulated network and clock.
 import json
-import keys { FakeKeys }
 import sql
 import tasks
-import tasks
 import server/access_test { Customer }
-import server/db { Schema }
 import server/request_search
 import server/scenarios { Reply, TestClient, anonymous, kill, set_peer, start, wait }
 import server/test_db
-import ./requests {
-  SentClaim, add_claim, because, pay, SentTerms, accepting, add_account, add_table, add_vessel,
-  add_voyage, admin, admin_token, discharge, loading, discharge_into, enter, sail, set_up, to,
-  with_token,
-}
 import ./rules/balance { Difference }
 import ./rules/bias { Bias }
 import ./rules/completion { NumberedSurvey }
@@ -22,15 +14,14 @@ import ./rules/gauging { Liters }
 import ./rules/names { Name }
 import ./rules/report { Report }
 import ./rules/samples { gauged, parcel }
-import ./rules/survey { Survey, Tanks }
+import ./rules/survey { Loading, Survey, Tanks }
+import ./scenes/helpers/requests {
+  SentClaim, SentTerms, accepting, add_account, add_claim, add_table, add_vessel, add_voyage, admin,
+  admin_token, because, discharge, discharge_into, enter, loading, pay, sail, set_up, to,
+  with_token,
+}
 
-with scenarios
-
-// The test database accepts any client, so its password is empty.
-with Keys, KeyChecks =
-  FakeKeys.with_keys([("DATABASE_URL", "".bytes), ("ADMIN_TOKEN", admin_token.bytes)])
-
-fn with_server(scene: fn()) { test_db.run(main, database.Migrations.steps, scene) }
+with main
 
 test "only an admin hands out tokens, and a new token ends the last one" {
   with_server(() => {
@@ -55,7 +46,7 @@ test "an upgrade ends a token that was stored for the first admin, and no other"
     "update account set token_hash = sha256('first') where id = 1",
     "insert into account (name, role, token_hash) values ('ann', 'admin', sha256('second'))",
   ]
-  test_db.run(main, database.Migrations.steps[..18], inserts: inserts, () => {
+  with_old_rows(lacking: "first_admin_has_no_stored_token", inserts, () => {
     expect with_token("first", "first").get("/vessels").status() == 401
     expect with_token("ann", "second").get("/vessels").status() == 200
     expect admin().get("/vessels").status() == 200
@@ -301,11 +292,8 @@ test "a closed voyage can't change until it's reopened" {
   })
 }
 
-// Starts with voyage 1 complete and open. It makes no requests, so that a simulation has time for
-// many orders. Table 2 halves each volume.
-fn with_complete_voyage(scene: fn()) {
-  test_db.run(main, database.Migrations.steps, inserts: complete_voyage(discharge()), scene)
-}
+// Starts with voyage 1 complete and open. Table 2 halves each volume.
+fn with_complete_voyage(scene: fn()) { with_rows(complete_voyage(discharge()), scene) }
 
 fn complete_voyage(last_call: Str) -> List<Sql> {
   (brent, halving) = (json.encode(samples.crude), `[{"celsius":15,"factor":0.5}]`)
@@ -863,7 +851,7 @@ test "a voyage that was closed before doubts were looked for stays closed, and s
     update voyage set is_closed = true, ship_loaded_liters = 1000000, shore_loaded_liters = 1000000
     """
   inserts = complete_voyage(last_call: half) + [closing]
-  test_db.run(main, database.Migrations.steps[..22], inserts: inserts, () => {
+  with_old_rows(lacking: "accepted_because", inserts, () => {
     report = admin().get("/voyages/1/report")
     expect payable(report) == [495_000]
     expect report.json_at("warnings") == `[{"code":"cargo_left_aboard","reason":null}]`
@@ -1093,7 +1081,7 @@ test "a reason that was given before large differences were looked for doesn't c
       """,
   ]
   inserts = complete_voyage(last_call: discharge(shore: 99_800)) + settled
-  test_db.run(main, database.Migrations.steps[..33], inserts: inserts, () => {
+  with_old_rows(lacking: "accepted_doubts", inserts, () => {
     expect admin().get("/voyages/1/report").json_at("warnings")
       == "[" + earlier + `,{"code":"large_difference","reason":null}]`
     expect admin().get("/claims/1/report").body == kept
@@ -1441,7 +1429,7 @@ test "a voyage that was closed before claims were recorded has nothing paid" {
     update voyage set is_closed = true, ship_loaded_liters = 1000000, shore_loaded_liters = 1000000
     """
   inserts = complete_voyage(last_call: discharge(shore: 980_000)) + [closing]
-  test_db.run(main, database.Migrations.steps[..23], inserts: inserts, () => {
+  with_old_rows(lacking: "create table claim", inserts, () => {
     expect admin().get(add_claim(admin(), "/voyages/1")).int_at("offer_liters") == 15_000
     expect account(admin().get("/voyages/1/report")) == (15_000, 0, 15_000)
   })
@@ -1920,12 +1908,7 @@ fn with_two_claims(scene: fn()) {
       values (1, 'Acme', 'C1', '2027-03-01', 10000), (1, 'Acme', 'C2', '2027-03-01', 10000)
       """,
   ]
-  test_db.run(
-    main,
-    database.Migrations.steps,
-    inserts: complete_voyage(discharge(shore: 980_000)) + inserts,
-    scene,
-  )
+  with_rows(complete_voyage(discharge(shore: 980_000)) + inserts, scene)
 }
 
 // Request 1 starts `trips` trips to the database before request 0, or after it if that's negative.
@@ -2126,7 +2109,7 @@ test "a parcel that was stored before stages could be excluded has none" {
     update voyage set is_closed = true, ship_loaded_liters = 1000000, shore_loaded_liters = 1000000
     """
   inserts = complete_voyage(last_call: discharge(shore: 980_000)) + [closing]
-  test_db.run(main, database.Migrations.steps[..31], inserts: inserts, () => {
+  with_old_rows(lacking: "excluded_stages", inserts, () => {
     expect admin().get("/voyages/1").json_at("parcels.0.excluded_stages") == "[]"
     expect excluded_and_payable(admin().get("/voyages/1/report")) == (0, 15_000)
   })
@@ -2352,7 +2335,7 @@ fn with_biased_claim(earlier: Liters, scene: fn()) {
       """,
   ]
   voyage = complete_voyage(discharge(ship: 998_000, shore: 980_000))
-  test_db.run(main, database.Migrations.steps, inserts: voyage + inserts, scene)
+  with_rows(voyage + inserts, scene)
 }
 
 test "a payment isn't made on the old bias once a change to the vessel's history has been answered" {
@@ -2522,12 +2505,7 @@ fn Opening.with_scene(self, scene: fn()) {
       values (1, 'Acme', 'C1', '2027-03-01', 10000)
       """,
   ]
-  test_db.run(
-    main,
-    database.Migrations.steps,
-    inserts: complete_voyage(deliveries) + inserts,
-    scene,
-  )
+  with_rows(complete_voyage(deliveries) + inserts, scene)
 }
 
 fn Opening.send(self) -> Reply {

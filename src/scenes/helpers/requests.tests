@@ -1,12 +1,12 @@
-// The callers and requests that the scenes in main.tests are made of.
+// The callers and requests that scenes are made of.
 import json
 import server/scenarios { Reply, TestClient, as_user }
-import ./access { Role }
-import ./rules/contract { Parcel }
-import ./rules/gauging { Liters }
-import ./rules/names { Name }
-import ./rules/samples { one_tank, parcel }
-import ./rules/survey { Deliveries, Delivery, Discharge, Loading, Survey, Tanks }
+import /src/access { Role }
+import /src/rules/contract { Parcel }
+import /src/rules/gauging { Liters }
+import /src/rules/names { Name }
+import /src/rules/samples { one_tank, parcel }
+import /src/rules/survey { Deliveries, Delivery, Discharge, Loading, Survey, Tanks }
 
 pub const admin_token: Str = "the admin's token for tests"
 
