@@ -15,6 +15,9 @@ import ./rules/names { Name }
 import ./rules/report { Report }
 import ./rules/samples { gauged, parcel }
 import ./rules/survey { Loading, Survey, Tanks }
+import ./scenes/helpers/replies {
+  account, evidence_ids, excluded_and_payable, expect_refusal, ids, payable, warning_codes,
+}
 import ./scenes/helpers/requests {
   SentClaim, SentTerms, accepting, add_account, add_claim, add_table, add_vessel, add_voyage, admin,
   admin_token, because, discharge, discharge_into, enter, loading, pay, sail, set_up, to,
@@ -35,8 +38,7 @@ test "only an admin hands out tokens, and a new token ends the last one" {
 
 test "the first admin's token is a setting, so a request can't replace it" {
   with_server(() => {
-    refusal = admin().post("/accounts/1/token", "")
-    expect refusal.status() == 409 and refusal.text_at("code") == "token_is_setting"
+    expect_refusal(admin().post("/accounts/1/token", ""), 409, "token_is_setting")
     expect admin().get("/vessels").status() == 200
   })
 }
@@ -98,7 +100,7 @@ test "claims staff add a vessel, once" {
   with_server(() => {
     (desk, surveyor) = (add_account("ann", :claims), add_account("sam", :surveyor))
     expect add_vessel(desk, "Tern") == 1
-    expect desk.post("/vessels", `{"name":"Tern"}`).text_at("code") == "name_taken"
+    expect_refusal(desk.post("/vessels", `{"name":"Tern"}`), 409, "name_taken")
     expect desk.post("/vessels", `{"name":" "}`).status() == 400
     expect surveyor.post("/vessels", `{"name":"Skua"}`).status() == 403
     expect surveyor.get("/vessels").json_at("items") == `[{"id":1,"name":"Tern"}]`
@@ -159,8 +161,8 @@ test "a voyage needs a known vessel and table, distinct receivers and its own re
     _ = add_voyage(desk)
     second = add_voyage(desk, SentTerms { reference: "V2" })
     first_terms = json.encode(SentTerms {})
-    expect desk.post("/voyages", first_terms).text_at("code") == "reference_taken"
-    expect desk.put("/voyages/{second}", first_terms).text_at("code") == "reference_taken"
+    expect_refusal(desk.post("/voyages", first_terms), 409, "reference_taken")
+    expect_refusal(desk.put("/voyages/{second}", first_terms), 409, "reference_taken")
   })
 }
 
@@ -219,8 +221,7 @@ test "a survey that can't be right is refused as it's entered" {
       (loading(shore: 0), "shore_moved_wrong_way"),
       (discharge(receiver: "Acne"), "unknown_receiver"),
     ] {
-      refusal = surveyor.put("{calls}/1", body)
-      expect refusal.status() == 422 and refusal.text_at("code") == code
+      expect_refusal(surveyor.put("{calls}/1", body), 422, code)
     }
 
     for body in [
@@ -245,17 +246,17 @@ test "a voyage can't be closed until it's complete" {
   with_server(() => {
     (desk, surveyor) = set_up()
     path = "/voyages/{add_voyage(desk)}"
-    expect desk.post("{path}/close", "").text_at("code") == "missing_call"
+    expect_refusal(desk.post("{path}/close", ""), 422, "missing_call")
     _ = surveyor.put("{path}/calls/1", loading())
-    expect desk.post("{path}/close", "").text_at("code") == "no_delivery"
+    expect_refusal(desk.post("{path}/close", ""), 422, "no_delivery")
     _ = surveyor.put("{path}/calls/2", discharge())
 
     // The surveys were good when they were entered, but the terms have changed since.
     _ = desk.put(path, json.encode(SentTerms { parcels: [parcel("Borealis", 9)] }))
-    expect desk.post("{path}/close", "").text_at("code") == "unknown_receiver"
+    expect_refusal(desk.post("{path}/close", ""), 422, "unknown_receiver")
     _ = desk.post("/tables", `{"name":"Bitumen","entries":[{"celsius":150,"factor":0.92}]}`)
     _ = desk.put(path, json.encode(SentTerms { table_id: 2 }))
-    expect desk.post("{path}/close", "").text_at("code") == "outside_table"
+    expect_refusal(desk.post("{path}/close", ""), 422, "outside_table")
   })
 }
 
@@ -268,9 +269,8 @@ test "a voyage can't be closed with calls out of order, or a ship's tank left ou
     expect admin().put("/voyages/1/calls/1", first).status() == 204
     expect admin().put("/voyages/1/calls/2", second).status() == 204
 
-    refusal = admin().post("/voyages/1/close", "")
-    expect refusal.status() == 422 and refusal.text_at("code") == code
-    expect admin().get("/voyages/1/report").text_at("code") == "voyage_open"
+    expect_refusal(admin().post("/voyages/1/close", ""), 422, code)
+    expect_refusal(admin().get("/voyages/1/report"), 409, "voyage_open")
   })
 }
 
@@ -284,7 +284,7 @@ test "a closed voyage can't change until it's reopened" {
       surveyor.delete("{path}/calls/2"),
       desk.put(path, json.encode(SentTerms {})),
     ] {
-      expect refusal.status() == 409 and refusal.text_at("code") == "voyage_closed"
+      expect_refusal(refusal, 409, "voyage_closed")
     }
 
     expect desk.post("{path}/reopen", "").status() == 204
@@ -371,7 +371,7 @@ fn Rival.expect_one_order(self, replies: [Reply]) -> Bool {
     return true
   }
 
-  expect replies[1].status() == 409 and replies[1].text_at("code") == "voyage_closed"
+  expect_refusal(replies[1], 409, "voyage_closed")
   expect replies[0].status() == 204 and stored == "1000000"
   expect admin().get("/voyages/1/report").int_at("overall.shortage_liters") == 0
   false
@@ -412,7 +412,7 @@ test "a report that races with a correction is of the voyage as she was closed, 
     if replies[0].status() == 200 {
       expect replies[0].int_at("overall.shortage_liters") == 0
     } else {
-      expect replies[0].text_at("code") == "voyage_open"
+      expect_refusal(replies[0], 409, "voyage_open")
     }
   })
 }
@@ -440,7 +440,7 @@ test "each receiver gets their own figure, even after a restart" {
     expect report.int_at("receivers.1.payable_liters") == 1_800
 
     _ = desk.post("{path}/reopen", "")
-    expect desk.get("{path}/report").text_at("code") == "voyage_open"
+    expect_refusal(desk.get("{path}/report"), 409, "voyage_open")
   })
 }
 
@@ -554,10 +554,6 @@ test "a vessel's bias lists her reliable voyages by date, and a mark outlasts a 
     expect shown.int_at("evidence.size") == 3
     expect List.filled_by(3, i => shown.int_at("evidence.{i}.voyage_id")) == [2, 1, 3]
   })
-}
-
-fn evidence_ids(reply: Reply, at: Str) -> List<Int> {
-  List.filled_by(reply.int_at("{at}.size"), i => reply.int_at("{at}.{i}.voyage_id"))
 }
 
 test "among voyages of one day, the one entered first is the first to leave the latest twenty" {
@@ -736,8 +732,8 @@ test "a closed voyage's report shows the mark exactly while she has it" (actions
 // Tries to close a voyage, and expects her to stay open. Returns the refusal's message.
 fn expect_doubt(desk: TestClient, path: Str, code: Str, body: Str = "") -> Text {
   refusal = desk.post("{path}/close", body)
-  expect refusal.status() == 422 and refusal.text_at("code") == code
-  expect desk.get("{path}/report").text_at("code") == "voyage_open"
+  expect_refusal(refusal, 422, code)
+  expect_refusal(desk.get("{path}/report"), 409, "voyage_open")
   refusal.text_at("error")
 }
 
@@ -747,17 +743,6 @@ fn close_without_doubt(desk: TestClient, path: Str) -> List<Int> {
   report = desk.get("{path}/report")
   expect report.json_at("warnings") == "[]"
   payable(report)
-}
-
-fn warning_codes(report: Reply) -> List<Text> {
-  List.filled_by(report.int_at("warnings.size"), i => report.text_at("warnings.{i}.code"))
-}
-
-fn payable(report: Reply) -> List<Int> {
-  List.filled_by(
-    report.int_at("receivers.size"),
-    i => report.int_at("receivers.{i}.payable_liters"),
-  )
 }
 
 test "a voyage whose last call was never entered stays open until it is" {
@@ -1302,10 +1287,6 @@ test "a mistyped reading stops the closing, or shows no loss or gain of over 3%"
 // Acme gets 980,000 of 1,000,000 liters, so 15,000 are payable.
 fn short_delivery() -> List<Text> { [loading(), discharge(shore: 980_000)] }
 
-fn expect_refusal(reply: Reply, status: Int, code: Str) {
-  expect reply.status() == status and reply.text_at("code") == code
-}
-
 test "a claim is entered on an open or a closed voyage, and shows what was entered" {
   is_closed = each(false, true)
   with_server(() => {
@@ -1414,16 +1395,6 @@ test "new terms can't drop or rename a receiver until all of their claims are vo
   })
 }
 
-// What's payable to the receiver who's listed at `index`, what they've been paid, and the balance.
-fn account(report: Reply, index: Int = 0) -> (Int, Int, Int) {
-  at = "receivers.{index}"
-  (
-    report.int_at("{at}.payable_liters"),
-    report.int_at("{at}.paid_liters"),
-    report.int_at("{at}.balance_liters"),
-  )
-}
-
 test "a voyage that was closed before claims were recorded has nothing paid" {
   closing: Sql = """
     update voyage set is_closed = true, ship_loaded_liters = 1000000, shore_loaded_liters = 1000000
@@ -1433,10 +1404,6 @@ test "a voyage that was closed before claims were recorded has nothing paid" {
     expect admin().get(add_claim(admin(), "/voyages/1")).int_at("offer_liters") == 15_000
     expect account(admin().get("/voyages/1/report")) == (15_000, 0, 15_000)
   })
-}
-
-fn ids(page: Reply) -> List<Int> {
-  List.filled_by(page.int_at("items.size"), i => page.int_at("items.{i}.id"))
 }
 
 test "claims are listed in order of id, a page at a time, without their offers" {
@@ -2113,11 +2080,6 @@ test "a parcel that was stored before stages could be excluded has none" {
     expect admin().get("/voyages/1").json_at("parcels.0.excluded_stages") == "[]"
     expect excluded_and_payable(admin().get("/voyages/1/report")) == (0, 15_000)
   })
-}
-
-// What's excluded for the receiver who's listed at `index`, and what's payable.
-fn excluded_and_payable(report: Reply, index: Int = 0) -> (Int, Int) {
-  (report.int_at("receivers.{index}.excluded_liters"), payable(report)[index])
 }
 
 fn report_on(desk: TestClient, terms: SentTerms, surveys: [Text]) -> Reply {
