@@ -9,6 +9,7 @@ import ./rules/gauging { Liters, Percent, Reading }
 import ./rules/samples
 import ./rules/survey { Loading, Survey, Tank }
 import ./scenes/helpers/requests { discharge, loading }
+import ./scenes/helpers/rows { insert_claim, set_closed }
 
 with fake_net.Network = test_db.network(),
   Net = fake_net.FakeNet {},
@@ -33,12 +34,7 @@ fn in_use(key: Str) -> Text? {
   "a link to another record doesn't allow this change (violates {key})"
 }
 
-fn close(ship: Int = 1_002, shore: Int = 1_000) -> Sql {
-  """
-    update voyage set is_closed = true, ship_loaded_liters = {ship}, shore_loaded_liters = {shore}
-    where id = 1
-    """
-}
+fn close(ship: Int = 1_002, shore: Int = 1_000) -> Sql { set_closed(ship, shore) }
 
 fn reopen() -> Sql {
   """
@@ -197,10 +193,7 @@ test "each foreign key keeps to the row that it was given" {
 // ## Claims
 
 fn add_claim(receiver: Str = "Acme", reference: Str = "C1") -> Sql {
-  """
-    insert into claim (voyage_id, receiver, reference, received_on, claimed_liters)
-    values (1, {receiver}, {reference}, '2027-03-01', 100)
-    """
+  insert_claim(100, reference, receiver)
 }
 
 fn void_claim() -> Sql {

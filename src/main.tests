@@ -23,6 +23,9 @@ import ./scenes/helpers/requests {
   admin_token, because, discharge, discharge_into, enter, loading, pay, sail, set_up, to,
   with_token,
 }
+import ./scenes/helpers/rows {
+  closed_voyage, complete_voyage, insert_claim, set_closed, with_complete_voyage,
+}
 
 with main
 
@@ -290,26 +293,6 @@ test "a closed voyage can't change until it's reopened" {
     expect desk.post("{path}/reopen", "").status() == 204
     expect surveyor.put("{path}/calls/1", loading(ship: 9)).status() == 204
   })
-}
-
-// Starts with voyage 1 complete and open. Table 2 halves each volume.
-fn with_complete_voyage(scene: fn()) { with_rows(complete_voyage(discharge()), scene) }
-
-fn complete_voyage(last_call: Str) -> List<Sql> {
-  (brent, halving) = (json.encode(samples.crude), `[{"celsius":15,"factor":0.5}]`)
-  [
-    "insert into vessel (name) values ('Tern')",
-    """
-      insert into correction_table (name, entries)
-      values ('Brent', {brent}::text::jsonb), ('Halving', {halving}::text::jsonb)
-      """,
-    "insert into voyage (vessel_id, reference, started_on, table_id) values (1, 'V1', '2027-02-01', 1)",
-    "insert into parcel values (1, 0, 'Acme', 1000000, 0.5)",
-    """
-      insert into port_call
-      values (1, 1, {loading()}::text::jsonb, 1, now()), (1, 2, {last_call}::text::jsonb, 1, now())
-      """,
-  ]
 }
 
 test "a survey that races with the closing is either counted or refused" {
@@ -832,10 +815,7 @@ test "reopening a voyage ends the acceptance" {
 
 test "a voyage that was closed before doubts were looked for stays closed, and shows hers" {
   half = discharge_into(1_000_000, 500_000, [to("Acme", [gauged("T1", 0, 500_000)])])
-  closing: Sql = """
-    update voyage set is_closed = true, ship_loaded_liters = 1000000, shore_loaded_liters = 1000000
-    """
-  inserts = complete_voyage(last_call: half) + [closing]
+  inserts = closed_voyage(last_call: half)
   with_old_rows(lacking: "accepted_because", inserts, () => {
     report = admin().get("/voyages/1/report")
     expect payable(report) == [495_000]
@@ -1052,14 +1032,9 @@ test "a reason that was given before large differences were looked for doesn't c
   kept = `{"warnings":[` + earlier + "]}"
   settled: List<Sql> = [
     "update parcel set bill_of_lading_liters = 1100000",
-    """
-      update voyage set is_closed = true, ship_loaded_liters = 1000000,
-        shore_loaded_liters = 1000000, accepted_because = 'Billed warm'
-      """,
-    """
-      insert into claim (voyage_id, receiver, reference, received_on, claimed_liters)
-      values (1, 'Acme', 'C1', '2027-03-01', 9)
-      """,
+    set_closed(),
+    "update voyage set accepted_because = 'Billed warm'",
+    insert_claim(9),
     """
       update claim set status = 'settled', paid_liters = 9, payable_liters = 894700,
         settled_because = 'Agreed', settled_by = 1, settled_at = now(), kept_report = {kept}
@@ -1396,10 +1371,7 @@ test "new terms can't drop or rename a receiver until all of their claims are vo
 }
 
 test "a voyage that was closed before claims were recorded has nothing paid" {
-  closing: Sql = """
-    update voyage set is_closed = true, ship_loaded_liters = 1000000, shore_loaded_liters = 1000000
-    """
-  inserts = complete_voyage(last_call: discharge(shore: 980_000)) + [closing]
+  inserts = closed_voyage(last_call: discharge(shore: 980_000))
   with_old_rows(lacking: "create table claim", inserts, () => {
     expect admin().get(add_claim(admin(), "/voyages/1")).int_at("offer_liters") == 15_000
     expect account(admin().get("/voyages/1/report")) == (15_000, 0, 15_000)
@@ -1868,14 +1840,8 @@ test "offers, payments, balances and kept reports agree with a plain list" (step
 
 // Starts with 15,000 liters payable on voyage 1, and with claims 1 and 2 open for 10,000 each.
 fn with_two_claims(scene: fn()) {
-  inserts: List<Sql> = [
-    "update voyage set is_closed = true, ship_loaded_liters = 1000000, shore_loaded_liters = 1000000",
-    """
-      insert into claim (voyage_id, receiver, reference, received_on, claimed_liters)
-      values (1, 'Acme', 'C1', '2027-03-01', 10000), (1, 'Acme', 'C2', '2027-03-01', 10000)
-      """,
-  ]
-  with_rows(complete_voyage(discharge(shore: 980_000)) + inserts, scene)
+  open_claims = [insert_claim(10_000, "C1"), insert_claim(10_000, "C2")]
+  with_rows(closed_voyage(discharge(shore: 980_000)) + open_claims, scene)
 }
 
 // Request 1 starts `trips` trips to the database before request 0, or after it if that's negative.
@@ -2072,10 +2038,7 @@ test "a stage can't be excluded on a closed voyage, or by a surveyor" {
 }
 
 test "a parcel that was stored before stages could be excluded has none" {
-  closing: Sql = """
-    update voyage set is_closed = true, ship_loaded_liters = 1000000, shore_loaded_liters = 1000000
-    """
-  inserts = complete_voyage(last_call: discharge(shore: 980_000)) + [closing]
+  inserts = closed_voyage(last_call: discharge(shore: 980_000))
   with_old_rows(lacking: "excluded_stages", inserts, () => {
     expect admin().get("/voyages/1").json_at("parcels.0.excluded_stages") == "[]"
     expect excluded_and_payable(admin().get("/voyages/1/report")) == (0, 15_000)
@@ -2287,17 +2250,12 @@ fn with_biased_claim(earlier: Liters, scene: fn()) {
       update port_call set survey = {loading(ship: earlier)}::text::jsonb
       where number = 1 and voyage_id > 1
       """,
-    """
-      update voyage set is_closed = true, shore_loaded_liters = 1000000,
-        ship_loaded_liters = case when id = 1 then 998000 else {earlier}::bigint end
-      """,
-    """
-      insert into claim (voyage_id, receiver, reference, received_on, claimed_liters)
-      values (1, 'Acme', 'C1', '2027-03-01', 20000)
-      """,
+    set_closed(ship: 998_000),
+    insert_claim(20_000),
   ]
+  close_earlier = List.filled_by(5, i => set_closed(ship: earlier, id: i + 2))
   voyage = complete_voyage(discharge(ship: 998_000, shore: 980_000))
-  with_rows(voyage + inserts, scene)
+  with_rows(voyage + inserts + close_earlier, scene)
 }
 
 test "a payment isn't made on the old bias once a change to the vessel's history has been answered" {
@@ -2457,15 +2415,12 @@ fn Opening.with_scene(self, scene: fn()) {
   ])
   inserts: List<Sql> = [
     "insert into parcel values (1, 1, 'Borealis', 9, 0.5, array['loading'])",
-    "update voyage set is_closed = true, ship_loaded_liters = 1000000, shore_loaded_liters = 1000000",
+    set_closed(),
     """
       insert into voyage (vessel_id, reference, started_on, table_id, unreliable_because)
       values (1, 'V2', {started_on}::text::date, 1, case when {self == :unmark} then 'Swell' end)
       """,
-    """
-      insert into claim (voyage_id, receiver, reference, received_on, claimed_liters)
-      values (1, 'Acme', 'C1', '2027-03-01', 10000)
-      """,
+    insert_claim(10_000),
   ]
   with_rows(complete_voyage(deliveries) + inserts, scene)
 }
