@@ -4,7 +4,7 @@ import sql
 import tasks
 import server/access_test { Customer }
 import server/request_search
-import server/scenarios { Reply, TestClient, anonymous, kill, set_peer, start, wait }
+import server/scenarios { Reply, TestClient, anonymous, kill, start, wait }
 import server/test_db
 import ./rules/balance { Difference }
 import ./rules/bias { Bias }
@@ -15,6 +15,7 @@ import ./rules/names { Name }
 import ./rules/report { Report }
 import ./rules/samples { gauged, parcel }
 import ./rules/survey { Loading, Survey, Tanks }
+import ./scenes/helpers/races { stagger }
 import ./scenes/helpers/replies {
   account, evidence_ids, excluded_and_payable, expect_refusal, ids, payable, warning_codes,
 }
@@ -336,14 +337,12 @@ fn Rival.send(self) -> Reply {
   }
 }
 
-// With a negative head start, the closing has it. Under the halving table, only half of the bill is
-// loaded, and a replaced call is far from the shore's figure. So the closing accepts those doubts.
-fn Rival.race(self, head_start: Duration = 0ms) -> List<Reply> {
+// Request 0 is the closing, and request 1 the rival. The closing accepts two doubts, since under
+// the halving table only half of the bill is loaded, and a replaced call is far from the shore's.
+fn Rival.close_or_send(self, request: Int) -> Reply {
+  if request == 1 { return @send() }
   body = accepting(["bills_differ_from_loaded", "large_difference"], "Checked")
-  tasks.map_index(2, i => {
-    _ = tasks.sleep(max(if i == 0 { head_start } else { head_start * -1 }, 0ms))
-    if i == 0 { admin().post("/voyages/1/close", body) } else { @send() }
-  })
+  admin().post("/voyages/1/close", body)
 }
 
 // Returns whether the rival came first.
@@ -363,18 +362,15 @@ fn Rival.expect_one_order(self, replies: [Reply]) -> Bool {
 test "any change that races with the closing comes wholly before it, or is refused" {
   rival = each(Rival.all)
   with_complete_voyage(() => {
-    _ = rival.expect_one_order(simulate(only: [], () => rival.race()))
+    replies = simulate(only: [], () => tasks.map_index(2, i => rival.close_or_send(i)))
+    _ = rival.expect_one_order(replies)
   })
 }
 
-// A simulation tries few orders on Postgres. Here each trip to the database takes 10 ms, and the
-// head start moves one request past each of the other's statements in turn.
 test "a change may start between any two statements of the closing, or the reverse" {
   (rival, trips) = (each(Rival.all), each(-26..26))
   with_complete_voyage(() => {
-    set_peer("sql", :slow(10ms))
-    replies = rival.race(head_start: 10ms * trips + 5ms)
-    set_peer("sql", :ok)
+    (replies, _) = stagger(trips, i => rival.close_or_send(i))
 
     // At each end, one has finished before the other starts.
     came_first = rival.expect_one_order(replies)
@@ -1842,20 +1838,6 @@ test "offers, payments, balances and kept reports agree with a plain list" (step
 fn with_two_claims(scene: fn()) {
   open_claims = [insert_claim(10_000, "C1"), insert_claim(10_000, "C2")]
   with_rows(closed_voyage(discharge(shore: 980_000)) + open_claims, scene)
-}
-
-// Request 1 starts `trips` trips to the database before request 0, or after it if that's negative.
-// Returns the replies, and how long before request 0 the other was answered.
-fn stagger(trips: Int, send: concurrent fn(Int) -> Reply) -> (List<Reply>, Duration) {
-  head_start = 10ms * trips + 5ms
-  set_peer("sql", :slow(10ms))
-  answers = tasks.map_index(2, i => {
-    _ = tasks.sleep(max(if i == 0 { head_start } else { head_start * -1 }, 0ms))
-    (send(i), Clock.monotonic())
-  })
-
-  set_peer("sql", :ok)
-  (answers.map(answer => answer.0), answers[0].1 - answers[1].1)
 }
 
 fn expect_one_payment(replies: [Reply], code: Str) {
