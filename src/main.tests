@@ -21,11 +21,15 @@ import ./scenes/helpers/replies {
 }
 import ./scenes/helpers/requests {
   SentClaim, SentTerms, accepting, add_account, add_claim, add_table, add_vessel, add_voyage, admin,
-  admin_token, because, discharge, discharge_into, enter, loading, pay, sail, set_up, to,
-  with_token,
+  admin_token, because, close_without_doubt, discharge, discharge_into, doubt_codes, enter,
+  expect_doubt, loading, pay, report_on, sail, set_up, to, with_token,
 }
 import ./scenes/helpers/rows {
   closed_voyage, complete_voyage, insert_claim, set_closed, with_complete_voyage,
+}
+import ./scenes/helpers/sample_voyages {
+  Receiver, enter_failed_pump, enter_shared_cargo, excluding, sail_five, sail_on, short_delivery,
+  three_losses,
 }
 
 with main
@@ -484,12 +488,6 @@ test "water, residue and interpolated factors reach the report and the vessel's 
   })
 }
 
-// On this voyage the ship reads 0.2% high, and nothing is lost.
-fn sail_reading_high(desk: TestClient, started_on: Text, vessel_id: Int = 1) -> Text {
-  terms = SentTerms { vessel_id, reference: started_on, started_on }
-  sail(desk, terms, [loading(ship: 1_002_000), discharge(ship: 1_002_000)])
-}
-
 test "a bias needs five of the vessel's own voyages that are earlier, closed and reliable" {
   with_server(() => {
     (desk, _) = set_up()
@@ -497,14 +495,14 @@ test "a bias needs five of the vessel's own voyages that are earlier, closed and
     uncorrected = `{"loading":0,"at_sea":0,"discharge":1996}`
     corrected = `{"loading":1996,"at_sea":0,"discharge":0}`
 
-    for day in 1..=4 { _ = sail_reading_high(desk, "2027-01-0{day}") }
-    _ = sail_reading_high(desk, "2027-02-01")  // the same day
-    _ = sail_reading_high(desk, "9999-12-31")
-    _ = sail_reading_high(desk, "2027-01-05", add_vessel(desk, "Skua"))
+    for day in 1..=4 { _ = sail_on(desk, "2027-01-0{day}") }
+    _ = sail_on(desk, "2027-02-01")  // the same day
+    _ = sail_on(desk, "9999-12-31")
+    _ = sail_on(desk, "2027-01-05", vessel_id: add_vessel(desk, "Skua"))
     expect desk.get(report).json_at("bias.factor") == "null"
     expect desk.get(report).json_at("overall.stages") == uncorrected
 
-    fifth = sail_reading_high(desk, "2027-01-31")
+    fifth = sail_on(desk, "2027-01-31")
     expect desk.get(report).json_at("bias.factor") == "1.0020"
     expect desk.get(report).json_at("overall.stages") == corrected
 
@@ -523,7 +521,7 @@ test "a vessel's bias lists her reliable voyages by date, and a mark outlasts a 
     expect desk.get("/vessels/1/bias").body == `{"factor":null,"evidence":[]}`
     expect desk.get("/vessels/9/bias").status() == 404
 
-    for day in [2, 3, 1, 4] { _ = sail_reading_high(desk, "2027-01-0{day}") }
+    for day in [2, 3, 1, 4] { _ = sail_on(desk, "2027-01-0{day}") }
     _ = desk.put("/voyages/4/unreliable", `{"reason":"heavy swell"}`)
     for action in ["reopen", "close"] {
       expect desk.post("/voyages/4/{action}", "").status() == 204
@@ -560,7 +558,7 @@ test "among voyages of one day, the one entered first is the first to leave the 
 test "a voyage that's marked unreliable keeps its own report, with the bias of the others" {
   with_server(() => {
     (desk, _) = set_up()
-    for day in 1..=5 { _ = sail_reading_high(desk, "2027-01-0{day}") }
+    sail_five(desk, ship: 1_002_000)
     path = sail(desk, SentTerms {}, [loading(), discharge(shore: 990_000)])
     unmarked = desk.get("{path}/report")
     expect unmarked.json_at("bias.factor") == "1.0020"
@@ -708,22 +706,6 @@ test "a closed voyage's report shows the mark exactly while she has it" (actions
 
 // ## Slips in the entries
 
-// Tries to close a voyage, and expects her to stay open. Returns the refusal's message.
-fn expect_doubt(desk: TestClient, path: Str, code: Str, body: Str = "") -> Text {
-  refusal = desk.post("{path}/close", body)
-  expect_refusal(refusal, 422, code)
-  expect_refusal(desk.get("{path}/report"), 409, "voyage_open")
-  refusal.text_at("error")
-}
-
-// Closes a voyage that has no doubt. Returns what's payable to each receiver.
-fn close_without_doubt(desk: TestClient, path: Str) -> List<Int> {
-  expect desk.post("{path}/close", "").status() == 204
-  report = desk.get("{path}/report")
-  expect report.json_at("warnings") == "[]"
-  payable(report)
-}
-
 test "a voyage whose last call was never entered stays open until it is" {
   with_server(() => {
     (desk, _) = set_up()
@@ -750,10 +732,6 @@ test "exactly 1% left aboard raises no doubt, and nor does what was there before
     ])
     expect close_without_doubt(desk, path) == [5_000]
   })
-}
-
-fn enter_failed_pump(desk: TestClient) -> Text {
-  enter(desk, SentTerms {}, [loading(), discharge(left: 10_001, shore: 989_999)])
 }
 
 test "claims staff may accept a doubt by name, with a reason" {
@@ -870,20 +848,6 @@ test "the refusal names a repeated tank as it was written, and each of its calls
     expect expect_doubt(desk, path, "repeated_readings")
       == "shore tank {name} is listed more than once with the same readings, at calls 2, 4 and 5"
   })
-}
-
-// 2,000,000 liters are loaded, and one call empties the ship. Borealis's bill is 1,000,000.
-fn enter_shared_cargo(
-  desk: TestClient,
-  acme: Tanks,
-  borealis: Tanks,
-  acme_bill: BillLiters = 1_000_000,
-) -> Text {
-  terms = SentTerms { parcels: [parcel("Acme", acme_bill), parcel("Borealis", 1_000_000)] }
-  enter(desk, terms, [
-    loading(ship: 2_000_000, shore: 2_000_000),
-    discharge_into(2_000_000, 0, [to("Acme", acme), to("Borealis", borealis)]),
-  ])
 }
 
 test "a shore tank that's entered under two receivers keeps the voyage open" {
@@ -1052,15 +1016,11 @@ test "a reason that was given before large differences were looked for doesn't c
 test "a large difference takes no account of the bias" {
   with_server(() => {
     (desk, _) = set_up()
-    for day in 1..=5 { _ = sail_reading_high(desk, "2027-01-0{day}") }
+    sail_five(desk, ship: 1_002_000)
     path = enter(desk, SentTerms {}, [loading(), discharge(shore: 969_999)])
     _ = expect_doubt(desk, path, "large_difference")
   })
 }
-
-const doubt_codes: List<Str> = [
-  "repeated_readings", "cargo_left_aboard", "bills_differ_from_loaded", "large_difference",
-]
 
 test "each doubt has to be accepted, and naming one that doesn't arise has no effect" {
   with_server(() => {
@@ -1132,7 +1092,7 @@ test "with any doubts and any accepted, the first other one is refused, or the r
 test "a doubt takes no account of the bias, and doesn't keep a voyage out of her vessel's history" {
   with_server(() => {
     (desk, _) = set_up()
-    for day in 1..=5 { _ = sail_reading_high(desk, "2027-01-0{day}") }
+    sail_five(desk, ship: 1_002_000)
     path = enter_failed_pump(desk)
     _ = expect_doubt(desk, path, "cargo_left_aboard")
     expect desk.post("{path}/close", accepting(doubt_codes, "Pump failed")).status() == 204
@@ -1144,9 +1104,9 @@ test "a doubt takes no account of the bias, and doesn't keep a voyage out of her
   })
 }
 
-// What really happened at one discharge. `lost` left the ship, and didn't come ashore.
-type Receiver = acme | borealis
 type Portion = Int where 1 <= it <= 1_000_000
+
+// What really happened at one discharge. `lost` left the ship, and didn't come ashore.
 data Stop { receiver: Receiver, taken: Portion, lost: u16 }
 data Truth { stops: List<Stop> } where 2 <= stops.size <= 4
 
@@ -1254,9 +1214,6 @@ test "a mistyped reading stops the closing, or shows no loss or gain of over 3%"
 }
 
 // ## Claims
-
-// Acme gets 980,000 of 1,000,000 liters, so 15,000 are payable.
-fn short_delivery() -> List<Text> { [loading(), discharge(shore: 980_000)] }
 
 test "a claim is entered on an open or a closed voyage, and shows what was entered" {
   is_closed = each(false, true)
@@ -1526,7 +1483,7 @@ test "a correction moves the balance, and not what was paid or the kept report" 
 test "a kept report has the bias that it had, whatever happens to the vessel's history" {
   with_server(() => {
     (desk, _) = set_up()
-    for day in 1..=5 { _ = sail_reading_high(desk, "2027-01-0{day}") }
+    sail_five(desk, ship: 1_002_000)
     voyage = sail(desk, SentTerms {}, [
       loading(ship: 1_002_000),
       discharge(ship: 1_002_000, shore: 980_000),
@@ -1940,19 +1897,10 @@ test "a retry of a payment is answered as the first try was, even if a reply is 
 
 // ## Excluded stages
 
-fn excluding(stages: ExcludedStages) -> SentTerms {
-  SentTerms { parcels: [parcel("Acme", 1_000_000, excluding: stages)] }
-}
-
 // The usual terms, with `sent` as the JSON of the parcel's list, or with no such field.
 fn terms_with(sent: Str?) -> Text {
   field = sent.map(list => `,"excluded_stages":` + list) else ""
   json.encode(SentTerms {}).replace(`,"excluded_stages":[]`, field)
-}
-
-// 10,000 liters are lost at loading, 8,000 at sea and 12,000 at discharge.
-fn three_losses() -> List<Text> {
-  [loading(ship: 990_000), discharge(ship: 982_000, shore: 970_000)]
 }
 
 test "a parcel's excluded stages are set and replaced with the terms, and shown in their order" {
@@ -2025,10 +1973,6 @@ test "a parcel that was stored before stages could be excluded has none" {
     expect admin().get("/voyages/1").json_at("parcels.0.excluded_stages") == "[]"
     expect excluded_and_payable(admin().get("/voyages/1/report")) == (0, 15_000)
   })
-}
-
-fn report_on(desk: TestClient, terms: SentTerms, surveys: [Text]) -> Reply {
-  desk.get("{sail(desk, terms, surveys)}/report")
 }
 
 test "a loss at an excluded stage isn't payable, and the whole allowance comes off the rest" {
@@ -2150,11 +2094,8 @@ test "a receiver with no shortage is paid nothing, though an excluded stage show
 test "a change of bias moves what's payable and offered on a parcel that excludes a stage" {
   with_server(() => {
     (desk, _) = set_up()
+    sail_five(desk, ship: 998_000)
     surveys = [loading(ship: 998_000), discharge(ship: 998_000, shore: 980_000)]
-    for day in 1..=5 {
-      _ = sail(desk, SentTerms { reference: "E{day}", started_on: "2027-01-0{day}" }, surveys)
-    }
-
     voyage = sail(desk, excluding([:loading]), surveys)
     path = add_claim(desk, voyage)
     before = desk.get("{voyage}/report")
@@ -2296,14 +2237,6 @@ test "a bias that undoes an exclusion brings a warning, so the payment needs a r
     plain = SentTerms { reference: "V2", parcels: [parcel("Acme", 100_000_000)] }
     expect close_without_doubt(desk, enter(desk, plain, surveys)) == [500_000]
   })
-}
-
-// Gives vessel 1 five earlier voyages, on which the shore loaded 1,000,000 liters.
-fn sail_five(desk: TestClient, ship: Liters) {
-  for day in 1..=5 {
-    terms = SentTerms { reference: "E{day}", started_on: "2027-01-0{day}" }
-    _ = sail(desk, terms, [loading(ship: ship), discharge(ship: ship)])
-  }
 }
 
 test "a report warns exactly when it pays someone more than the same voyage of a new vessel" {

@@ -7,6 +7,7 @@ import /src/rules/gauging { Liters }
 import /src/rules/names { Name }
 import /src/rules/samples { one_tank, parcel }
 import /src/rules/survey { Deliveries, Delivery, Discharge, Loading, Survey, Tanks }
+import ./replies { expect_refusal, payable }
 
 pub const admin_token: Str = "the admin's token for tests"
 
@@ -78,6 +79,10 @@ pub fn discharge_into(ship: Liters, left: Liters, deliveries: Deliveries) -> Tex
   }))
 }
 
+pub const doubt_codes: List<Str> = [
+  "repeated_readings", "cargo_left_aboard", "bills_differ_from_loaded", "large_difference",
+]
+
 // The body of a closing that accepts these doubts.
 pub fn accepting(codes: [Str], reason: Str) -> Text {
   json.object().put("accept", codes).text("reason", reason).finish()
@@ -98,6 +103,26 @@ pub fn sail(desk: TestClient, terms: SentTerms, surveys: [Text]) -> Text {
   path = enter(desk, terms, surveys)
   expect desk.post("{path}/close", "").status() == 204
   path
+}
+
+pub fn report_on(desk: TestClient, terms: SentTerms, surveys: [Text]) -> Reply {
+  desk.get("{sail(desk, terms, surveys)}/report")
+}
+
+// Tries to close a voyage, and expects her to stay open. Returns the refusal's message.
+pub fn expect_doubt(desk: TestClient, path: Str, code: Str, body: Str = "") -> Text {
+  refusal = desk.post("{path}/close", body)
+  expect_refusal(refusal, 422, code)
+  expect_refusal(desk.get("{path}/report"), 409, "voyage_open")
+  refusal.text_at("error")
+}
+
+// Closes a voyage that has no doubt. Returns what's payable to each receiver.
+pub fn close_without_doubt(desk: TestClient, path: Str) -> List<Int> {
+  expect desk.post("{path}/close", "").status() == 204
+  report = desk.get("{path}/report")
+  expect report.json_at("warnings") == "[]"
+  payable(report)
 }
 
 pub data SentClaim is json.Json {
