@@ -3,10 +3,10 @@ import fake_net
 import json
 import sql
 import server/test_db
-import ./rules/completion { NumberedSurvey }
+import ./rules/completion
 import ./rules/correction { Celsius, Entry, Factor, Table }
 import ./rules/gauging { Liters, Percent, Reading }
-import ./rules/samples
+import ./rules/samples { numbered }
 import ./rules/survey { Loading, Survey, Tank }
 import ./scenes/helpers/requests { discharge, loading }
 import ./scenes/helpers/rows { insert_claim, set_closed }
@@ -369,8 +369,7 @@ test "the database's totals agree with the program's" (
   }))
 
   surveys = loadings + [json.decode<Survey>(discharge())]
-  numbered = List.filled_by(surveys.size, i => NumberedSurvey { number: i + 1, survey: surveys[i] })
-  voyage = completion.check_voyage(numbered, entries, [samples.parcel("Acme", 1_000)])
+  voyage = completion.check_voyage(numbered(surveys), entries, [samples.parcel("Acme", 1_000)])
 
   add_open_voyages()
   expect refusal_of([

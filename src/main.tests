@@ -8,12 +8,12 @@ import server/scenarios { Reply, TestClient, anonymous, kill, start, wait }
 import server/test_db
 import ./rules/balance { Difference }
 import ./rules/bias { Bias }
-import ./rules/completion { NumberedSurvey }
+import ./rules/completion
 import ./rules/contract { BillLiters, ExcludedStages, Parcel, Parcels }
 import ./rules/gauging { Liters }
 import ./rules/names { Name }
 import ./rules/report { Report }
-import ./rules/samples { gauged, parcel }
+import ./rules/samples { gauged, numbered, parcel }
 import ./rules/survey { Loading, Survey, Tanks }
 import ./scenes/helpers/races { stagger }
 import ./scenes/helpers/replies {
@@ -1047,12 +1047,8 @@ fn some_codes() -> List<Str> { doubt_codes.filter(_ => each(false, true)) }
 
 // The figures as they're worked out with no thought of doubts, in JSON without the first brace.
 fn plain_figures(parcels: Parcels, surveys: [Text]) -> Text {
-  numbered = List.filled_by(surveys.size, i => NumberedSurvey {
-    number: i + 1,
-    survey: json.decode<Survey>(surveys[i]),
-  })
-
-  voyage = completion.check_voyage(numbered, samples.crude, parcels)
+  entered = numbered(surveys.map(body => json.decode<Survey>(body)))
+  voyage = completion.check_voyage(entered, samples.crude, parcels)
   json.encode(Report(voyage, Bias {}, paid: []))[1..]
 }
 

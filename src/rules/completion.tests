@@ -1,4 +1,4 @@
-import ./samples { crude, one_tank, parcel }
+import ./samples { crude, numbered, one_tank, parcel }
 import ./survey { Delivery, Discharge, Loading, Tank, Tanks }
 
 fn load() -> Survey {
@@ -11,8 +11,7 @@ fn deliver(receiver: Name, ship: Tanks = one_tank(1_012, 10)) -> Survey {
 }
 
 fn check_in_order(surveys: [Survey], parcels: Parcels = [parcel("Acme", 1_000)]) -> CompleteVoyage {
-  numbered = List.filled_by(surveys.size, i => NumberedSurvey { number: i + 1, survey: surveys[i] })
-  check_voyage(numbered, crude, parcels)
+  check_voyage(numbered(surveys), crude, parcels)
 }
 
 test "what a voyage loaded covers each load port, without what was already aboard" {

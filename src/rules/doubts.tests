@@ -1,6 +1,5 @@
-import ./completion { NumberedSurvey }
 import ./gauging { Reading }
-import ./samples { crude, gauged, one_tank, parcel }
+import ./samples { crude, gauged, numbered, one_tank, parcel }
 import ./survey { Delivery, Discharge, Loading, Survey }
 
 // Each of `stops` is a receiver's tank, at a port of its own. Another tank supplies the cargo.
@@ -17,9 +16,7 @@ fn repeat_among(loaded_from: [Tank], stops: [Tank]) -> Doubt? {
     deliveries: [Delivery { receiver: "Acme", shore: [stops[i]] }],
   }))
 
-  surveys = loads + discharges
-  numbered = List.filled_by(surveys.size, i => NumberedSurvey { number: i + 1, survey: surveys[i] })
-  voyage = completion.check_voyage(numbered, crude, [parcel("Acme", 1_000)])
+  voyage = completion.check_voyage(numbered(loads + discharges), crude, [parcel("Acme", 1_000)])
   find(voyage).first_where(doubt => doubt.code() == :repeated_readings)
 }
 

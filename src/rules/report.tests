@@ -1,10 +1,9 @@
 // These run on generated voyages, whose readings needn't agree with each other at all.
 import ./balance { Cause }
 import ./bias { BiasFactor }
-import ./completion { NumberedSurvey }
 import ./contract { BillLiters }
 import ./gauging { Liters }
-import ./samples { crude, one_tank, parcel }
+import ./samples { crude, numbered, one_tank, parcel }
 import ./survey { Delivery, Discharge, Loading, Survey }
 
 type Receiver = acme | borealis | cygnus  // With only three, they often call at several ports.
@@ -37,11 +36,9 @@ fn Plan.voyage(self, excluded: Exclusions? = none) -> CompleteVoyage {
     }),
   }))
 
-  surveys = loads + discharges
-  numbered = List.filled_by(surveys.size, i => NumberedSurvey { number: i + 1, survey: surveys[i] })
   parcels = @served()
     .map(to => parcel(to.name, @bills[Int(to)], excluded.map(all => all[Int(to)].keys()) else []))
-  completion.check_voyage(numbered, crude, parcels)
+  completion.check_voyage(numbered(loads + discharges), crude, parcels)
 }
 
 // The textbook's way, from the voyage's totals and not call by call.

@@ -1,9 +1,10 @@
 // Short ways to write the values that tests need.
+import ./completion { NumberedSurvey }
 import ./contract { BillLiters, ExcludedStages, Parcel }
 import ./correction { Celsius, Entry, Table }
 import ./gauging { Liters, Reading }
 import ./names { Name }
-import ./survey { Call, Outturn, Tank, Tanks }
+import ./survey { Call, Outturn, Survey, Tank, Tanks }
 
 // The volume changes by 0.1% for each degree.
 pub const crude: Table = [Entry { celsius: 5, factor: 1.01 }, Entry { celsius: 45, factor: 0.97 }]
@@ -20,8 +21,13 @@ pub fn one_tank(before: Liters, after: Liters, celsius: Celsius = 15) -> Tanks {
   [gauged("1", before, after, celsius)]
 }
 
+// Numbers the surveys from 1.
+pub fn numbered(surveys: [Survey]) -> List<NumberedSurvey> {
+  List.filled_by(surveys.size, i => NumberedSurvey { number: i + 1, survey: surveys[i] })
+}
+
 // `ship` is what's aboard before the transfer, and after it.
-pub fn loading(ship: (Int, Int), loaded_liters: Int) -> Call {
+pub fn loading_call(ship: (Int, Int), loaded_liters: Int) -> Call {
   Call {
     port: "Sullom Voe",
     kind: :loading,
@@ -31,7 +37,7 @@ pub fn loading(ship: (Int, Int), loaded_liters: Int) -> Call {
   }
 }
 
-pub fn discharge(ship: (Int, Int), received: [(Str, Int)]) -> Call {
+pub fn discharge_call(ship: (Int, Int), received: [(Str, Int)]) -> Call {
   Call {
     port: "Rotterdam",
     kind: :discharge,

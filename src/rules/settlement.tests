@@ -1,7 +1,7 @@
 import ./bias { Bias }
-import ./completion { NumberedSurvey }
+import ./completion
 import ./report { Paid }
-import ./samples { crude, one_tank, parcel }
+import ./samples { crude, numbered, one_tank, parcel }
 import ./survey { Delivery, Discharge, Loading, Survey }
 
 // 15,000 liters are payable to Acme, and 5,000 to Borealis.
@@ -21,10 +21,7 @@ fn report_after(paid: [Paid]) -> Report {
     ],
   })
 
-  surveys = [
-    NumberedSurvey { number: 1, survey: loading },
-    NumberedSurvey { number: 2, survey: discharge },
-  ]
+  surveys = numbered([loading, discharge])
   parcels = [parcel("Acme", 1_000_000), parcel("Borealis", 1_000_000)]
   Report(completion.check_voyage(surveys, crude, parcels), Bias {}, paid)
 }

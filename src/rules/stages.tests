@@ -1,12 +1,12 @@
 import ./balance { Difference, Stages }
-import ./samples { discharge, loading }
+import ./samples { discharge_call, loading_call }
 
 test "each loss is placed where it happened, on a voyage with several stops" {
   calls = [
-    loading((10, 6_010), 6_001),
-    loading((6_008, 10_008), 4_004),
-    discharge((10_000, 7_000), [("Acme", 2_984)]),
-    discharge((6_968, 138), [("Acme", 766), ("Borealis", 6_000)]),
+    loading_call((10, 6_010), 6_001),
+    loading_call((6_008, 10_008), 4_004),
+    discharge_call((10_000, 7_000), [("Acme", 2_984)]),
+    discharge_call((6_968, 138), [("Acme", 766), ("Borealis", 6_000)]),
   ]
 
   cargo = divide(calls, Bias {})
@@ -25,13 +25,16 @@ test "each loss is placed where it happened, on a voyage with several stops" {
 }
 
 test "a ship that reads high hides a short loading, until her bias is corrected" {
-  calls = [loading((0, 1_002_000), 1_002_000), discharge((1_002_000, 0), [("Acme", 1_000_000)])]
+  calls = [
+    loading_call((0, 1_002_000), 1_002_000),
+    discharge_call((1_002_000, 0), [("Acme", 1_000_000)]),
+  ]
   expect divide(calls, Bias {}).stages == Stages { discharge: 2_000 }
   expect divide(calls, Bias { factor: 1.002 }).stages == Stages { loading: 2_000 }
 }
 
 test "delivering the last cargo's residue is a gain" {
-  calls = [loading((50, 1_050), 1_000), discharge((1_050, 20), [("Acme", 1_030)])]
+  calls = [loading_call((50, 1_050), 1_000), discharge_call((1_050, 20), [("Acme", 1_030)])]
   expect divide(calls, Bias {}).differences
     == [Difference { cause: :residue, call: 2, liters: -30 }]
 }
