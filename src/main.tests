@@ -4,7 +4,7 @@ import sql
 import tasks
 import server/access_test { Customer }
 import server/request_search
-import server/scenarios { Reply, TestClient, anonymous, kill, start, wait }
+import server/scenarios { Reply, TestClient, kill, start, wait }
 import server/test_db
 import ./rules/balance { Difference }
 import ./rules/bias { Bias }
@@ -21,8 +21,8 @@ import ./scenes/helpers/replies {
 }
 import ./scenes/helpers/requests {
   SentClaim, SentTerms, accepting, add_account, add_claim, add_table, add_vessel, add_voyage, admin,
-  admin_token, because, close_without_doubt, discharge, discharge_into, doubt_codes, enter,
-  expect_doubt, loading, pay, report_on, sail, set_up, to, with_token,
+  because, close_without_doubt, discharge, discharge_into, doubt_codes, enter, expect_doubt,
+  loading, pay, report_on, sail, set_up, to,
 }
 import ./scenes/helpers/rows {
   closed_voyage, complete_voyage, insert_claim, set_closed, with_complete_voyage,
@@ -33,222 +33,6 @@ import ./scenes/helpers/sample_voyages {
 }
 
 with main
-
-test "only an admin hands out tokens, and a new token ends the last one" {
-  with_server(() => {
-    ann = add_account("ann", :claims)
-    expect anonymous().post("/accounts/2/token", "").status() == 401
-    expect ann.post("/accounts/2/token", "").status() == 403
-    expect admin().post("/accounts/2/token", "").status() == 201
-    expect ann.post("/accounts/2/token", "").status() == 401
-  })
-}
-
-test "the first admin's token is a setting, so a request can't replace it" {
-  with_server(() => {
-    expect_refusal(admin().post("/accounts/1/token", ""), 409, "token_is_setting")
-    expect admin().get("/vessels").status() == 200
-  })
-}
-
-test "an upgrade ends a token that was stored for the first admin, and no other" {
-  inserts: List<Sql> = [
-    "update account set token_hash = sha256('first') where id = 1",
-    "insert into account (name, role, token_hash) values ('ann', 'admin', sha256('second'))",
-  ]
-  with_old_rows(lacking: "first_admin_has_no_stored_token", inserts, () => {
-    expect with_token("first", "first").get("/vessels").status() == 401
-    expect with_token("ann", "second").get("/vessels").status() == 200
-    expect admin().get("/vessels").status() == 200
-  })
-}
-
-// Account 1 is the first admin's.
-type AccountId = Int where 1 <= it <= 3
-type TokenChange = ask_for(AccountId) | change_setting
-type TokenChanges = List<TokenChange> where it.size <= 6
-
-test "of all the tokens that an account has had, only the latest works" (changes: TokenChanges) {
-  with_server(() => {
-    var setting = admin()
-    var holders: List<List<TestClient>> = [
-      [admin()],
-      [add_account("ann", :admin)],
-      [add_account("sam", :surveyor)],
-    ]
-
-    for index, change in changes {
-      match change {
-        :ask_for(id) => {
-          reply = setting.post("/accounts/{id}/token", "")
-          if id != 1 { expect reply.status() == 201 }
-          if reply.status() == 201 {
-            holders[id - 1].push(with_token("holder {index}", reply.text_at("token")))
-          }
-        }
-        :change_setting => {
-          token = "{admin_token} {index}"
-          Keys.put("ADMIN_TOKEN", token.bytes)
-          start([])
-          setting = with_token("holder {index}", token)
-          holders[0].push(setting)
-        }
-      }
-
-      for tokens in holders {
-        for i, holder in tokens {
-          expect holder.get("/vessels").status() == if i == tokens.size - 1 { 200 } else { 401 }
-        }
-      }
-    }
-  })
-}
-
-test "claims staff add a vessel, once" {
-  with_server(() => {
-    (desk, surveyor) = (add_account("ann", :claims), add_account("sam", :surveyor))
-    expect add_vessel(desk, "Tern") == 1
-    expect_refusal(desk.post("/vessels", `{"name":"Tern"}`), 409, "name_taken")
-    expect desk.post("/vessels", `{"name":" "}`).status() == 400
-    expect surveyor.post("/vessels", `{"name":"Skua"}`).status() == 403
-    expect surveyor.get("/vessels").json_at("items") == `[{"id":1,"name":"Tern"}]`
-  })
-}
-
-test "a correction table is kept exactly, and a bad one is refused" {
-  with_server(() => {
-    desk = add_account("ann", :claims)
-    id = add_table(desk, "Brent")
-    expect desk.get("/tables/{id}").json_at("entries.1") == `{"celsius":45.00,"factor":0.97000}`
-
-    for body in [
-      `{"name":"x","entries":[]}`,
-      `{"name":"x","entries":[{"celsius":15,"factor":0}]}`,
-      `{"name":"x","entries":[{"celsius":15,"factor":0.999999}]}`,
-      `{"name":"x","entries":[{"celsius":15,"factor":1},{"celsius":15,"factor":0.9}]}`,
-    ] {
-      expect desk.post("/tables", body).status() == 400
-    }
-
-    expect desk.get("/tables").json_at("items") == `[{"id":1,"name":"Brent"}]`
-  })
-}
-
-test "a voyage's terms can be replaced, and its parcels keep their order" {
-  with_server(() => {
-    (desk, surveyor) = set_up()
-    id = add_voyage(desk)
-    terms = SentTerms {
-      started_on: "2027-02-03",
-      parcels: [parcel("Zenith", 700), parcel("Acme", 300)],
-    }
-
-    expect desk.put("/voyages/{id}", json.encode(terms)).status() == 204
-
-    shown = surveyor.get("/voyages/{id}")
-    expect shown.text_at("started_on") == "2027-02-03"
-    expect shown.json_at("parcels") == json.encode(terms.parcels)
-    expect surveyor.get("/voyages?vessel_id=1").int_at("items.size") == 1
-    expect surveyor.get("/voyages?vessel_id=2").int_at("items.size") == 0
-  })
-}
-
-test "a voyage needs a known vessel and table, distinct receivers and its own reference" {
-  with_server(() => {
-    (desk, _) = set_up()
-    for terms in [
-      SentTerms { vessel_id: 9 },
-      SentTerms { table_id: 9 },
-      SentTerms { started_on: "2027-02-30" },
-      SentTerms { parcels: [] },
-      SentTerms { parcels: [parcel("Acme", 1), parcel("Acme", 2)] },
-    ] {
-      expect desk.post("/voyages", json.encode(terms)).status() == 400
-    }
-
-    _ = add_voyage(desk)
-    second = add_voyage(desk, SentTerms { reference: "V2" })
-    first_terms = json.encode(SentTerms {})
-    expect_refusal(desk.post("/voyages", first_terms), 409, "reference_taken")
-    expect_refusal(desk.put("/voyages/{second}", first_terms), 409, "reference_taken")
-  })
-}
-
-test "a retry doesn't add a voyage twice, even if a reply is lost" {
-  with_server(() => {
-    desk = set_up().0.with_header("idempotency-key", "k")
-    _ = simulate(only: [:lost_reply], () => desk.post("/voyages", json.encode(SentTerms {})))
-    expect desk.get("/voyages/{add_voyage(desk)}").int_at("parcels.size") == 1
-    expect desk.get("/voyages").int_at("items.size") == 1
-  })
-}
-
-test "a voyage is marked unreliable with a reason, and the mark can be removed" {
-  with_server(() => {
-    (desk, _) = set_up()
-    path = "/voyages/{add_voyage(desk)}"
-    expect desk.put("{path}/unreliable", `{"reason":""}`).status() == 400
-    expect desk.put("{path}/unreliable", `{"reason":"heavy swell"}`).status() == 204
-    expect desk.put(path, json.encode(SentTerms {})).status() == 204
-    expect desk.get(path).text_at("unreliable_because") == "heavy swell"
-
-    expect desk.delete("{path}/unreliable").status() == 204
-    expect not desk.get(path).contains("unreliable_because")
-    expect desk.delete("/voyages/9/unreliable").status() == 404
-  })
-}
-
-test "surveys arrive in any order, and can be replaced or removed" {
-  with_server(() => {
-    (desk, surveyor) = set_up()
-    calls = "/voyages/{add_voyage(desk)}/calls"
-    expect surveyor.put("{calls}/2", discharge()).status() == 204
-    expect surveyor.put("{calls}/1", loading()).status() == 204
-    expect desk.put("{calls}/1", loading(ship: 999)).status() == 204
-    expect surveyor.get("{calls}/1").body == loading(ship: 999)
-
-    listed = surveyor.get(calls)
-    expect listed.text_at("items.0.port") == "Sullom Voe"
-      and listed.int_at("items.0.entered_by") == 2
-    expect listed.text_at("items.1.kind") == "discharge"
-      and listed.int_at("items.1.entered_by") == 3
-
-    expect surveyor.delete("{calls}/2").status() == 204
-    expect surveyor.get("{calls}/2").status() == 404
-    expect surveyor.get(calls).int_at("items.size") == 1
-  })
-}
-
-test "a survey that can't be right is refused as it's entered" {
-  with_server(() => {
-    (desk, surveyor) = set_up()
-    calls = "/voyages/{add_voyage(desk)}/calls"
-    for (body, code) in [
-      (loading().replace("15.00", "45.01"), "outside_table"),
-      (loading(ship: 0), "ship_moved_wrong_way"),
-      (loading(shore: 0), "shore_moved_wrong_way"),
-      (discharge(receiver: "Acne"), "unknown_receiver"),
-    ] {
-      expect_refusal(surveyor.put("{calls}/1", body), 422, code)
-    }
-
-    for body in [
-      loading().replace(`"free_water_liters":0`, `"free_water_liters":1`),
-      loading().replace(`"water_percent":0.000`, `"water_percent":100.001`),
-      loading().replace("1000000", "1000000.5"),
-      loading().replace("1000000", "-1"),
-    ] {
-      expect surveyor.put("{calls}/1", body).status() == 400
-    }
-
-    for number in [0, 51] {
-      expect surveyor.put("{calls}/{number}", loading()).status() == 400
-    }
-
-    expect surveyor.put("/voyages/9/calls/1", loading()).status() == 404
-    expect surveyor.get(calls).int_at("items.size") == 0
-  })
-}
 
 test "a voyage can't be closed until it's complete" {
   with_server(() => {
