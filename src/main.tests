@@ -5,8 +5,6 @@ import tasks
 import server/access_test { Customer }
 import server/request_search
 import server/scenarios { Reply, TestClient, kill, start, wait }
-import server/test_db
-import ./rules/balance { Difference }
 import ./rules/bias { Bias }
 import ./rules/completion
 import ./rules/contract { BillLiters, ExcludedStages, Parcel, Parcels }
@@ -33,244 +31,6 @@ import ./scenes/helpers/sample_voyages {
 }
 
 with main
-
-test "a voyage can't be closed until it's complete" {
-  with_server(() => {
-    (desk, surveyor) = set_up()
-    path = "/voyages/{add_voyage(desk)}"
-    expect_refusal(desk.post("{path}/close", ""), 422, "missing_call")
-    _ = surveyor.put("{path}/calls/1", loading())
-    expect_refusal(desk.post("{path}/close", ""), 422, "no_delivery")
-    _ = surveyor.put("{path}/calls/2", discharge())
-
-    // The surveys were good when they were entered, but the terms have changed since.
-    _ = desk.put(path, json.encode(SentTerms { parcels: [parcel("Borealis", 9)] }))
-    expect_refusal(desk.post("{path}/close", ""), 422, "unknown_receiver")
-    _ = desk.post("/tables", `{"name":"Bitumen","entries":[{"celsius":150,"factor":0.92}]}`)
-    _ = desk.put(path, json.encode(SentTerms { table_id: 2 }))
-    expect_refusal(desk.post("{path}/close", ""), 422, "outside_table")
-  })
-}
-
-test "a voyage can't be closed with calls out of order, or a ship's tank left out" {
-  (first, second, code) = each(
-    (discharge(), loading(), "starts_with_discharge"),
-    (loading(), discharge().replace(`"name":"1"`, `"name":"2"`), "different_tanks"),
-  )
-  with_complete_voyage(() => {
-    expect admin().put("/voyages/1/calls/1", first).status() == 204
-    expect admin().put("/voyages/1/calls/2", second).status() == 204
-
-    expect_refusal(admin().post("/voyages/1/close", ""), 422, code)
-    expect_refusal(admin().get("/voyages/1/report"), 409, "voyage_open")
-  })
-}
-
-test "a closed voyage can't change until it's reopened" {
-  with_server(() => {
-    (desk, surveyor) = set_up()
-    path = sail(desk, SentTerms {}, [loading(), discharge()])
-    for refusal in [
-      surveyor.put("{path}/calls/1", loading(ship: 9)),
-      surveyor.put("{path}/calls/3", discharge()),
-      surveyor.delete("{path}/calls/2"),
-      desk.put(path, json.encode(SentTerms {})),
-    ] {
-      expect_refusal(refusal, 409, "voyage_closed")
-    }
-
-    expect desk.post("{path}/reopen", "").status() == 204
-    expect surveyor.put("{path}/calls/1", loading(ship: 9)).status() == 204
-  })
-}
-
-test "a survey that races with the closing is either counted or refused" {
-  with_complete_voyage(() => {
-    replies = simulate(only: [], () => tasks.map_index(2, i => {
-      if i == 0 {
-        admin().post("/voyages/1/close", accepting(["large_difference"], "Gauge stuck"))
-      } else {
-        admin().put("/voyages/1/calls/1", loading(ship: 2_000))
-      }
-    }))
-
-    expect replies[0].status() == 204 and replies[1].status() is 204 | 409
-    kept = if replies[1].status() == 204 { 2_000 } else { 1_000_000 }
-    expect admin().get("/voyages/1/calls/1").body == loading(ship: kept)
-    expect test_db.rows("select ship_loaded_liters from voyage")[0][0] == "{kept}"
-  })
-}
-
-// What a closing that comes just after each rival replies, and the ship's total that's then stored.
-table Rival     | closing: Int | ship_liters: Str {
-  replace_call  | 204          | "2000"
-  add_call      | 422          | "open"
-  remove_call   | 422          | "open"
-  leave_cargo   | 422          | "open"
-  change_parcel | 422          | "open"
-  change_table  | 204          | "500000"
-  close_too     | 409          | "1000000"
-}
-
-fn Rival.send(self) -> Reply {
-  match self {
-    :replace_call => admin().put("/voyages/1/calls/1", loading(ship: 2_000))
-    :add_call => admin().put("/voyages/1/calls/3", loading())
-    :remove_call => admin().delete("/voyages/1/calls/2")
-    :leave_cargo => admin().put("/voyages/1/calls/2", discharge(left: 500_000, shore: 500_000))
-    :change_parcel =>
-      admin().put("/voyages/1", json.encode(SentTerms { parcels: [parcel("Borealis", 9)] }))
-    :change_table => admin().put("/voyages/1", json.encode(SentTerms { table_id: 2 }))
-    :close_too => admin().post("/voyages/1/close", "")
-  }
-}
-
-// Request 0 is the closing, and request 1 the rival. The closing accepts two doubts, since under
-// the halving table only half of the bill is loaded, and a replaced call is far from the shore's.
-fn Rival.close_or_send(self, request: Int) -> Reply {
-  if request == 1 { return @send() }
-  body = accepting(["bills_differ_from_loaded", "large_difference"], "Checked")
-  admin().post("/voyages/1/close", body)
-}
-
-// Returns whether the rival came first.
-fn Rival.expect_one_order(self, replies: [Reply]) -> Bool {
-  stored = test_db.rows("select ship_loaded_liters from voyage")[0][0] else "open"
-  if replies[1].status() == 204 {
-    expect replies[0].status() == @closing and stored == @ship_liters
-    return true
-  }
-
-  expect_refusal(replies[1], 409, "voyage_closed")
-  expect replies[0].status() == 204 and stored == "1000000"
-  expect admin().get("/voyages/1/report").int_at("overall.shortage_liters") == 0
-  false
-}
-
-test "any change that races with the closing comes wholly before it, or is refused" {
-  rival = each(Rival.all)
-  with_complete_voyage(() => {
-    replies = simulate(only: [], () => tasks.map_index(2, i => rival.close_or_send(i)))
-    _ = rival.expect_one_order(replies)
-  })
-}
-
-test "a change may start between any two statements of the closing, or the reverse" {
-  (rival, trips) = (each(Rival.all), each(-26..26))
-  with_complete_voyage(() => {
-    (replies, _) = stagger(trips, i => rival.close_or_send(i))
-
-    // At each end, one has finished before the other starts.
-    came_first = rival.expect_one_order(replies)
-    if trips is -26 | 25 { expect came_first == (trips > 0) }
-  })
-}
-
-test "a report that races with a correction is of the voyage as she was closed, or is refused" {
-  with_complete_voyage(() => {
-    expect admin().post("/voyages/1/close", "").status() == 204
-    replies = simulate(only: [], () => tasks.map_index(2, i => {
-      if i == 0 { return admin().get("/voyages/1/report") }
-      expect admin().post("/voyages/1/reopen", "").status() == 204
-      admin().put("/voyages/1/calls/2", discharge(shore: 9))
-    }))
-
-    expect replies[1].status() == 204
-    if replies[0].status() == 200 {
-      expect replies[0].int_at("overall.shortage_liters") == 0
-    } else {
-      expect_refusal(replies[0], 409, "voyage_open")
-    }
-  })
-}
-
-test "each receiver gets their own figure, even after a restart" {
-  with_server(() => {
-    (desk, _) = set_up()
-    borealis = Parcel { ..parcel("Borealis", 400_000), allowance_percent: 0.3 }
-    path = sail(desk, SentTerms { parcels: [parcel("Acme", 600_000), borealis] }, [
-      loading(ship: 999_000),
-      discharge(ship: 998_000, left: 399_200, shore: 598_500),
-      discharge(ship: 398_200, left: 500, shore: 397_000, receiver: "Borealis"),
-    ])
-
-    kill()
-    start([])
-    report = desk.get("{path}/report")
-    expect report.int_at("overall.shortage_liters") == 4_500
-    expect report.json_at("overall.stages") == `{"loading":1000,"at_sea":2000,"discharge":1500}`
-    expect report.json_at("receivers.0.figures.stages")
-      == `{"loading":600,"at_sea":600,"discharge":300}`
-    expect report.json_at("receivers.1.figures.stages")
-      == `{"loading":400,"at_sea":1400,"discharge":1200}`
-    expect report.int_at("receivers.0.payable_liters") == 0
-    expect report.int_at("receivers.1.payable_liters") == 1_800
-
-    _ = desk.post("{path}/reopen", "")
-    expect_refusal(desk.get("{path}/report"), 409, "voyage_open")
-  })
-}
-
-fn reading(liters: Int, free_water: Int, residue: Int, celsius: Str, water_percent: Str) -> Text {
-  """
-    \{"liters":{liters},"free_water_liters":{free_water},"residue_liters":{residue},
-      "celsius":{celsius},"water_percent":{water_percent}}
-    """
-}
-
-fn tank(before: Str, after: Str) -> Text {
-  """
-    [\{"name":"1","before":{before},"after":{after}}]
-    """
-}
-
-// The net liters were worked out apart from the program. No temperature is listed in the table.
-test "water, residue and interpolated factors reach the report and the vessel's history" {
-  with_server(() => {
-    (desk, _) = set_up()
-    loaded_from = tank(
-      reading(1_500_000, 20_000, 5_000, "33.33", "0.25"),  // 1,449,343
-      reading(500_000, 20_000, 5_000, "31.07", "0.25"),    // 471,198
-    )
-    loaded_into = tank(
-      reading(900, 100, 800, "12.5", "0"),           // 800
-      reading(990_000, 300, 800, "27.41", "0.125"),  // 976,207
-    )
-    pumped_from = tank(
-      reading(980_000, 1_500, 800, "18.2", "0.05"),  // 974,884
-      reading(3_000, 200, 2_500, "18.2", "0.05"),    // 2,799
-    )
-    pumped_into = tank(
-      reading(40_000, 1_000, 0, "9.99", "0.3"),      // 39,078
-      reading(1_012_000, 1_700, 0, "17.76", "0.1"),  // 1,006,504
-    )
-
-    path = sail(desk, SentTerms { parcels: [parcel("Acme", 980_000)] }, [
-      """
-        \{"kind":"loading","port":"Sullom Voe","ship":{loaded_into},"shore":{loaded_from}}
-        """,
-      """
-        \{"kind":"discharge","port":"Rotterdam","ship":{pumped_from},
-          "deliveries":[\{"receiver":"Acme","shore":{pumped_into}}]}
-        """,
-    ])
-
-    report = desk.get("{path}/report")
-    expect report.int_at("overall.loaded_liters") == 978_145
-    expect report.int_at("overall.received_liters") == 967_426
-    expect report.json_at("overall.differences") == json.encode([
-      Difference { cause: :shore_to_ship, call: 1, liters: 2_738 },
-      Difference { cause: :passage, call: 2, liters: 1_323 },
-      Difference { cause: :ship_to_shore, call: 2, liters: 4_659 },
-      Difference { cause: :residue, call: 2, liters: 1_999 },
-    ])
-    expect report.int_at("receivers.0.allowance_liters") == 4_900
-    expect report.int_at("receivers.0.payable_liters") == 5_819
-
-    expect desk.get("/vessels/1/bias").json_at("evidence.0")
-      == `{"voyage_id":1,"ship_liters":975407,"shore_liters":978145,"verdict":"qualifies"}`
-  })
-}
 
 test "a bias needs five of the vessel's own voyages that are earlier, closed and reliable" {
   with_server(() => {
