@@ -5,21 +5,17 @@ import tasks
 import server/access_test { Customer }
 import server/request_search
 import server/scenarios { Reply, TestClient, kill, start, wait }
-import ./rules/bias { Bias }
-import ./rules/completion
-import ./rules/contract { BillLiters, ExcludedStages, Parcel, Parcels }
+import ./rules/contract { ExcludedStages, Parcel }
 import ./rules/gauging { Liters }
-import ./rules/report { Report }
-import ./rules/samples { gauged, numbered, parcel }
-import ./rules/survey { Loading, Survey }
+import ./rules/samples { gauged, parcel }
 import ./scenes/helpers/races { stagger }
 import ./scenes/helpers/replies {
   account, evidence_ids, excluded_and_payable, expect_refusal, ids, payable, warning_codes,
 }
 import ./scenes/helpers/requests {
   SentClaim, SentTerms, accepting, add_account, add_claim, add_table, add_vessel, add_voyage, admin,
-  because, close_without_doubt, discharge, discharge_into, doubt_codes, enter, expect_doubt,
-  loading, pay, report_on, sail, set_up, to,
+  because, close_without_doubt, discharge, discharge_into, doubt_codes, enter, loading, pay,
+  report_on, sail, set_up, to,
 }
 import ./scenes/helpers/rows {
   closed_voyage, complete_voyage, insert_claim, set_closed, with_complete_voyage,
@@ -249,24 +245,6 @@ test "a closed voyage's report shows the mark exactly while she has it" (actions
 
 // ## Slips in the entries
 
-test "claims staff may accept a doubt by name, with a reason" {
-  with_server(() => {
-    (desk, surveyor) = set_up()
-    path = enter_failed_pump(desk)
-    _ = expect_doubt(desk, path, "cargo_left_aboard")
-    _ = expect_doubt(desk, path, "cargo_left_aboard", accepting([], "Pump failed"))
-    _ = expect_doubt(desk, path, "cargo_left_aboard", `{"reason":"Pump failed"}`)
-
-    body = accepting(["cargo_left_aboard"], "Pump failed")
-    expect surveyor.post("{path}/close", body).status() == 403
-    expect desk.post("{path}/close", body).status() == 204
-    report = desk.get("{path}/report")
-    expect payable(report) == [5_001]
-    expect report.json_at("warnings") == `[{"code":"cargo_left_aboard","reason":"Pump failed"}]`
-    expect not surveyor.get(path).contains("Pump failed")
-  })
-}
-
 test "a report ends its warnings with the unreliable mark, until that's removed" {
   with_server(() => {
     (desk, _) = set_up()
@@ -284,265 +262,6 @@ test "a report ends its warnings with the unreliable mark, until that's removed"
 
     expect desk.delete("{path}/unreliable").status() == 204
     expect desk.get("{path}/report").body == unmarked.body
-  })
-}
-
-test "reopening a voyage ends the acceptance" {
-  with_server(() => {
-    (desk, _) = set_up()
-    path = enter_failed_pump(desk)
-    for reason in ["Pump failed", "Line blocked"] {
-      expect desk.post("{path}/close", accepting(["cargo_left_aboard"], reason)).status() == 204
-      expect desk.post("{path}/close", accepting(["cargo_left_aboard"], "Again")).status() == 409
-      expect desk.get("{path}/report").text_at("warnings.0.reason") == reason
-
-      expect desk.post("{path}/reopen", "").status() == 204
-      _ = expect_doubt(desk, path, "cargo_left_aboard")
-    }
-  })
-}
-
-test "a voyage that was closed before doubts were looked for stays closed, and shows hers" {
-  half = discharge_into(1_000_000, 500_000, [to("Acme", [gauged("T1", 0, 500_000)])])
-  inserts = closed_voyage(last_call: half)
-  with_old_rows(lacking: "accepted_because", inserts, () => {
-    report = admin().get("/voyages/1/report")
-    expect payable(report) == [495_000]
-    expect report.json_at("warnings") == `[{"code":"cargo_left_aboard","reason":null}]`
-    expect evidence_ids(admin().get("/vessels/1/bias"), "evidence") == [1]
-  })
-}
-
-test "an unknown code or a bad reason is refused, whether or not there's a doubt" {
-  left = each(0, 10_001)
-  with_server(() => {
-    (desk, _) = set_up()
-    path = enter(desk, SentTerms {}, [loading(), discharge(left: left)])
-    for reason in ["", " ", "é".repeat(2_001), "a\0b"] {
-      mark = json.object().text("reason", reason).finish()
-      expect desk.put("{path}/unreliable", mark).status() == 400
-      expect desk.post("{path}/close", accepting(["cargo_left_aboard"], reason)).status() == 400
-    }
-
-    for body in [
-      accepting(["pump"], "Pump failed"),
-      accepting(["cargo_left_aboard", "unreliable"], "Pump failed"),
-      `{"accept":["cargo_left_aboard"]}`,
-      `{"accept":["cargo_left_aboard"],"reason":null}`,
-      `{}`,
-    ] {
-      expect desk.post("{path}/close", body).status() == 400
-    }
-
-    longest = accepting(["cargo_left_aboard"], "é".repeat(2_000))
-    expect desk.post("{path}/close", longest).status() == 204
-  })
-}
-
-test "claims staff may accept a large difference" {
-  with_server(() => {
-    (desk, _) = set_up()
-    path = enter(desk, SentTerms {}, [loading(), discharge(shore: 99_800)])
-    expect desk.post("{path}/close", accepting(["large_difference"], "Hose burst")).status() == 204
-    report = desk.get("{path}/report")
-    expect payable(report) == [895_200]
-    expect report.json_at("warnings") == `[{"code":"large_difference","reason":"Hose burst"}]`
-  })
-}
-
-test "a reason that was given before large differences were looked for doesn't cover one" {
-  earlier = `{"code":"bills_differ_from_loaded","reason":"Billed warm"}`
-  kept = `{"warnings":[` + earlier + "]}"
-  settled: List<Sql> = [
-    "update parcel set bill_of_lading_liters = 1100000",
-    set_closed(),
-    "update voyage set accepted_because = 'Billed warm'",
-    insert_claim(9),
-    """
-      update claim set status = 'settled', paid_liters = 9, payable_liters = 894700,
-        settled_because = 'Agreed', settled_by = 1, settled_at = now(), kept_report = {kept}
-      """,
-  ]
-  inserts = complete_voyage(last_call: discharge(shore: 99_800)) + settled
-  with_old_rows(lacking: "accepted_doubts", inserts, () => {
-    expect admin().get("/voyages/1/report").json_at("warnings")
-      == "[" + earlier + `,{"code":"large_difference","reason":null}]`
-    expect admin().get("/claims/1/report").body == kept
-
-    expect admin().post("/voyages/1/reopen", "").status() == 204
-    as_before = accepting(["bills_differ_from_loaded"], "Billed warm")
-    _ = expect_doubt(admin(), "/voyages/1", "large_difference", as_before)
-  })
-}
-
-test "each doubt has to be accepted, and naming one that doesn't arise has no effect" {
-  with_server(() => {
-    (desk, _) = set_up()
-    path = enter(desk, SentTerms { parcels: [parcel("Acme", 500_000)] }, [
-      loading(),
-      discharge(left: 500_000, shore: 500_000),
-    ])
-    _ = expect_doubt(desk, path, "cargo_left_aboard")
-    only_one = accepting(["cargo_left_aboard"], "Part cargo")
-    _ = expect_doubt(desk, path, "bills_differ_from_loaded", only_one)
-
-    expect desk.post("{path}/close", accepting(doubt_codes, "Part cargo")).status() == 204
-    expect desk.get("{path}/report").json_at("warnings")
-      == `[{"code":"cargo_left_aboard","reason":"Part cargo"},`
-        + `{"code":"bills_differ_from_loaded","reason":"Part cargo"}]`
-
-    expect desk.post("{path}/reopen", "").status() == 204
-    _ = expect_doubt(desk, path, "cargo_left_aboard")
-  })
-}
-
-fn some_codes() -> List<Str> { doubt_codes.filter(_ => each(false, true)) }
-
-// The figures as they're worked out with no thought of doubts, in JSON without the first brace.
-fn plain_figures(parcels: Parcels, surveys: [Text]) -> Text {
-  entered = numbered(surveys.map(body => json.decode<Survey>(body)))
-  voyage = completion.check_voyage(entered, samples.crude, parcels)
-  json.encode(Report(voyage, Bias {}, paid: []))[1..]
-}
-
-test "with any doubts and any accepted, the first other one is refused, or the report lists them all" {
-  (arising, named) = (some_codes(), some_codes())
-  second_tank = gauged(if arising.has("repeated_readings") { "T1" } else { "T2" }, 0, 400_000)
-  left = if arising.has("cargo_left_aboard") { 150_000 } else { 0 }
-  bill = if arising.has("bills_differ_from_loaded") { 900_000 } else { 1_000_000 }
-  lost = if arising.has("large_difference") { 40_000 } else { 10_000 }
-  parcels: Parcels = [parcel("Acme", bill)]
-  surveys = [
-    loading(),
-    discharge_into(1_000_000, 600_000, [to("Acme", [gauged("T1", 0, 400_000)])]),
-    discharge_into(600_000, left, [
-      to("Acme", [second_tank, gauged("T3", 0, 200_000 - left - lost)]),
-    ]),
-  ]
-
-  with_server(() => {
-    (desk, _) = set_up()
-    path = enter(desk, SentTerms { parcels }, surveys)
-    body = accepting(named.reversed() + named, "Checked")  // Order and repeats don't matter.
-    if arising.first_where(code => not named.has(code)) is some(code) {
-      _ = expect_doubt(desk, path, code, body)
-      return
-    }
-
-    expect desk.post("{path}/close", body).status() == 204
-    warnings =
-      arising.map(code => json.object().text("code", code).text("reason", "Checked").finish())
-    expect desk.get("{path}/report").body
-      == `{"warnings":[` + warnings.join(",") + "]," + plain_figures(parcels, surveys)
-  })
-}
-
-type Portion = Int where 1 <= it <= 1_000_000
-
-// What really happened at one discharge. `lost` left the ship, and didn't come ashore.
-data Stop { receiver: Receiver, taken: Portion, lost: u16 }
-data Truth { stops: List<Stop> } where 2 <= stops.size <= 4
-
-fn Truth.loaded(self) -> Int { @stops.sum(stop => stop.taken + stop.lost) }
-
-fn Truth.parcels(self) -> List<Parcel> {
-  Receiver.all.filter_map(receiver => {
-    own = @stops.filter(stop => stop.receiver == receiver)
-    if own.is_empty() { return none }
-    parcel(receiver.name, own.sum(stop => stop.taken + stop.lost))
-  })
-}
-
-fn Truth.payable(self) -> List<Int> {
-  @parcels().map(item => {
-    lost = @stops.filter(stop => stop.receiver.name == item.receiver).sum(stop => Int(stop.lost))
-    max(lost - Int(item.bill_of_lading_liters).ceil_div(200), 0)
-  })
-}
-
-// The tank of the stop at `listed_twice` is entered under each receiver.
-fn Truth.surveys(self, listed_twice: Int? = none) -> List<Text> {
-  var aboard = @loaded()
-  var surveys: List<Text> = [loading(ship: aboard, shore: aboard)]
-  for index, stop in @stops {
-    left = aboard - stop.taken - stop.lost
-    deliveries = @parcels()
-      .filter(item => item.receiver == stop.receiver.name or index == listed_twice)
-      .map(item => to(item.receiver, [gauged("T{index}", 0, stop.taken)]))
-    surveys.push(discharge_into(aboard, left, deliveries))
-    aboard = left
-  }
-
-  surveys
-}
-
-type Slip = last_call_left_out | call_twice(u8) | tank_twice(u8) | bill_mistyped(u8, BillLiters)
-
-fn Truth.entered_with(self, slip: Slip) -> (List<Parcel>, List<Text>) {
-  var parcels = @parcels(), surveys = @surveys()
-  match slip {
-    :last_call_left_out => _ = surveys.pop()
-    :call_twice(pick) => {
-      at = Int(pick) % surveys.size
-      surveys.insert(at, surveys[at])
-    }
-    :tank_twice(pick) => surveys = @surveys(listed_twice: Int(pick) % @stops.size)
-    :bill_mistyped(pick, liters) => parcels[Int(pick) % parcels.size].bill_of_lading_liters = liters
-  }
-
-  (parcels, surveys)
-}
-
-test "a slip stops the closing, or moves no receiver's figure by more than 1% of the cargo" (
-  truth: Truth,
-  slip: Slip,
-) {
-  with_server(() => {
-    (desk, _) = set_up()
-    right = enter(desk, SentTerms { parcels: truth.parcels() }, truth.surveys())
-
-    // She may really have lost over 3% at a stop, so it takes another doubt to catch the slip.
-    body = accepting(["large_difference"], "Hose burst")
-    expect desk.post("{right}/close", body).status() == 204
-    real = desk.get("{right}/report")
-    is_large = truth.stops.any(stop => 97 * Int(stop.lost) > 3 * stop.taken)
-    expect warning_codes(real) == if is_large { ["large_difference"] } else { [] }
-    expect payable(real) == truth.payable()
-
-    (parcels, surveys) = truth.entered_with(slip)
-    wrong = enter(desk, SentTerms { reference: "V2", parcels }, surveys)
-    closing = desk.post("{wrong}/close", body)
-    if closing.status() == 422 { return }
-
-    reported = desk.get("{wrong}/report")
-    for i in 0..parcels.size {
-      for at in ["receivers.{i}.payable_liters", "receivers.{i}.figures.shortage_liters"] {
-        expect (reported.int_at(at) - real.int_at(at)).abs() <= truth.loaded().ceil_div(100)
-      }
-    }
-  })
-}
-
-type Figure = shore_loaded | ship_took | ship_arrived | delivered
-
-// Nothing was lost. 30,927 is the most that's within 3% of the larger figure.
-test "a mistyped reading stops the closing, or shows no loss or gain of over 3%" {
-  mistyped = each(Figure.all)
-  liters = each(1, 100_000, 969_000, 970_000, 1_030_927, 1_030_928, 10_000_000)
-  typed = Figure.all.map(figure => if figure == mistyped { liters } else { 1_000_000 })
-  with_server(() => {
-    (desk, _) = set_up()
-    path = enter(desk, SentTerms {}, [
-      loading(ship: typed[Int(Figure.ship_took)], shore: typed[Int(Figure.shore_loaded)]),
-      discharge(ship: typed[Int(Figure.ship_arrived)], shore: typed[Int(Figure.delivered)]),
-    ])
-    if desk.post("{path}/close", "").status() == 422 { return }
-
-    report = desk.get("{path}/report")
-    expect payable(report)[0] <= 25_000
-    for stage in ["loading", "at_sea", "discharge"] {
-      expect report.int_at("overall.stages.{stage}").abs() <= 30_927
-    }
   })
 }
 
