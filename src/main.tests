@@ -8,6 +8,7 @@ import server/scenarios { Reply, TestClient, kill, start, wait }
 import ./rules/contract { ExcludedStages, Parcel }
 import ./rules/gauging { Liters }
 import ./rules/samples { gauged, parcel }
+import ./scenes/helpers/history_model { Action, Actions, Sailed, sail_four }
 import ./scenes/helpers/races { stagger }
 import ./scenes/helpers/replies {
   account, evidence_ids, excluded_and_payable, expect_refusal, ids, payable, warning_codes,
@@ -21,169 +22,11 @@ import ./scenes/helpers/rows {
   closed_voyage, complete_voyage, insert_claim, set_closed, with_complete_voyage,
 }
 import ./scenes/helpers/sample_voyages {
-  Receiver, enter_failed_pump, enter_shared_cargo, excluding, sail_five, sail_on, short_delivery,
+  Receiver, enter_failed_pump, enter_shared_cargo, excluding, sail_five, short_delivery,
   three_losses,
 }
 
 with main
-
-test "a bias needs five of the vessel's own voyages that are earlier, closed and reliable" {
-  with_server(() => {
-    (desk, _) = set_up()
-    report = "{sail(desk, SentTerms {}, [loading(), discharge(shore: 998_004)])}/report"
-    uncorrected = `{"loading":0,"at_sea":0,"discharge":1996}`
-    corrected = `{"loading":1996,"at_sea":0,"discharge":0}`
-
-    for day in 1..=4 { _ = sail_on(desk, "2027-01-0{day}") }
-    _ = sail_on(desk, "2027-02-01")  // the same day
-    _ = sail_on(desk, "9999-12-31")
-    _ = sail_on(desk, "2027-01-05", vessel_id: add_vessel(desk, "Skua"))
-    expect desk.get(report).json_at("bias.factor") == "null"
-    expect desk.get(report).json_at("overall.stages") == uncorrected
-
-    fifth = sail_on(desk, "2027-01-31")
-    expect desk.get(report).json_at("bias.factor") == "1.0020"
-    expect desk.get(report).json_at("overall.stages") == corrected
-
-    _ = desk.put("{fifth}/unreliable", `{"reason":"heavy swell"}`)
-    expect desk.get(report).json_at("overall.stages") == uncorrected
-    _ = desk.delete("{fifth}/unreliable")
-    expect desk.get(report).json_at("overall.stages") == corrected
-    _ = desk.post("{fifth}/reopen", "")
-    expect desk.get(report).json_at("overall.stages") == uncorrected
-  })
-}
-
-test "a vessel's bias lists her reliable voyages by date, and a mark outlasts a reopening" {
-  with_server(() => {
-    (desk, _) = set_up()
-    expect desk.get("/vessels/1/bias").body == `{"factor":null,"evidence":[]}`
-    expect desk.get("/vessels/9/bias").status() == 404
-
-    for day in [2, 3, 1, 4] { _ = sail_on(desk, "2027-01-0{day}") }
-    _ = desk.put("/voyages/4/unreliable", `{"reason":"heavy swell"}`)
-    for action in ["reopen", "close"] {
-      expect desk.post("/voyages/4/{action}", "").status() == 204
-    }
-
-    shown = desk.get("/vessels/1/bias")
-    expect shown.int_at("evidence.size") == 3
-    expect List.filled_by(3, i => shown.int_at("evidence.{i}.voyage_id")) == [2, 1, 3]
-  })
-}
-
-test "among voyages of one day, the one entered first is the first to leave the latest twenty" {
-  with_server(() => {
-    (desk, _) = set_up()
-    for n in 1..=21 {
-      terms = SentTerms { reference: "{100 - n}", started_on: "2027-01-01" }
-      _ = sail(desk, terms, [
-        loading(ship: if n == 1 { 1_004_000 } else { 1_002_000 }),
-        discharge(),
-      ])
-    }
-
-    // The order of closing doesn't count.
-    for action in ["reopen", "close"] {
-      expect desk.post("/voyages/1/{action}", "").status() == 204
-    }
-
-    report = desk.get("{sail(desk, SentTerms {}, [loading(), discharge()])}/report")
-    expect evidence_ids(report, "bias.evidence") == List.filled_by(20, i => 21 - i)
-    expect report.json_at("bias.factor") == "1.0020"
-  })
-}
-
-test "a voyage that's marked unreliable keeps its own report, with the bias of the others" {
-  with_server(() => {
-    (desk, _) = set_up()
-    sail_five(desk, ship: 1_002_000)
-    path = sail(desk, SentTerms {}, [loading(), discharge(shore: 990_000)])
-    unmarked = desk.get("{path}/report")
-    expect unmarked.json_at("bias.factor") == "1.0020"
-    expect unmarked.int_at("receivers.0.payable_liters") == 5_000
-
-    expect desk.put("{path}/unreliable", `{"reason":"heavy swell"}`).status() == 204
-    warned = `"warnings":[{"code":"unreliable","reason":"heavy swell"}]`
-    expect desk.get("{path}/report").body == unmarked.body.replace(`"warnings":[]`, warned)
-    expect evidence_ids(desk.get("/vessels/1/bias"), "evidence") == [5, 4, 3, 2, 1]
-  })
-}
-
-// ## A vessel's history, against a plain list
-// With so few vessels and days, voyages often share them.
-type VoyageId = Int where 1 <= it <= 4
-type VesselId = Int where 1 <= it <= 2
-type Day = Int where 1 <= it <= 3
-
-type Action = mark | unmark | reopen | close | move(VesselId, Day) | correct(extra_liters: u8)
-
-type Actions = List<(VoyageId, Action)> where it.size <= 12
-
-data Sailed {
-  id: Int,
-  vessel_id: Int = 1,
-  day: Int,
-  ship_liters: Liters = 1_000_000,
-  is_closed: Bool = true,
-  is_marked: Bool = false,
-}
-
-fn Sailed.terms(self) -> SentTerms {
-  SentTerms {
-    ..excluding(if @has_exclusion() { [:at_sea] } else { [] }),
-    vessel_id: @vessel_id,
-    reference: "V{@id}",
-    started_on: "2027-01-0{@day}",
-  }
-}
-
-fn Sailed.has_exclusion(self) -> Bool { @id != 1 }
-
-// Takes an action on the server and in the model. A change is made by reopening the voyage.
-fn Action.apply(self, desk: TestClient, edit voyage: Sailed) {
-  path = "/voyages/{voyage.id}"
-  if self is :reopen | :move(_, _) | :correct(_) {
-    expect desk.post("{path}/reopen", "").status() == 204
-    voyage.is_closed = false
-  }
-
-  match self {
-    :mark => {
-      expect desk.put("{path}/unreliable", `{"reason":"heavy swell"}`).status() == 204
-      voyage.is_marked = true
-    }
-    :unmark => {
-      expect desk.delete("{path}/unreliable").status() == 204
-      voyage.is_marked = false
-    }
-    :move(vessel_id, day) => {
-      voyage = Sailed { ..voyage, vessel_id, day }
-      expect desk.put(path, json.encode(voyage.terms())).status() == 204
-    }
-    :correct(extra_liters) => {
-      voyage.ship_liters = 1_000_000 + Int(extra_liters)
-      expect desk.put("{path}/calls/1", loading(ship: voyage.ship_liters)).status() == 204
-    }
-    :reopen | :close => {}
-  }
-
-  if self is :close | :move(_, _) | :correct(_) {
-    expect desk.post("{path}/close", "").status() == if voyage.is_closed { 409 } else { 204 }
-    voyage.is_closed = true
-  }
-}
-
-fn expect_history(reply: Reply, at: Str, model: [Sailed], vessel_id: Int, before_day: Int) {
-  counted = model
-    .filter(voyage => voyage.vessel_id == vessel_id and voyage.day < before_day)
-    .filter(voyage => voyage.is_closed and not voyage.is_marked)
-    .sorted_by(voyage => (-voyage.day, -voyage.id))
-  expect evidence_ids(reply, at) == counted.map(voyage => voyage.id)
-  for i, voyage in counted {
-    expect reply.int_at("{at}.{i}.ship_liters") == voyage.ship_liters
-  }
-}
 
 fn expect_open_history_shown(desk: TestClient, model: [Sailed]) {
   open = model.filter(other => not other.is_closed and not other.is_marked)
@@ -193,38 +36,6 @@ fn expect_open_history_shown(desk: TestClient, model: [Sailed]) {
     codes = warning_codes(desk.get("/voyages/{voyage.id}/report"))
     expect codes.has("earlier_voyage_open") == applies
   }
-}
-
-test "the voyages behind each bias, and the warnings of open ones, agree with a plain list" (
-  actions: Actions,
-) {
-  with_server(() => {
-    (desk, _) = set_up()
-    _ = add_vessel(desk, "Skua")
-    var model: List<Sailed> = [
-      Sailed { id: 1, day: 2 },
-      Sailed { id: 2, day: 1 },
-      Sailed { id: 3, day: 2 },
-      Sailed { id: 4, day: 3 },
-    ]
-    for voyage in model { _ = sail(desk, voyage.terms(), [loading(), discharge()]) }
-
-    for (id, action) in actions {
-      action.apply(desk, edit model[id - 1])
-      expect_open_history_shown(desk, model)
-      for vessel_id in 1..=2 {
-        expect_history(desk.get("/vessels/{vessel_id}/bias"), "evidence", model, vessel_id, 4)
-      }
-    }
-
-    for voyage in model {
-      report = desk.get("/voyages/{voyage.id}/report")
-      expect report.status() == if voyage.is_closed { 200 } else { 409 }
-      if voyage.is_closed {
-        expect_history(report, "bias.evidence", model, voyage.vessel_id, voyage.day)
-      }
-    }
-  })
 }
 
 test "a closed voyage's report shows the mark exactly while she has it" (actions: Actions) {
@@ -1464,4 +1275,15 @@ type SearchSeed = request_search.Seed where it < 4
 test "no generated request makes the server panic" (seed: SearchSeed) {
   set_time_limit(5m)
   request_search.run(with_server, seed, set_up_desk)
+}
+
+test "the warnings of open voyages agree with a plain list" (actions: Actions) {
+  with_server(() => {
+    (desk, _) = set_up()
+    var model = sail_four(desk)
+    for (id, action) in actions {
+      action.apply(desk, edit model[id - 1])
+      expect_open_history_shown(desk, model)
+    }
+  })
 }
