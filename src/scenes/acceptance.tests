@@ -47,6 +47,25 @@ test "claims staff may accept a large difference" {
   })
 }
 
+test "an acceptance covers the entries as they are at closing, and not as they were refused" {
+  with_server(() => {
+    (desk, _) = set_up()
+    path = enter(desk, SentTerms {}, [
+      loading(),
+      discharge_into(1_000_000, 500_000, [to("Acme", [gauged("T1", 0, 500_000)])]),
+      discharge_into(500_000, 10_001, [to("Acme", [gauged("T2", 0, 489_999)])]),
+    ])
+    _ = expect_doubt(desk, path, "cargo_left_aboard")
+    expect desk.delete("{path}/calls/3").status() == 204
+    expect desk.delete("{path}/calls/3").status() == 404
+
+    expect desk.post("{path}/close", accepting(["cargo_left_aboard"], "Sludge")).status() == 204
+    report = desk.get("{path}/report")
+    expect payable(report) == [495_000]
+    expect report.json_at("warnings") == `[{"code":"cargo_left_aboard","reason":"Sludge"}]`
+  })
+}
+
 test "reopening a voyage ends the acceptance" {
   with_server(() => {
     (desk, _) = set_up()

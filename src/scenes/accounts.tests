@@ -7,6 +7,10 @@ import ./helpers/requests { add_account, admin, admin_token, with_token }
 
 with main
 
+test "the health check needs no token" {
+  with_server(() => { expect anonymous().get("/healthz").status() == 200 })
+}
+
 test "only an admin hands out tokens, and a new token ends the last one" {
   with_server(() => {
     ann = add_account("ann", :claims)

@@ -2,9 +2,9 @@
 import server/scenarios { Reply }
 import /src/main { with_server }
 import ./helpers/history_model { Actions, Sailed, sail_four }
-import ./helpers/replies { evidence_ids }
-import ./helpers/requests { SentTerms, add_vessel, discharge, loading, sail, set_up }
-import ./helpers/sample_voyages { sail_five, sail_on }
+import ./helpers/replies { evidence_ids, excluded_and_payable }
+import ./helpers/requests { SentTerms, add_vessel, because, discharge, loading, sail, set_up }
+import ./helpers/sample_voyages { excluding, sail_five, sail_on }
 
 with main
 
@@ -72,6 +72,29 @@ test "among voyages of one day, the one entered first is the first to leave the 
     report = desk.get("{sail(desk, SentTerms {}, [loading(), discharge()])}/report")
     expect evidence_ids(report, "bias.evidence") == List.filled_by(20, i => 21 - i)
     expect report.json_at("bias.factor") == "1.0020"
+  })
+}
+
+test "one stray voyage disqualifies five that agree, until she's marked unreliable" {
+  with_server(() => {
+    (desk, _) = set_up()
+    sail_five(desk, ship: 1_010_000)
+    stray = sail_on(desk, "2027-01-06", ship: 990_000)
+    surveys = [loading(ship: 999_900), discharge(ship: 999_900, shore: 980_000)]
+    voyage = sail(desk, excluding([:loading]), surveys)
+
+    before = desk.get("{voyage}/report")
+    expect before.json_at("bias.factor") == "null"
+    for i in 0..6 {
+      expect before.text_at("bias.evidence.{i}.verdict") == "far_from_average"
+    }
+
+    expect excluded_and_payable(before) == (100, 14_900) and before.json_at("warnings") == "[]"
+
+    expect desk.put("{stray}/unreliable", because("Heavy swell")).status() == 204
+    after = desk.get("{voyage}/report")
+    expect after.json_at("bias.factor") == "1.0100"
+    expect excluded_and_payable(after) == (10_000, 5_000) and after.json_at("warnings") == "[]"
   })
 }
 

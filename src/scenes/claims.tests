@@ -58,6 +58,15 @@ test "a claim needs a good body, and a receiver who has a parcel" {
   })
 }
 
+test "a claim's body is checked before its voyage is looked for" {
+  with_server(() => {
+    for (claimed_liters, status) in [(0, 400), (1, 404)] {
+      body = json.encode(SentClaim { claimed_liters })
+      expect admin().post("/voyages/9/claims", body).status() == status
+    }
+  })
+}
+
 test "a reference is taken for the whole voyage and no other, until its claim is void" {
   with_server(() => {
     (desk, _) = set_up()

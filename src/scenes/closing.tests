@@ -3,14 +3,14 @@ import json
 import tasks
 import server/scenarios { Reply }
 import server/test_db
-import /src/main { with_server }
+import /src/main { with_rows, with_server }
 import /src/rules/samples { parcel }
 import ./helpers/races { stagger }
 import ./helpers/replies { expect_refusal }
 import ./helpers/requests {
   SentTerms, accepting, add_voyage, admin, discharge, loading, sail, set_up,
 }
-import ./helpers/rows { with_complete_voyage }
+import ./helpers/rows { closed_voyage, with_complete_voyage }
 
 with main
 
@@ -61,6 +61,13 @@ test "a closed voyage can't change until it's reopened" {
 
     expect desk.post("{path}/reopen", "").status() == 204
     expect surveyor.put("{path}/calls/1", loading(ship: 9)).status() == 204
+  })
+}
+
+test "a closing's body is checked before the voyage is" {
+  with_rows(closed_voyage(discharge()), () => {
+    expect admin().post("/voyages/1/close", `{}`).status() == 400
+    expect_refusal(admin().post("/voyages/1/close", ""), 409, "voyage_closed")
   })
 }
 

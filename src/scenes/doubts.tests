@@ -200,6 +200,16 @@ test "a delivery may be 3% of the larger figure from what left the ship, and no 
   })
 }
 
+test "a large difference has no least size" {
+  with_server(() => {
+    (desk, _) = set_up()
+    surveys = [loading(ship: 10, shore: 10), discharge(ship: 10, shore: 9)]
+    path = enter(desk, SentTerms { parcels: [parcel("Acme", 10)] }, surveys)
+    expect expect_doubt(desk, path, "large_difference")
+      == "these figures are more than 3% apart: ship_to_shore at call 2, 10 and 9 liters"
+  })
+}
+
 test "the refusal gives each large difference, and no other" {
   (taken, arrived, listed) = each(
     (

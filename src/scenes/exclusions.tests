@@ -7,8 +7,8 @@ import /src/rules/samples { gauged, parcel }
 import /src/rules/survey { Loading }
 import ./helpers/replies { account, excluded_and_payable, expect_refusal }
 import ./helpers/requests {
-  SentClaim, SentTerms, add_claim, add_voyage, admin, because, discharge, discharge_into, loading,
-  pay, report_on, sail, set_up, to,
+  SentClaim, SentTerms, accepting, add_claim, add_voyage, admin, because, discharge, discharge_into,
+  enter, loading, pay, report_on, sail, set_up, to,
 }
 import ./helpers/rows { closed_voyage }
 import ./helpers/sample_voyages { excluding, sail_five, three_losses }
@@ -142,6 +142,18 @@ test "one receiver's exclusion takes their own share off, and nothing off anothe
     ])
     expect excluded_and_payable(report, 0) == (10_000, 15_000)
     expect excluded_and_payable(report, 1) == (0, 25_000)
+  })
+}
+
+test "excluding discharge excludes oil that's left aboard" {
+  cases: List<(ExcludedStages, (Int, Int))> = [([:discharge], (500_000, 0)), ([], (0, 495_000))]
+  (stages, expected) = cases[each(0..cases.size)]
+  with_server(() => {
+    (desk, _) = set_up()
+    path = enter(desk, excluding(stages), [loading(), discharge(left: 500_000, shore: 500_000)])
+    body = accepting(["cargo_left_aboard"], "Pump failed")
+    expect desk.post("{path}/close", body).status() == 204
+    expect excluded_and_payable(desk.get("{path}/report")) == expected
   })
 }
 

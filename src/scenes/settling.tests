@@ -195,6 +195,24 @@ test "a payment stays with its receiver when the terms change" {
   })
 }
 
+test "a rejected claim is settled, and keeps its reference and its receiver until it's void" {
+  with_server(() => {
+    (desk, _) = set_up()
+    voyage = sail(desk, SentTerms {}, short_delivery())
+    path = add_claim(desk, voyage)
+    expect pay(desk, path, 0, "Too late").status() == 204
+    expect desk.get(path).text_at("status") == "settled"
+    expect account(desk.get("{voyage}/report")) == (15_000, 0, 15_000)
+    expect_refusal(desk.post("{voyage}/claims", json.encode(SentClaim {})), 409, "reference_taken")
+
+    expect desk.post("{voyage}/reopen", "").status() == 204
+    terms = json.encode(SentTerms { parcels: [parcel("Borealis", 1_000_000)] })
+    expect_refusal(desk.put(voyage, terms), 409, "receiver_has_claim")
+    expect desk.post("{path}/void", because("Withdrawn")).status() == 204
+    expect desk.put(voyage, terms).status() == 204
+  })
+}
+
 test "a voided payment no longer counts, and its settlement can still be read" {
   with_server(() => {
     (desk, _) = set_up()

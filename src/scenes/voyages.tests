@@ -2,8 +2,8 @@
 import json
 import /src/main { with_server }
 import /src/rules/samples { parcel }
-import ./helpers/replies { expect_refusal }
-import ./helpers/requests { SentTerms, add_voyage, set_up }
+import ./helpers/replies { expect_refusal, ids }
+import ./helpers/requests { SentTerms, add_vessel, add_voyage, set_up }
 
 with main
 
@@ -44,6 +44,22 @@ test "a voyage needs a known vessel and table, distinct receivers and its own re
     first_terms = json.encode(SentTerms {})
     expect_refusal(desk.post("/voyages", first_terms), 409, "reference_taken")
     expect_refusal(desk.put("/voyages/{second}", first_terms), 409, "reference_taken")
+  })
+}
+
+test "a vessel's voyages are listed a page at a time" {
+  with_server(() => {
+    (desk, _) = set_up()
+    other = add_vessel(desk, "Skua")
+    for index, vessel_id in [1, other, 1, 1] {
+      _ = add_voyage(desk, SentTerms { vessel_id, reference: "V{index + 1}" })
+    }
+
+    query = "/voyages?vessel_id=1&limit=2"
+    first = desk.get(query)
+    expect ids(first) == [1, 3]
+    last = desk.get("{query}&after={first.text_at("next")}")
+    expect ids(last) == [4] and not last.contains(`"next"`)
   })
 }
 
