@@ -1,49 +1,16 @@
 #!/usr/bin/env python3
 """Runs the largest voyage that the limits allow through the built server."""
 import concurrent.futures
-import json
-import os
-import subprocess
 import time
-import urllib.error
-import urllib.request
 
-TOKEN = "the-admin-token-of-this-script"
+from harness import PORT, send, serving, tanks
+
 MAX_BODY, MAX_CALLS, MAX_PARCELS, MAX_LITERS = 256 << 10, 50, 100, 10**9
 SHIP_TANKS, TANKS_PER_RECEIVER = 1300, 12  # as many as fit in a body
 SHORE_TANKS = 3030  # the same, if the ship has one
 RECEIVERS = [f"{n:>100}" for n in range(MAX_PARCELS)]
 DOUBTS = ["repeated_readings", "cargo_left_aboard", "bills_differ_from_loaded", "large_difference"]
 ACCEPT_ALL = {"accept": DOUBTS, "reason": "x" * 2000}
-
-
-def send(method, path, body=None, expected=200):
-    data = None if body is None else json.dumps(body, separators=(",", ":")).encode()
-    headers = {"authorization": f"Bearer {TOKEN}", "content-type": "application/json"}
-    request = urllib.request.Request(os.environ["URL"] + path, data, headers, method=method)
-    try:
-        reply = urllib.request.urlopen(request, timeout=60)
-    except urllib.error.HTTPError as refusal:
-        reply = refusal
-    text = reply.read()
-    assert reply.status == expected, (method, path, reply.status, text[:500])
-    return json.loads(text) if text else None
-
-
-def wait_until_up():
-    for _ in range(600):
-        try:
-            return send("GET", "/vessels")
-        except OSError:
-            time.sleep(0.1)
-    raise TimeoutError("the server didn't start")
-
-
-def tanks(count, before, after):
-    return [
-        {"name": str(n), "before": {"liters": before, "celsius": 15}, "after": {"liters": after, "celsius": 15}}
-        for n in range(count)
-    ]
 
 
 def enter_voyage():
@@ -223,9 +190,7 @@ def check_history_warnings():
     assert [item["code"] for item in report["warnings"]] == DOUBTS + ["earlier_voyage_open"]
 
 
-server = subprocess.Popen([os.environ["PROGRAM"]], env={**os.environ, "ADMIN_TOKEN": TOKEN})
-try:
-    wait_until_up()
+with serving(PORT):
     enter_voyage()
     check_report()
     check_claims()
@@ -234,6 +199,3 @@ try:
     check_most_shore_tanks()
     check_history_warnings()
     send("POST", "/vessels", {"name": "x" * MAX_BODY}, 413)
-finally:
-    server.terminate()
-    server.wait()

@@ -5,20 +5,11 @@ import os
 import pathlib
 import re
 import subprocess
-import time
-import urllib.request
+
+from harness import PORT, TOKEN, serving
 
 README = (pathlib.Path(__file__).resolve().parent.parent / "README.md").read_text()
-ENVIRONMENT = {**os.environ, "ADMIN_TOKEN": "the-admin-token-of-this-script"}
-
-
-def wait_until_up():
-    for _ in range(600):
-        try:
-            return urllib.request.urlopen(os.environ["URL"] + "/healthz", timeout=60)
-        except OSError:
-            time.sleep(0.1)
-    raise TimeoutError("the server didn't start")
+ENVIRONMENT = {**os.environ, "ADMIN_TOKEN": TOKEN}
 
 
 def run_example():
@@ -35,13 +26,8 @@ def run_example():
     return [json.loads(line) for line in done.stdout.splitlines() if line]
 
 
-server = subprocess.Popen([os.environ["PROGRAM"]], env=ENVIRONMENT)
-try:
-    wait_until_up()
+with serving(PORT):
     report, _, claim, paid, kept, excluding = run_example()[-6:]
-finally:
-    server.terminate()
-    server.wait()
 
 overall, [acme] = report["overall"], report["receivers"]
 sentence = (
