@@ -12,9 +12,8 @@ import ./api { Named }
 import ./closing
 import ./refusals
 import ./rules/bias { Bias, PastVoyage }
-import ./rules/doubts { Warning }
-import ./rules/history
 import ./rules/report { Paid, Report }
+import ./rules/warnings { History, Warning }
 import ./voyages { Voyage }
 
 pub fn add_routes(edit router: http.Router<Text>) {
@@ -41,22 +40,22 @@ pub fn report_of(staff: ClaimsStaff, edit tx: Tx, voyage: Voyage) -> WarnedRepor
   ship_bias = bias_of(edit tx, voyage.vessel_id, before: voyage.started_on)
   complete = refusals.explain(() => closing.load_complete(edit tx, voyage))
   figures = Report(complete, ship_bias, paid_on(staff, edit tx, voyage.id))
-  follows_open = figures.rests_on_history() and follows_open_voyage(edit tx, voyage)
+  history = if figures.rests_on_history() { some(history_before(edit tx, voyage)) } else { none }
+  acceptance = voyage.acceptance(edit tx)
   WarnedReport {
-    warnings: doubts.warnings(complete, voyage.acceptance(edit tx), voyage.unreliable_because)
-      + history.warnings(complete, figures, follows_open),
+    warnings: warnings.list(complete, figures, acceptance, voyage.unreliable_because, history),
     report: format.Flat(figures),
   }
 }
 
-fn follows_open_voyage(edit tx: Tx, voyage: Voyage) -> Bool {
+fn history_before(edit tx: Tx, voyage: Voyage) -> History {
   earlier = tx.one<Int>("""
     select id from {access.voyages()}
     where vessel_id = {voyage.vessel_id} and started_on < {voyage.started_on}
       and not is_closed and unreliable_because is null
     order by started_on, id limit 1
     """)
-  earlier is not none
+  History { has_open_voyage: earlier is not none }
 }
 
 fn paid_on(staff: ClaimsStaff, edit tx: Tx, voyage_id: Int) -> List<Paid> {

@@ -145,44 +145,11 @@ pub fn check_accepted(voyage: CompleteVoyage, acceptance: Acceptance?) -> Accept
   Acceptance { accept: found.map(doubt => doubt.code()), reason: try acceptance?.reason }
 }
 
-pub data Warning { code: Text, reason: Text? }
-pub Warning is Json { writes_null = true }
-
-// `acceptance` was kept at closing. It doesn't cover a doubt that wasn't yet looked for then.
-pub fn warnings(
-  voyage: CompleteVoyage,
-  acceptance: Acceptance?,
-  unreliable_because: Text?,
-) -> List<Warning> {
-  spec doubts = codes_of(voyage).map(code => warning_of(code, acceptance))
-  claim if unreliable_because is none {
-    result == doubts
-  } else {
-    result == doubts + [Warning { code: "unreliable", reason: unreliable_because }]
-  }
-
-  var listed = find(voyage).map(doubt => warning_of(doubt.code(), acceptance))
-  if unreliable_because is not none {
-    listed.push(Warning { code: "unreliable", reason: unreliable_because })
-  }
-
-  listed
-}
-
-fn warning_of(code: Code, acceptance: Acceptance?) -> Warning {
-  claim result.code == code.name
-  claim result.reason == if is_accepted(code, acceptance) { acceptance?.reason } else { none }
-
-  if acceptance is some(given) and given.accept.has(code) {
-    return Warning { code: code.name, reason: given.reason }
-  }
-
-  Warning { code: code.name, reason: none }
-}
-
 // ## Terms for the claims
 
-spec fn codes_of(voyage: CompleteVoyage) -> [Code] { Code.all.filter(code => arises(code, voyage)) }
+pub spec fn codes_of(voyage: CompleteVoyage) -> [Code] {
+  Code.all.filter(code => arises(code, voyage))
+}
 
 spec fn arises(code: Code, voyage: CompleteVoyage) -> Bool {
   loaded = voyage.calls.sum(call => call.loaded_liters)
@@ -224,6 +191,6 @@ spec fn has_repeat(transfers: [Transfer]) -> Bool {
   }
 }
 
-spec fn is_accepted(code: Code, acceptance: Acceptance?) -> Bool {
+pub spec fn is_accepted(code: Code, acceptance: Acceptance?) -> Bool {
   acceptance is some(given) and given.accept.has(code)
 }

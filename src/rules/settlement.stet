@@ -1,9 +1,9 @@
 // How much may be paid on a claim, given the voyage's report as it stands.
 import json { Json }
-import ./doubts { Warning }
 import ./gauging { Liters }
 import ./reasons { Reason }
 import ./report { Recommendation, Report }
+import ./warnings { Warning }
 
 pub type ClaimedLiters = Liters where it >= 1
 pub type PaidLiters = Int where it >= 0
