@@ -5,6 +5,7 @@ import ./balance { Balance, Cause, Difference, Stage, Stages, listed }
 import ./bias { Bias }
 import ./completion { CompleteVoyage }
 import ./contract { Parcel }
+import ./entitlement { counted_part, counted_to_others, excluded_part }
 import ./exposure
 import ./receivers
 import ./stages
@@ -46,25 +47,13 @@ pub fn Report.new(voyage: CompleteVoyage, ship_bias: Bias, paid: [Paid]) -> Repo
       == stages.measured(voyage.calls, ship_bias, cause, number)
   }
 
-  claim result.overall.add_up()
-
+  // There's one recommendation for each parcel, in order.
   claim result.receivers.size == voyage.parcels.size
   claim every i in 0..voyage.parcels.size { result.receivers[i].parcel == voyage.parcels[i] }
-  claim every item in result.receivers {
-    item.figures.add_up()
-      and item.shows_allowance()
-      and item.respects_allowance()
-      and item.pays_exactly(result.overall.stages)
-  }
 
-  claim every item in result.receivers {
-    item.shows_excluded(result.overall.stages) and item.respects_exclusions()
-  }
-
-  claim every item in result.receivers { item.is_not_paid_for_excluded(result.overall.stages) }
-
-  // Each is charged with their own payments, and nobody else's.
-  claim every item in result.receivers { item.shows_balance(paid) }
+  // The stages add up to the shortage, for the voyage and for each receiver.
+  claim result.overall.add_up()
+  claim every item in result.receivers { item.figures.add_up() }
 
   // Each has their own deliveries, and their share of what was loaded and of each difference.
   claim every item in result.receivers {
@@ -85,6 +74,36 @@ pub fn Report.new(voyage: CompleteVoyage, ship_bias: Bias, paid: [Paid]) -> Repo
     }
   }
 
+  // The allowance, what's excluded and what's payable are exactly as README.md has them.
+  claim every item in result.receivers { item.follows_contract(result.overall.stages) }
+
+  // The next three follow from that. They stay because each states a rule apart from the formula,
+  // so a mistake that the formula shares with the code would break it.
+
+  // Only loss beyond the allowance is payable.
+  claim every item in result.receivers {
+    0 <= item.payable_liters <= max(item.figures.shortage_liters - item.allowance_liters, 0)
+  }
+
+  // A loss at an excluded stage is never payable.
+  claim every item in result.receivers {
+    counted = counted_part(item.parcel, item.figures.stages)
+    item.payable_liters <= max(counted - item.allowance_liters, 0)
+  }
+
+  // Nor is it when others pass it on. A receiver may be left short by all that the voyage lost at
+  // the stages that they exclude, and is still paid only for their share of the rest.
+  claim every item in result.receivers {
+    counted = counted_part(item.parcel, item.figures.stages)
+    share = counted - counted_to_others(item.parcel, item.figures)
+    if item.figures.shortage_liters <= share + excluded_part(item.parcel, result.overall.stages) {
+      item.payable_liters <= max(share - item.allowance_liters, 0)
+    }
+  }
+
+  // Each is charged with their own payments, and nobody else's.
+  claim every item in result.receivers { item.shows_balance(paid) }
+
   cargo = stages.divide(voyage.calls, ship_bias)
   parts = receivers.apportion(cargo, voyage.calls, voyage.parcels)
   Report {
@@ -98,99 +117,6 @@ pub fn Report.new(voyage: CompleteVoyage, ship_bias: Bias, paid: [Paid]) -> Repo
 // The bias moves a shortage between stages, which changes a payment only if a stage is excluded.
 pub fn Report.rests_on_history(self) -> Bool {
   @receivers.any(item => not item.parcel.excluded_stages.is_empty())
-}
-
-spec fn Figures.add_up(self) -> Bool {
-  @shortage_liters == @loaded_liters - @received_liters
-    and @shortage_liters == @stages.loading + @stages.at_sea + @stages.discharge
-    and @stages.loading == balance.liters_at(@differences, :loading)
-    and @stages.at_sea == balance.liters_at(@differences, :at_sea)
-    and @stages.discharge == balance.liters_at(@differences, :discharge)
-}
-
-spec fn Recommendation.is_fair_part_of(
-  self,
-  overall: Figures,
-  calls: [Call],
-  parcels: [Parcel],
-) -> Bool {
-  @figures.received_liters == exposure.delivered(@parcel, calls)
-    and exposure.is_loaded_fairly(@figures.loaded_liters, overall.loaded_liters, @parcel, parcels)
-    and exposure.bears_all_fairly(
-      @figures.differences, overall.differences, @parcel, parcels, calls,
-    )
-}
-
-// It's the contract's percentage of the bill of lading, rounded up to a whole liter.
-spec fn Recommendation.shows_allowance(self) -> Bool {
-  exact = @parcel.bill_of_lading_liters * @parcel.allowance_percent.units
-  (@allowance_liters - 1) * 100_000 < exact <= @allowance_liters * 100_000
-}
-
-spec fn Recommendation.respects_allowance(self) -> Bool {
-  0 <= @payable_liters <= max(@figures.shortage_liters - @allowance_liters, 0)
-}
-
-// What's lost at the stages that the contract excludes, or else at the others.
-spec fn Recommendation.lost_at(self, are_excluded: Bool) -> Int {
-  listed_stages = @parcel.excluded_stages
-  (if listed_stages.has(:loading) == are_excluded { @figures.stages.loading } else { 0 })
-    + (if listed_stages.has(:at_sea) == are_excluded { @figures.stages.at_sea } else { 0 })
-    + (if listed_stages.has(:discharge) == are_excluded { @figures.stages.discharge } else { 0 })
-}
-
-// The part of their loss to other receivers that those lost at the stages that are excluded here.
-spec fn Recommendation.passed_on(self, overall: Stages) -> Int {
-  own = @lost_to_others()
-  theirs = @excluded_from(overall) - @lost_at(are_excluded: true)
-  if @parcel.excluded_stages.has(:discharge) or own < 0 or theirs < 0 {
-    0
-  } else {
-    min(own, theirs)
-  }
-}
-
-spec fn Recommendation.shows_excluded(self, overall: Stages) -> Bool {
-  @excluded_liters == @lost_at(are_excluded: true) + @passed_on(overall)
-}
-
-// Each liter that's payable was lost at a stage for which the carrier answers.
-spec fn Recommendation.respects_exclusions(self) -> Bool {
-  @payable_liters <= max(@lost_at(are_excluded: false) - @allowance_liters, 0)
-}
-
-spec fn Recommendation.lost_to_others(self) -> Int {
-  @figures.differences.sum(item => if item.cause == :other_receivers { item.liters } else { 0 })
-}
-
-// What the whole voyage lost at the stages that this contract excludes.
-spec fn Recommendation.excluded_from(self, overall: Stages) -> Int {
-  listed_stages = @parcel.excluded_stages
-  (if listed_stages.has(:loading) { overall.loading } else { 0 })
-    + (if listed_stages.has(:at_sea) { overall.at_sea } else { 0 })
-    + (if listed_stages.has(:discharge) { overall.discharge } else { 0 })
-}
-
-// A receiver may be left short by all that the voyage lost at the stages that they exclude. They're
-// still paid only for their share of what she lost at the others.
-spec fn Recommendation.is_not_paid_for_excluded(self, overall: Stages) -> Bool {
-  left_to_them = if @parcel.excluded_stages.has(:discharge) { 0 } else { @lost_to_others() }
-  share = @lost_at(are_excluded: false) - left_to_them
-  @figures.shortage_liters > share + @excluded_from(overall)
-    or @payable_liters <= max(share - @allowance_liters, 0)
-}
-
-spec fn Recommendation.pays_exactly(self, overall: Stages) -> Bool {
-  bill = @parcel.bill_of_lading_liters
-  short = min(@figures.loaded_liters, bill) - @figures.received_liters
-  loss = min(@lost_at(are_excluded: false) - @passed_on(overall), short)
-  beyond = (loss * 100_000 - bill * @parcel.allowance_percent.units).floor_div(100_000)
-  @payable_liters == max(beyond, 0)
-}
-
-spec fn Recommendation.shows_balance(self, paid: [Paid]) -> Bool {
-  own = paid.sum(item => if item.receiver == @parcel.receiver { item.liters } else { 0 })
-  @paid_liters == own and @balance_liters == @payable_liters - own
 }
 
 fn figures_of(part: Balance) -> Figures {
@@ -225,8 +151,9 @@ fn recommend_all(
 }
 
 fn recommend(parcel: Parcel, part: Balance, overall: Stages, paid: [Paid]) -> Recommendation {
-  claim result.shows_excluded(overall) and result.shows_balance(paid)
-  claim if part.adds_up() { result.pays_exactly(overall) }
+  claim result.excluded_liters == entitlement.excluded(parcel, result.figures, overall)
+  claim if part.adds_up() { result.follows_contract(overall) }
+  claim result.shows_balance(paid)
 
   excluded_liters = parcel.excluded_liters(part.stages, overall, part.to_others())
   payable_liters = parcel.payable_liters(part.loaded, part.received, excluded_liters)
@@ -240,4 +167,38 @@ fn recommend(parcel: Parcel, part: Balance, overall: Stages, paid: [Paid]) -> Re
     paid_liters,
     balance_liters: payable_liters - paid_liters,
   }
+}
+
+// ## Terms for the claims
+
+spec fn Figures.add_up(self) -> Bool {
+  @shortage_liters == @loaded_liters - @received_liters
+    and @shortage_liters == @stages.loading + @stages.at_sea + @stages.discharge
+    and @stages.loading == balance.liters_at(@differences, :loading)
+    and @stages.at_sea == balance.liters_at(@differences, :at_sea)
+    and @stages.discharge == balance.liters_at(@differences, :discharge)
+}
+
+spec fn Recommendation.is_fair_part_of(
+  self,
+  overall: Figures,
+  calls: [Call],
+  parcels: [Parcel],
+) -> Bool {
+  @figures.received_liters == exposure.delivered(@parcel, calls)
+    and exposure.is_loaded_fairly(@figures.loaded_liters, overall.loaded_liters, @parcel, parcels)
+    and exposure.bears_all_fairly(
+      @figures.differences, overall.differences, @parcel, parcels, calls,
+    )
+}
+
+spec fn Recommendation.follows_contract(self, overall: Stages) -> Bool {
+  entitlement.is_allowance(@allowance_liters, @parcel)
+    and @excluded_liters == entitlement.excluded(@parcel, @figures, overall)
+    and @payable_liters == entitlement.payable(@parcel, @figures, overall)
+}
+
+spec fn Recommendation.shows_balance(self, paid: [Paid]) -> Bool {
+  own = paid.sum(item => if item.receiver == @parcel.receiver { item.liters } else { 0 })
+  @paid_liters == own and @balance_liters == @payable_liters - own
 }
