@@ -37,7 +37,11 @@ pub Bias is Json { writes_null = true }
 
 // `history` has the latest voyage first.
 pub fn Bias.from_history(history: [PastVoyage]) -> Bias {
+  // Too little history means no correction. This follows from the claims on the evidence, but it's
+  // SPEC.md's own rule, and it has to hold however the evidence comes to be chosen.
   claim if history.count(voyage => voyage.is_reliable) < 5 { result.factor is none }
+
+  // There's a factor exactly when five voyages qualify.
   claim (result.factor is none) == (result.evidence.count(item => item.verdict == :qualifies) < 5)
 
   // The evidence is the latest twenty reliable voyages, each with the verdict that it deserves.

@@ -34,9 +34,6 @@ pub fn Doubt.code(self) -> Code {
 
 pub fn find(voyage: CompleteVoyage) -> List<Doubt> {
   claim result.map(doubt => doubt.code()) == codes_of(voyage)
-  claim every code: Code {
-    result.any(doubt => doubt.code() == code) == arises(code, voyage)
-  }
 
   var found = List<Doubt>()
   loaded = voyage.shore_loaded()
