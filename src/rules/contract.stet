@@ -1,9 +1,9 @@
 // What each receiver was promised, and how much of a shortage the carrier should pay for.
 import json { Json }
 import sql { Row }
-import ./balance { Stage, Stages }
 import ./gauging { Liters, Percent }
 import ./names { Name }
+import ./tally { Stage, Stages }
 
 pub type BillLiters = Liters where it >= 1
 

@@ -2,10 +2,10 @@
 // staff decide. The quantities are net standard liters, before any bias.
 import json { Json }
 import sql { Row }
-import ./balance { Cause }
 import ./completion { CompleteVoyage, Transfer }
 import ./reasons { Reason }
 import ./survey { Call, Tank }
+import ./tally { Cause }
 
 // In the order that they're looked for.
 pub type Code = repeated_readings | cargo_left_aboard | bills_differ_from_loaded | large_difference
@@ -86,7 +86,7 @@ fn repeated_tanks(transfers: [Transfer]) -> Set<Tank> {
 fn is_over_one_percent(liters: Int, loaded: Int) -> Bool { liters * 100 > loaded }
 
 fn large_differences(calls: [Call]) -> List<Comparison> {
-  claim result.is_empty() == not any i in 0..calls.size { is_wild_at(i, calls) }
+  claim result.is_empty() == not any i in 0..calls.size { has_large_difference_at(i, calls) }
 
   var large = List<Comparison>()
   for index in 0..calls.size {
@@ -161,20 +161,23 @@ spec fn arises(code: Code, voyage: CompleteVoyage) -> Bool {
       billed = voyage.parcels.sum(parcel => Int(parcel.bill_of_lading_liters))
       not 99 * loaded <= 100 * billed <= 101 * loaded
     }
-    :large_difference => any i in 0..voyage.calls.size { is_wild_at(i, voyage.calls) }
+    :large_difference => any i in 0..voyage.calls.size { has_large_difference_at(i, voyage.calls) }
   }
 }
 
-// Whether the figures disagree at the call with this index, or on the passage to it.
-spec fn is_wild_at(index: Int, calls: [Call]) -> Bool {
+// It may be in the transfer at the call with this index, or on the passage to it.
+spec fn has_large_difference_at(index: Int, calls: [Call]) -> Bool {
   call = calls.get(index) else return false
   ship_gain = call.ship_after_liters - call.ship_before_liters
-  (call.kind == :loading and disagree(call.loaded_liters, ship_gain))
-    or (call.kind == :discharge and disagree(-ship_gain, call.received_liters))
-    or (index > 0 and disagree(calls[index - 1].ship_after_liters, call.ship_before_liters))
+  (call.kind == :loading and is_large_difference(call.loaded_liters, ship_gain))
+    or (call.kind == :discharge and is_large_difference(-ship_gain, call.received_liters))
+    or (index > 0
+      and is_large_difference(calls[index - 1].ship_after_liters, call.ship_before_liters))
 }
 
-spec fn disagree(one: Int, other: Int) -> Bool { 100 * min(one, other) < 97 * max(one, other) }
+spec fn is_large_difference(one: Int, other: Int) -> Bool {
+  100 * min(one, other) < 97 * max(one, other)
+}
 
 spec fn is_repeated(tank: Tank, transfers: [Transfer]) -> Bool {
   any later in 0..transfers.size {

@@ -1,8 +1,8 @@
 // What each receiver should be paid, as README.md has it. Only claims use this, and it shares no
 // code with the calculation in contract.stet that they judge. `overall` is the voyage's stages.
-import ./balance { Stages }
 import ./contract { Parcel }
 import ./report { Figures }
+import ./tally { Stages }
 
 // The contract's percentage of the bill of lading, rounded up to a whole liter.
 pub spec fn is_allowance(liters: Int, parcel: Parcel) -> Bool {

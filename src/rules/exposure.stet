@@ -1,8 +1,8 @@
 // Who should bear each difference, as README.md's table of stages has it. Only claims use this, and
 // it shares no code with the calculation in receivers.stet that they judge.
-import ./balance { Cause, Difference, listed }
 import ./contract { Parcel }
 import ./survey { Call }
+import ./tally { Cause, Difference, listed }
 
 spec fn is_served(parcel: Parcel, call: Call) -> Bool {
   call.outturns.any(item => item.receiver == parcel.receiver)

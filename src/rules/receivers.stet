@@ -1,22 +1,22 @@
 // Shares a cargo's differences among its receivers.
 part proofs/receivers
 
-import ./balance { Balance, Cause, Difference, Stage, listed, liters_at }
 import ./contract { Parcel }
 import ./exposure
 import ./survey { Call }
+import ./tally { Cause, Difference, Stage, Tally, listed, liters_at }
 
 type WholeLiters = Decimal(0)
 
-// Returns a balance for each parcel, in the same order. The voyage has to be complete.
-pub fn apportion(cargo: Balance, calls: [Call], parcels: [Parcel]) -> List<Balance> {
-  proved require balance.has_no_repeats(cargo.differences)
+// Returns a tally for each parcel, in the same order. The voyage has to be complete.
+pub fn apportion(cargo: Tally, calls: [Call], parcels: [Parcel]) -> List<Tally> {
+  proved require tally.has_no_repeats(cargo.differences)
 
   claim result.size == parcels.size
   claim every part in result { part.adds_up() }
 
   // Each receiver has their own deliveries, and their fair share of all the rest.
-  claim are_opened(result, cargo.loaded, calls, parcels)
+  claim have_own_totals(result, cargo.loaded, calls, parcels)
   claim are_fair(result, cargo.differences, calls, parcels)
 
   // No liter is counted twice or dropped.
@@ -30,12 +30,12 @@ pub fn apportion(cargo: Balance, calls: [Call], parcels: [Parcel]) -> List<Balan
 
   claim are_all_shared(result, cargo.differences)
 
-  var parts = open_balances(cargo, calls, parcels)
+  var parts = start_tallies(cargo, calls, parcels)
   for index, difference in cargo.differences {
     invariant parts.sum(part => part.loaded) == cargo.loaded
     invariant borne(parts, :loading) == liters_at(cargo.differences[..index], :loading)
     invariant borne(parts, :at_sea) == liters_at(cargo.differences[..index], :at_sea)
-    invariant are_opened(parts, cargo.loaded, calls, parcels)
+    invariant have_own_totals(parts, cargo.loaded, calls, parcels)
     invariant are_fair(parts, cargo.differences[..index], calls, parcels)
     invariant are_all_shared(parts, cargo.differences[..index])
 
@@ -46,25 +46,25 @@ pub fn apportion(cargo: Balance, calls: [Call], parcels: [Parcel]) -> List<Balan
     prove cargo.differences[..index] + [difference] == cargo.differences[..index + 1]
   }
 
-  close_balances(edit parts, parcels.map(parcel => last_call(parcel, calls)))
+  record_other_receivers(edit parts, parcels.map(parcel => last_call(parcel, calls)))
   proof totals_add_up(parts)
   parts
 }
 
-spec fn are_opened(parts: [Balance], loaded: Int, calls: [Call], parcels: [Parcel]) -> Bool {
+spec fn have_own_totals(parts: [Tally], loaded: Int, calls: [Call], parcels: [Parcel]) -> Bool {
   parts.size == parcels.size and every i in 0..parcels.size {
     parts[i].received == exposure.delivered(parcels[i], calls)
       and exposure.is_loaded_fairly(parts[i].loaded, loaded, parcels[i], parcels)
   }
 }
 
-spec fn are_fair(parts: [Balance], cargo: [Difference], calls: [Call], parcels: [Parcel]) -> Bool {
+spec fn are_fair(parts: [Tally], cargo: [Difference], calls: [Call], parcels: [Parcel]) -> Bool {
   parts.size == parcels.size and every i in 0..parcels.size {
     exposure.bears_all_fairly(parts[i].differences, cargo, parcels[i], parcels, calls)
   }
 }
 
-spec fn are_all_shared(parts: [Balance], cargo: [Difference]) -> Bool {
+spec fn are_all_shared(parts: [Tally], cargo: [Difference]) -> Bool {
   every cause: Cause, number: Int {
     if cause != :other_receivers {
       all_listed(parts, cause, number) == listed(cargo, cause, number)
@@ -72,16 +72,16 @@ spec fn are_all_shared(parts: [Balance], cargo: [Difference]) -> Bool {
   }
 }
 
-fn open_balances(cargo: Balance, calls: [Call], parcels: [Parcel]) -> List<Balance> {
-  claim are_opened(result, cargo.loaded, calls, parcels)
+fn start_tallies(cargo: Tally, calls: [Call], parcels: [Parcel]) -> List<Tally> {
+  claim have_own_totals(result, cargo.loaded, calls, parcels)
   claim every part in result { part.differences.is_empty() }
   claim result.sum(part => part.loaded) == cargo.loaded
   claim result.sum(part => part.received) == cargo.received
   claim borne(result, :loading) == 0 and borne(result, :at_sea) == 0
 
   loaded = split(cargo.loaded, parcels.map(parcel => Int(parcel.bill_of_lading_liters)))
-  var parts = List<Balance>()
-  for index, parcel in parcels { parts.push(Balance(loaded[index], received(parcel, calls))) }
+  var parts = List<Tally>()
+  for index, parcel in parcels { parts.push(Tally(loaded[index], received(parcel, calls))) }
   if parts.sum(part => part.received) != cargo.received {
     panic("on a complete voyage, each delivery belongs to one parcel")
   }
@@ -89,7 +89,7 @@ fn open_balances(cargo: Balance, calls: [Call], parcels: [Parcel]) -> List<Balan
   parts
 }
 
-fn charge(edit parts: List<Balance>, difference: Difference, shares: [Int]) {
+fn charge(edit parts: List<Tally>, difference: Difference, shares: [Int]) {
   require shares.size == parts.size
 
   claim has_charged(old parts, parts, difference.cause.stage, shares.sum())
@@ -105,12 +105,12 @@ fn charge(edit parts: List<Balance>, difference: Difference, shares: [Int]) {
 }
 
 // The cargo is commingled, so what one receiver was given beyond their part, the others lack.
-fn close_balances(edit parts: List<Balance>, last_calls: [Int]) {
+fn record_other_receivers(edit parts: List<Tally>, last_calls: [Int]) {
   require last_calls.size == parts.size
 
   claim every part in parts { part.adds_up() }
   claim has_charged(old parts, parts, :discharge, 0)
-  claim has_only_settled(old parts, parts)
+  claim changes_only_other_receivers(old parts, parts)
 
   for index, call in last_calls {
     parts[index].record(:other_receivers, call, parts[index].unexplained())

@@ -1,7 +1,7 @@
-import ./balance { Stages }
 import ./bias { Bias }
 import ./samples { discharge_call, loading_call, parcel }
 import ./stages
+import ./tally { Stages }
 
 const acme_and_borealis: List<Parcel> = [parcel("Acme", 6_000), parcel("Borealis", 4_000)]
 

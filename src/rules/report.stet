@@ -1,7 +1,6 @@
 // What claims staff are told about a voyage, with all that supports it.
 import json { Json }
 import sql { Row }
-import ./balance { Balance, Cause, Difference, Stage, Stages, listed }
 import ./bias { Bias }
 import ./completion { CompleteVoyage }
 import ./contract { Parcel }
@@ -10,6 +9,7 @@ import ./exposure
 import ./receivers
 import ./stages
 import ./survey { Call }
+import ./tally { Cause, Difference, Stage, Stages, Tally, listed }
 
 pub data Figures {
   loaded_liters: Int,
@@ -119,7 +119,7 @@ pub fn Report.rests_on_history(self) -> Bool {
   @receivers.any(item => not item.parcel.excluded_stages.is_empty())
 }
 
-fn figures_of(part: Balance) -> Figures {
+fn figures_of(part: Tally) -> Figures {
   Figures {
     loaded_liters: part.loaded,
     received_liters: part.received,
@@ -131,7 +131,7 @@ fn figures_of(part: Balance) -> Figures {
 
 fn recommend_all(
   parcels: [Parcel],
-  parts: [Balance],
+  parts: [Tally],
   overall: Stages,
   paid: [Paid],
 ) -> List<Recommendation> {
@@ -150,7 +150,7 @@ fn recommend_all(
   List.filled_by(parts.size, i => recommend(parcels[i], parts[i], overall, paid))
 }
 
-fn recommend(parcel: Parcel, part: Balance, overall: Stages, paid: [Paid]) -> Recommendation {
+fn recommend(parcel: Parcel, part: Tally, overall: Stages, paid: [Paid]) -> Recommendation {
   claim result.excluded_liters == entitlement.excluded(parcel, result.figures, overall)
   claim if part.adds_up() { result.follows_contract(overall) }
   claim result.shows_balance(paid)
@@ -174,9 +174,9 @@ fn recommend(parcel: Parcel, part: Balance, overall: Stages, paid: [Paid]) -> Re
 spec fn Figures.add_up(self) -> Bool {
   @shortage_liters == @loaded_liters - @received_liters
     and @shortage_liters == @stages.loading + @stages.at_sea + @stages.discharge
-    and @stages.loading == balance.liters_at(@differences, :loading)
-    and @stages.at_sea == balance.liters_at(@differences, :at_sea)
-    and @stages.discharge == balance.liters_at(@differences, :discharge)
+    and @stages.loading == tally.liters_at(@differences, :loading)
+    and @stages.at_sea == tally.liters_at(@differences, :at_sea)
+    and @stages.discharge == tally.liters_at(@differences, :discharge)
 }
 
 spec fn Recommendation.is_fair_part_of(

@@ -1,10 +1,10 @@
 // These run on generated voyages, whose readings needn't agree with each other at all.
-import ./balance { Cause }
 import ./bias { BiasFactor }
 import ./contract { BillLiters }
 import ./gauging { Liters }
 import ./samples { crude, numbered, one_tank, parcel }
 import ./survey { Delivery, Discharge, Loading, Survey }
+import ./tally { Cause }
 
 type Receiver = acme | borealis | cygnus  // With only three, they often call at several ports.
 

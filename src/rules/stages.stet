@@ -1,11 +1,11 @@
 // Divides the gap between what was loaded and what was received among the stages of a voyage.
-import ./balance { Balance, Cause, Stages, listed }
 import ./bias { Bias }
 import ./survey { Call, Kind }
+import ./tally { Cause, Stages, Tally, listed }
 
 // Each of the ship's figures is corrected and rounded before any is subtracted from another. So it
 // ends one difference and begins the next as the same number, and no remainder is left over.
-pub fn divide(calls: [Call], ship_bias: Bias) -> Balance {
+pub fn divide(calls: [Call], ship_bias: Bias) -> Tally {
   require not calls.is_empty()
 
   claim result.adds_up()
@@ -20,10 +20,9 @@ pub fn divide(calls: [Call], ship_bias: Bias) -> Balance {
   }
 
   claim are_measured(result.stages, calls, ship_bias)
-  claim balance.has_no_repeats(result.differences)
+  claim tally.has_no_repeats(result.differences)
 
-  var cargo =
-    Balance(calls.sum(call => call.loaded_liters), calls.sum(call => call.received_liters))
+  var cargo = Tally(calls.sum(call => call.loaded_liters), calls.sum(call => call.received_liters))
   aboard_at_first = ship_bias.correct(calls[0].ship_before_liters)
   var aboard = aboard_at_first
 
@@ -44,7 +43,7 @@ pub fn divide(calls: [Call], ship_bias: Bias) -> Balance {
         ship_bias.unbiased(calls[index - 1].ship_after_liters)
       }
 
-    invariant cargo.stages.discharge == lost_in(calls[..index], ship_bias, :discharge)
+    invariant cargo.stages.discharge == lost_in_transfers(calls[..index], ship_bias, :discharge)
     invariant every cause: Cause, number: Int {
       listed(cargo.differences, cause, number)
         == if number <= index and cause != :residue {
@@ -78,8 +77,8 @@ pub spec fn measured(calls: [Call], ship_bias: Bias, cause: Cause, number: Int) 
 
   call = calls[number - 1]
   match cause {
-    :shore_to_ship => lost_at(call, ship_bias, :loading)
-    :ship_to_shore => lost_at(call, ship_bias, :discharge)
+    :shore_to_ship => lost_in_transfer(call, ship_bias, :loading)
+    :ship_to_shore => lost_in_transfer(call, ship_bias, :discharge)
     :passage => {
       if number == 1 { return 0 }
       ship_bias.unbiased(calls[number - 2].ship_after_liters)
@@ -95,19 +94,20 @@ pub spec fn measured(calls: [Call], ship_bias: Bias, cause: Cause, number: Int) 
 
 // What's lost at sea is the rest of the shortage.
 pub spec fn are_measured(stages: Stages, calls: [Call], ship_bias: Bias) -> Bool {
-  stages.loading == lost_in(calls, ship_bias, :loading)
+  stages.loading == lost_in_transfers(calls, ship_bias, :loading)
     and stages.discharge
-      == lost_in(calls, ship_bias, :discharge) + measured(calls, ship_bias, :residue, calls.size)
+      == lost_in_transfers(calls, ship_bias, :discharge)
+        + measured(calls, ship_bias, :residue, calls.size)
 }
 
 // What the shore's tanks lost and the ship's didn't gain, or the reverse, at a call of this kind.
-spec fn lost_at(call: Call, ship_bias: Bias, kind: Kind) -> Int {
+spec fn lost_in_transfer(call: Call, ship_bias: Bias, kind: Kind) -> Int {
   if call.kind != kind { return 0 }
   ship_gain =
     ship_bias.unbiased(call.ship_after_liters) - ship_bias.unbiased(call.ship_before_liters)
   call.loaded_liters - call.received_liters - ship_gain
 }
 
-spec fn lost_in(calls: [Call], ship_bias: Bias, kind: Kind) -> Int {
-  calls.sum(call => lost_at(call, ship_bias, kind))
+spec fn lost_in_transfers(calls: [Call], ship_bias: Bias, kind: Kind) -> Int {
+  calls.sum(call => lost_in_transfer(call, ship_bias, kind))
 }

@@ -1,5 +1,5 @@
-import ./balance { Difference, Stages }
 import ./samples { discharge_call, loading_call }
+import ./tally { Difference, Stages }
 
 test "each loss is placed where it happened, on a voyage with several stops" {
   calls = [

@@ -4,7 +4,7 @@ import /src/main { with_old_rows, with_server }
 import /src/rules/contract { Parcel }
 import /src/rules/samples { parcel }
 import ./helpers/races { stagger }
-import ./helpers/replies { account, expect_refusal, ids }
+import ./helpers/replies { expect_refusal, ids, payable_paid_balance }
 import ./helpers/requests {
   SentClaim, SentTerms, add_claim, add_voyage, admin, because, discharge, enter, pay, sail, set_up,
 }
@@ -193,7 +193,7 @@ test "a voyage that was closed before claims were recorded has nothing paid" {
   inserts = closed_voyage(last_call: discharge(shore: 980_000))
   with_old_rows(lacking: "create table claim", inserts, () => {
     expect admin().get(add_claim(admin(), "/voyages/1")).int_at("offer_liters") == 15_000
-    expect account(admin().get("/voyages/1/report")) == (15_000, 0, 15_000)
+    expect payable_paid_balance(admin().get("/voyages/1/report")) == (15_000, 0, 15_000)
   })
 }
 

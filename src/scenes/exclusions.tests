@@ -5,7 +5,7 @@ import /src/rules/contract { ExcludedStages, Parcel }
 import /src/rules/gauging { Liters }
 import /src/rules/samples { gauged, parcel }
 import /src/rules/survey { Loading }
-import ./helpers/replies { account, excluded_and_payable, expect_refusal }
+import ./helpers/replies { excluded_and_payable, expect_refusal, payable_paid_balance }
 import ./helpers/requests {
   SentClaim, SentTerms, accepting, add_claim, add_voyage, admin, because, discharge, discharge_into,
   enter, loading, pay, report_on, sail, set_up, to,
@@ -213,7 +213,7 @@ test "an exclusion that's added after a payment moves the balance, and not the k
       expect desk.post("{voyage}/reopen", "").status() == 204
       expect desk.put(voyage, terms).status() == 204
       expect desk.post("{voyage}/close", "").status() == 204
-      expect account(desk.get("{voyage}/report")) == figures
+      expect payable_paid_balance(desk.get("{voyage}/report")) == figures
       expect desk.get("{path}/report").body == kept
     }
   })

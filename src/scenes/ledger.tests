@@ -3,7 +3,7 @@ import json
 import server/scenarios { TestClient }
 import /src/main { with_server }
 import /src/rules/samples { gauged, parcel }
-import ./helpers/replies { account, expect_refusal }
+import ./helpers/replies { expect_refusal, payable_paid_balance }
 import ./helpers/requests {
   SentClaim, SentTerms, add_claim, because, discharge_into, enter, loading, pay, sail, set_up, to,
 }
@@ -62,7 +62,7 @@ fn Ledger.discharge(self) -> Text {
   }))
 }
 
-fn Ledger.account(self, receiver: Receiver) -> (Int, Int, Int) {
+fn Ledger.payable_paid_balance(self, receiver: Receiver) -> (Int, Int, Int) {
   due = if @is_excluded[Int(receiver)] { 0 } else { max(@lost[Int(receiver)] - 5_000, 0) }
   paid = @claims
     .filter(item => item.receiver == receiver and not item.is_void)
@@ -72,7 +72,7 @@ fn Ledger.account(self, receiver: Receiver) -> (Int, Int, Int) {
 
 fn Ledger.offer(self, item: Claimed) -> Int? {
   if item.is_void or item.paid is not none or not @is_closed { return none }
-  max(min(item.liters, @account(item.receiver).2), 0)
+  max(min(item.liters, @payable_paid_balance(item.receiver).2), 0)
 }
 
 fn Ledger.enter(edit self, desk: TestClient, receiver: Receiver, reference: Text, liters: Int) {
@@ -157,7 +157,9 @@ fn Ledger.apply(edit self, desk: TestClient, step: ClaimStep) {
 fn Ledger.expect_shown(self, desk: TestClient) {
   if @is_closed {
     report = desk.get("/voyages/1/report")
-    for index, receiver in @order { expect account(report, index) == @account(receiver) }
+    for index, receiver in @order {
+      expect payable_paid_balance(report, index) == @payable_paid_balance(receiver)
+    }
   }
 
   for item in @claims {

@@ -7,7 +7,7 @@ import /src/main { with_rows }
 import /src/rules/gauging { Liters }
 import /src/rules/samples { gauged }
 import ./helpers/races { stagger }
-import ./helpers/replies { account, expect_refusal }
+import ./helpers/replies { expect_refusal, payable_paid_balance }
 import ./helpers/requests { SentTerms, admin, because, discharge, discharge_into, loading, pay, to }
 import ./helpers/rows { closed_voyage, complete_voyage, insert_claim, set_closed }
 
@@ -24,7 +24,7 @@ fn with_two_claims(scene: fn()) {
 fn expect_one_payment(replies: [Reply], code: Str) {
   expect replies.count(reply => reply.status() == 204) == 1
   expect replies.count(reply => reply.status() != 204 and reply.text_at("code") == code) == 1
-  expect account(admin().get("/voyages/1/report")) == (15_000, 10_000, 5_000)
+  expect payable_paid_balance(admin().get("/voyages/1/report")) == (15_000, 10_000, 5_000)
 }
 
 test "of two payments that together are above what's payable, one is refused" {
@@ -50,7 +50,7 @@ test "a retry of a payment is answered as the first try was, even if a reply is 
     desk = admin().with_header("idempotency-key", "k")
     _ = simulate(only: [:lost_reply], () => pay(desk, "/claims/1", 10_000))
     expect pay(desk, "/claims/1", 10_000).status() == 204
-    expect account(admin().get("/voyages/1/report")) == (15_000, 10_000, 5_000)
+    expect payable_paid_balance(admin().get("/voyages/1/report")) == (15_000, 10_000, 5_000)
   })
 }
 

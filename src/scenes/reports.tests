@@ -2,9 +2,9 @@
 import json
 import server/scenarios { kill, start }
 import /src/main { with_server }
-import /src/rules/balance { Difference }
 import /src/rules/contract { Parcel }
 import /src/rules/samples { parcel }
+import /src/rules/tally { Difference }
 import ./helpers/replies { expect_refusal }
 import ./helpers/requests { SentTerms, discharge, loading, sail, set_up }
 

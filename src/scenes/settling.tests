@@ -3,7 +3,7 @@ import json
 import server/scenarios { kill, start, wait }
 import /src/main { with_server }
 import /src/rules/samples { gauged, parcel }
-import ./helpers/replies { account, evidence_ids, expect_refusal }
+import ./helpers/replies { evidence_ids, expect_refusal, payable_paid_balance }
 import ./helpers/requests {
   SentClaim, SentTerms, add_claim, admin, because, close_without_doubt, discharge, enter, loading,
   pay, sail, set_up,
@@ -35,10 +35,10 @@ test "a claim is settled once, up to its offer, and keeps the report as it stood
     expect shown.text_at("status") == "settled" and shown.json_at("offer_liters") == "null"
     expect shown.int_at("settlement.paid_liters") == 15_000
     expect shown.json_at("settlement.reason") == "null"
-    expect account(desk.get("{voyage}/report")) == (15_000, 15_000, 0)
+    expect payable_paid_balance(desk.get("{voyage}/report")) == (15_000, 15_000, 0)
 
     kept = desk.get("{path}/report")
-    expect account(kept) == (15_000, 0, 15_000) and kept.body == before.body
+    expect payable_paid_balance(kept) == (15_000, 0, 15_000) and kept.body == before.body
     expect kept.header("content-type") == before.header("content-type")
 
     expect_refusal(pay(desk, path, 15_000), 409, "claim_not_open")
@@ -127,7 +127,7 @@ test "a correction moves the balance, and not what was paid or the kept report" 
       expect desk.get("{first}/report").body == kept.body
 
       expect desk.post("{voyage}/close", "").status() == 204
-      expect account(desk.get("{voyage}/report")) == figures
+      expect payable_paid_balance(desk.get("{voyage}/report")) == figures
       expect desk.get(second).int_at("offer_liters") == offer
       expect desk.get("{first}/report").body == kept.body and desk.get(first).body == settled.body
     }
@@ -190,7 +190,8 @@ test "a payment stays with its receiver when the terms change" {
     expect desk.put(voyage, json.encode(SentTerms { parcels: [borealis, acme] })).status() == 204
     expect desk.post("{voyage}/close", "").status() == 204
     report = desk.get("{voyage}/report")
-    expect account(report, 0) == (5_000, 0, 5_000) and account(report, 1) == (15_000, 15_000, 0)
+    expect payable_paid_balance(report, 0) == (5_000, 0, 5_000)
+      and payable_paid_balance(report, 1) == (15_000, 15_000, 0)
     expect desk.get(second).int_at("offer_liters") == 5_000
   })
 }
@@ -202,7 +203,7 @@ test "a rejected claim is settled, and keeps its reference and its receiver unti
     path = add_claim(desk, voyage)
     expect pay(desk, path, 0, "Too late").status() == 204
     expect desk.get(path).text_at("status") == "settled"
-    expect account(desk.get("{voyage}/report")) == (15_000, 0, 15_000)
+    expect payable_paid_balance(desk.get("{voyage}/report")) == (15_000, 0, 15_000)
     expect_refusal(desk.post("{voyage}/claims", json.encode(SentClaim {})), 409, "reference_taken")
 
     expect desk.post("{voyage}/reopen", "").status() == 204
@@ -223,12 +224,13 @@ test "a voided payment no longer counts, and its settlement can still be read" {
     expect_refusal(desk.post("{voyage}/claims", json.encode(SentClaim {})), 409, "reference_taken")
 
     expect desk.post("{path}/void", because("Wrong amount")).status() == 204
-    expect account(desk.get("{voyage}/report")) == (15_000, 0, 15_000)
+    expect payable_paid_balance(desk.get("{voyage}/report")) == (15_000, 0, 15_000)
     voided = desk.get(path)
     expect voided.text_at("void_because") == "Wrong amount"
     expect voided.int_at("settlement.paid_liters") == 1_500
     expect voided.json_at("settlement") == settled.json_at("settlement")
-    expect account(kept) == (15_000, 0, 15_000) and desk.get("{path}/report").body == kept.body
+    expect payable_paid_balance(kept) == (15_000, 0, 15_000)
+      and desk.get("{path}/report").body == kept.body
 
     expect_refusal(pay(desk, path, 15_000), 409, "claim_not_open")
     expect_refusal(desk.post("{path}/void", because("Again")), 409, "claim_void")
@@ -242,7 +244,7 @@ test "one voyage's payment isn't set against the receiver's balance on another" 
     for reference in ["V1", "V2"] {
       voyage = sail(desk, SentTerms { reference }, short_delivery())
       expect pay(desk, add_claim(desk, voyage), 15_000).status() == 204
-      expect account(desk.get("{voyage}/report")) == (15_000, 15_000, 0)
+      expect payable_paid_balance(desk.get("{voyage}/report")) == (15_000, 15_000, 0)
     }
   })
 }

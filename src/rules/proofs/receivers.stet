@@ -1,7 +1,7 @@
 // The terms and lemmas that prove `apportion`, one difference at a time.
 part of receivers
 
-spec fn borne(parts: [Balance], stage: Stage) -> Int {
+spec fn borne(parts: [Tally], stage: Stage) -> Int {
   match stage {
     :loading => parts.sum(part => part.stages.loading)
     :at_sea => parts.sum(part => part.stages.at_sea)
@@ -9,7 +9,7 @@ spec fn borne(parts: [Balance], stage: Stage) -> Int {
   }
 }
 
-proof fn totals_add_up(parts: [Balance]) {
+proof fn totals_add_up(parts: [Tally]) {
   require every part in parts { part.adds_up() }
 
   claim borne(parts, :loading) + borne(parts, :at_sea) + borne(parts, :discharge)
@@ -19,7 +19,7 @@ proof fn totals_add_up(parts: [Balance]) {
 }
 
 // It leaves out the total at discharge, which follows from the others once each part adds up.
-spec fn has_charged(before: [Balance], after: [Balance], stage: Stage, liters: Int) -> Bool {
+spec fn has_charged(before: [Tally], after: [Tally], stage: Stage, liters: Int) -> Bool {
   after.size == before.size
     and after.sum(part => part.loaded) == before.sum(part => part.loaded)
     and after.sum(part => part.received) == before.sum(part => part.received)
@@ -29,7 +29,7 @@ spec fn has_charged(before: [Balance], after: [Balance], stage: Stage, liters: I
       == borne(before, :at_sea) + (if stage == :at_sea { liters } else { 0 })
 }
 
-spec fn all_listed(parts: [Balance], cause: Cause, number: Int) -> Int {
+spec fn all_listed(parts: [Tally], cause: Cause, number: Int) -> Int {
   parts.sum(part => listed(part.differences, cause, number))
 }
 
@@ -38,27 +38,22 @@ spec fn only_under(difference: Difference, liters: Int, cause: Cause, number: In
   if cause == difference.cause and number == difference.call { liters } else { 0 }
 }
 
-spec fn has_listed(
-  before: [Balance],
-  after: [Balance],
-  difference: Difference,
-  liters: Int,
-) -> Bool {
+spec fn has_listed(before: [Tally], after: [Tally], difference: Difference, liters: Int) -> Bool {
   every cause: Cause, number: Int {
     all_listed(after, cause, number)
       == all_listed(before, cause, number) + only_under(difference, liters, cause, number)
   }
 }
 
-spec fn has_same_ends(before: [Balance], after: [Balance]) -> Bool {
+spec fn has_same_ends(before: [Tally], after: [Tally]) -> Bool {
   after.size == before.size and every i in 0..after.size {
     after[i].loaded == before[i].loaded and after[i].received == before[i].received
   }
 }
 
 spec fn has_recorded(
-  before: [Balance],
-  after: [Balance],
+  before: [Tally],
+  after: [Tally],
   difference: Difference,
   shares: [Int],
 ) -> Bool {
@@ -71,7 +66,7 @@ spec fn has_recorded(
   }
 }
 
-spec fn has_only_settled(before: [Balance], after: [Balance]) -> Bool {
+spec fn changes_only_other_receivers(before: [Tally], after: [Tally]) -> Bool {
   has_same_ends(before, after) and every i in 0..after.size {
     every cause: Cause, number: Int {
       if cause != :other_receivers {
@@ -88,8 +83,8 @@ spec fn are_fair_shares(shares: [Int], of: Difference, calls: [Call], parcels: [
 }
 
 proof fn stays_fair(
-  before: [Balance],
-  after: [Balance],
+  before: [Tally],
+  after: [Tally],
   shares: [Int],
   done: [Difference],
   next: Difference,

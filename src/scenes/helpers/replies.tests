@@ -30,7 +30,7 @@ pub fn excluded_and_payable(report: Reply, index: Int = 0) -> (Int, Int) {
 }
 
 // What's payable to the receiver who's listed at `index`, what they've been paid, and the balance.
-pub fn account(report: Reply, index: Int = 0) -> (Int, Int, Int) {
+pub fn payable_paid_balance(report: Reply, index: Int = 0) -> (Int, Int, Int) {
   at = "receivers.{index}"
   (
     report.int_at("{at}.payable_liters"),

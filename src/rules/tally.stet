@@ -1,4 +1,4 @@
-// The account of a cargo, or of one receiver's part of it: what was loaded, what was received, and
+// The tally of a cargo, or of one receiver's part of it: what was loaded, what was received, and
 // the differences that explain the gap. A positive difference is a loss, and a negative one a gain.
 import json { Json }
 import sql { Row }
@@ -37,7 +37,7 @@ pub fn Stages.at(self, stage: Stage) -> Int {
   }
 }
 
-pub type Balance {
+pub type Tally {
   pub readonly loaded: Int,
   pub readonly received: Int,
   pub readonly stages: Stages = Stages {},
@@ -63,23 +63,23 @@ pub spec fn has_no_repeats(differences: [Difference]) -> Bool {
   }
 }
 
-pub fn Balance.new(loaded: Int, received: Int) -> Balance { Balance { loaded, received } }
+pub fn Tally.new(loaded: Int, received: Int) -> Tally { Tally { loaded, received } }
 
-pub fn Balance.shortage(self) -> Int { @loaded - @received }
+pub fn Tally.shortage(self) -> Int { @loaded - @received }
 
-pub fn Balance.to_others(self) -> Int {
+pub fn Tally.to_others(self) -> Int {
   @differences.sum(item => if item.cause == :other_receivers { item.liters } else { 0 })
 }
 
-pub fn Balance.unexplained(self) -> Int {
+pub fn Tally.unexplained(self) -> Int {
   @shortage() - @stages.loading - @stages.at_sea - @stages.discharge
 }
 
-pub spec fn Balance.adds_up(self) -> Bool {
+pub spec fn Tally.adds_up(self) -> Bool {
   @stages.loading + @stages.at_sea + @stages.discharge == @loaded - @received
 }
 
-pub fn Balance.record(edit self, cause: Cause, call: Int, liters: Int) {
+pub fn Tally.record(edit self, cause: Cause, call: Int, liters: Int) {
   claim every other: Cause, number: Int {
     listed(@differences, other, number)
       == listed(old @differences, other, number)
