@@ -58,12 +58,25 @@ fn of_gap(gap: Gap) -> error.Error {
   }
 }
 
+fn of_objection(objection: Objection) -> error.Error {
+  match objection {
+    :above_offer(offer) =>
+      error.new(422, "the payment is above the offer of {offer} liters", code: "above_offer")
+    :reason_needed => error.new(
+      422,
+      "a payment needs a reason if it's below the offer, or the report has a warning",
+      code: "reason_needed",
+    )
+  }
+}
+
+// ## Doubts
+
 fn of_doubt(doubt: Doubt) -> error.Error {
   match doubt {
-    :repeated_readings(repeats) => error.with_sentence(
+    :repeated_readings(repeats) => with_full_message(
       error.new(422, "a shore tank's readings are repeated", code: "repeated_readings"),
-      `{repeats}`,
-      [("repeats", describe_repeats(repeats))],
+      describe_repeats(repeats),
     )
     :cargo_left_aboard(left, loaded) => error.new(
       422,
@@ -75,10 +88,9 @@ fn of_doubt(doubt: Doubt) -> error.Error {
       "the bills total {billed} liters, which is more than 1% from the {loaded} that were loaded",
       code: "bills_differ_from_loaded",
     )
-    :large_difference(large) => error.with_sentence(
+    :large_difference(large) => with_full_message(
       error.new(422, "two figures are more than 3% apart", code: "large_difference"),
-      `these figures are more than 3% apart: {figures}`,
-      [("figures", large.map(item => describe_figures(item)).join("; "))],
+      describe_large_differences(large),
     )
   }
 }
@@ -99,22 +111,6 @@ fn describe_repeats(repeats: [Repeat]) -> Text {
   parts.join("; ")
 }
 
-fn describe_figures(item: Comparison) -> Text {
-  "{item.cause.name} at call {item.call}, {item.sent} and {item.found} liters"
-}
-
-fn of_objection(objection: Objection) -> error.Error {
-  match objection {
-    :above_offer(offer) =>
-      error.new(422, "the payment is above the offer of {offer} liters", code: "above_offer")
-    :reason_needed => error.new(
-      422,
-      "a payment needs a reason if it's below the offer, or the report has a warning",
-      code: "reason_needed",
-    )
-  }
-}
-
 fn list_calls(calls: [Int]) -> Text {
   numbers = calls.map(call => "{call}")
   last = numbers.size - 1
@@ -122,15 +118,27 @@ fn list_calls(calls: [Int]) -> Text {
   "calls {numbers[..last].join(", ")} and {numbers[last]}"
 }
 
-// An error's own message is logged, so it can't hold a name that a caller wrote. One that needs a
-// name has a sentence too, which this sends in its place.
+fn describe_large_differences(large: [Comparison]) -> Text {
+  parts = large.map(item => {
+    "{item.cause.name} at call {item.call}, {item.sent} and {item.found} liters"
+  })
+
+  "these figures are more than 3% apart: {parts.join("; ")}"
+}
+
+// ## Messages that an error can't hold
+// An error's own message is logged, so it takes numbers but no text that's made at run time, such
+// as a tank's name or a joined list. The library keeps a sentence's values out of the log, so the
+// full message travels as the one value of a sentence. The sentence itself is never filled in.
+
+fn with_full_message(summary: error.Error, message: Text) -> error.Error {
+  error.with_sentence(summary, `{message}`, [("message", message)])
+}
+
+// A route that can refuse a Doubt needs this for its errors, or its caller gets only the summary.
 pub fn respond(request: http.Request, failure: error.Error) -> http.Response {
-  (sentence, values) = failure.sentence() else return http.json_errors(request, failure)
-
-  // A name may look like a placeholder, so it has to be the last of the values.
-  var message = copy sentence
-  for (name, value) in values { message = message.replace("\{{name}}", value) }
-
+  some((_, [("message", message)])) =
+    failure.sentence() else return http.json_errors(request, failure)
   body = json.object().text("error", message).text("code", failure.client_code()).finish()
   http.json(failure.status, body)
 }
