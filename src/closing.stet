@@ -1,5 +1,6 @@
 // Claims staff close a voyage once all of its surveys are in. That freezes its terms and readings,
-// and adds it to the vessel's history. To correct it, they reopen it.
+// and adds it to the vessel's history. To correct it, they reopen it. Their acceptance of its
+// doubts is stored, read and dropped here too.
 import server/db { Tx }
 import server/http
 import server/verbs { Verbs }
@@ -8,7 +9,7 @@ import ./api
 import ./port_calls
 import ./refusals
 import ./rules/completion { CompleteVoyage, Gap }
-import ./rules/doubts { Acceptance }
+import ./rules/doubts { Acceptance, Code }
 import ./voyages { Voyage }
 
 pub fn add_routes(edit router: http.Router<Text>) {
@@ -32,16 +33,38 @@ pub fn load_complete(edit tx: Tx, voyage: Voyage) -> CompleteVoyage {
 fn close(staff: ClaimsStaff, edit tx: Tx, id: Int, body: http.Body, sent: http.Later<Acceptance>) {
   claim if succeeds { doubts.check_accepted returned _ }
 
+  // The body is optional, so it's only read as JSON if there is one.
   acceptance: Acceptance? = if body.bytes.is_empty() { none } else { sent.read() }
   voyage = voyages.get_open(edit tx, id)
   complete = refusals.explain(() => load_complete(edit tx, voyage))
   kept = refusals.explain(() => doubts.check_accepted(complete, acceptance))
+
+  // If she has no doubt, nothing is kept, so the reason is null and the list is empty.
   tx.must_change("""
     update {access.voyages_to_edit(staff)}
     set is_closed = true, ship_loaded_liters = {complete.ship_loaded()},
       shore_loaded_liters = {complete.shore_loaded()}, accepted_because = {kept?.reason},
       accepted_doubts = {kept?.accept else []}::text[]
     where id = {id}
+    """)
+}
+
+// Older builds stored an acceptance's reason without its codes. They looked for just these doubts,
+// and closed a voyage only if each of hers was accepted. Never add a newer doubt here, or an old
+// reason would be shown for something that nobody accepted.
+const doubts_before_codes_were_stored: List<Code> = [
+  :repeated_readings,
+  :cargo_left_aboard,
+  :bills_differ_from_loaded,
+]
+
+// What was accepted when the voyage was closed. It isn't a field of Voyage, since surveyors see
+// those and this belongs to the report.
+pub fn acceptance_of(edit tx: Tx, voyage_id: Int) -> Acceptance? {
+  tx.one<Acceptance>("""
+    select accepted_because as reason,
+      coalesce(accepted_doubts, array[{doubts_before_codes_were_stored}]) as accept
+    from {access.voyages()} where id = {voyage_id} and accepted_because is not null
     """)
 }
 

@@ -41,7 +41,7 @@ pub fn report_of(staff: ClaimsStaff, edit tx: Tx, voyage: Voyage) -> WarnedRepor
   complete = refusals.explain(() => closing.load_complete(edit tx, voyage))
   figures = Report(complete, ship_bias, paid_on(staff, edit tx, voyage.id))
   history = if figures.rests_on_history() { some(history_before(edit tx, voyage)) } else { none }
-  acceptance = voyage.acceptance(edit tx)
+  acceptance = closing.acceptance_of(edit tx, voyage.id)
   WarnedReport {
     warnings: warnings.list(complete, figures, acceptance, voyage.unreliable_because, history),
     report: format.Flat(figures),

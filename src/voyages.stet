@@ -13,7 +13,6 @@ import ./api { Added, Named, Paging }
 import ./correction_tables
 import ./rules/contract { Parcel, Parcels }
 import ./rules/correction { Table }
-import ./rules/doubts { Acceptance }
 import ./rules/names { Name }
 import ./rules/reasons { Reason }
 
@@ -63,17 +62,6 @@ pub fn Voyage.parcels(self, edit tx: Tx) -> Parcels {
   Parcels.of(
     tx.all<Parcel>("select * from {access.parcels()} where voyage_id = {@id} order by position")
   ) else panic("a voyage's parcels were checked when they were saved")
-}
-
-// It isn't a field of Voyage, since surveyors see those and this belongs to the report. One that
-// was stored without its codes covers the three doubts that were looked for then.
-pub fn Voyage.acceptance(self, edit tx: Tx) -> Acceptance? {
-  tx.one<Acceptance>("""
-    select accepted_because as reason, coalesce(
-      accepted_doubts, array['repeated_readings', 'cargo_left_aboard', 'bills_differ_from_loaded']
-    ) as accept
-    from {access.voyages()} where id = {@id} and accepted_because is not null
-    """)
 }
 
 pub fn Voyage.factors(self, edit tx: Tx) -> Table {
