@@ -32,62 +32,69 @@
 18. Only an account's latest token works. For account 1, that's `ADMIN_TOKEN`.
 
 ## Other rules
-- Figures are in liters, and never in money.
-- A voyage has one grade: one commingled cargo and one correction table. All of her loading comes
-  before her first discharge.
-- A bias needs five qualifying voyages.
-- "Loaded" is the shore's total at the load ports, and is shared in proportion to the bills of lading.
-- Oil that a receiver leaves aboard is their shortage at discharge, under `other_receivers`, even if
-  it's then lost at sea or stays as residue.
-- A receiver's own shortage is set against the allowance, so a voyage that lost nothing can still
-  have a figure to pay.
-- A gain at one stage that counts is set against a loss at another, and likewise among the stages
-  that are excluded.
-- Excluding `discharge` excludes all that the report places there, including residue and what went
-  to other receivers.
-- `"excluded_stages": null` gets 400.
-- A report that was kept before stages could be excluded has no `excluded_stages` or
-  `excluded_liters`.
-- A voyage's own report is worked out when it's asked for, so marking a voyage unreliable can move
-  a later voyage's shortage between stages, and change what's payable on a parcel that excludes one.
-  So can reopening her, until she's closed again. Correcting a voyage can change any of her figures.
-  The earlier figures are kept only with a claim settled on them.
-- `/healthz` doesn't ask the database, so it answers 200 while that's down.
-- One company uses the service, and anyone who's signed in sees all of its voyages and surveys.
+These are the ones that neither SPEC.md nor README.md gives.
+
+### Entries
+- A name has 1 to 100 characters, and a reason 1 to 2,000. Neither may be blank.
+- Names are compared exactly. A vessel's or a table's is unique, and so is a voyage's reference for
+  its vessel.
+- Asking for a new token for account 1 gets 409.
+- A table can't be changed, so to correct one, add another and move the voyages to it. Its factors
+  are above 0 and at most 2, at up to 1,000 °C.
+- Temperatures have up to 2 decimal places, percentages 3 and a table's factors 5. More are refused.
+  An interpolated factor is rounded to 5, and a bias to 4.
+- Every reading needs a temperature that the table covers, even for an empty tank.
+- A survey is refused with 422 if cargo moves the wrong way, a loading moves none, or a receiver has
+  no parcel. Entering a call again replaces it.
+- `excluded_stages` lists each stage at most once, and is empty if it's left out. A null gets 400.
+
+### Closing
+- To be closed, a voyage needs the same ship's tanks at each call. A receiver who got nothing needs
+  a delivery of zero.
+- A closing's body is checked first, so a bad one gets 400 even if the voyage has no doubt, is
+  incomplete or is already closed. A body needs a reason, so `{}` is bad, and so is an unknown code.
+- A body with no `accept` accepts nothing. Naming a doubt that doesn't arise has no effect.
+- A tank's contents changed if its liters differ once they're on one basis.
+- The refusal for repeats names each tank with its calls, in order of first appearance, and past 20
+  says how many more there are. A tank that's repeated with two sets of readings counts twice.
+- A large difference has no least size, so 10 liters against 9 is one. The refusal lists each in
+  sailing order, with its cause, its call and its two figures in the order that they were measured.
+- The refusals for the other two doubts give the two quantities.
+- The reason for accepting doubts is shown only in the report, and who gave it isn't stored.
+- A voyage that was closed before a doubt was looked for stays closed, and that warning's reason is
+  null. So is the reason of `bias_raises_payment` and `earlier_voyage_open`.
+- The database hasn't checked the totals of voyages that were closed before it began to. To check
+  them, run `update voyage set is_closed = true where is_closed`, which fails if any is wrong.
+
+### Bias
 - A voyage is earlier only if it started on an earlier day. Among earlier voyages of the same day,
   the one entered last counts as the latest.
+- The bias applies to residue too, and the stages are those after it.
+- A doubt doesn't keep a voyage out of her vessel's history.
 - A voyage that's marked unreliable still has a report of its own, with the same figures.
-- The bias comes from loadings alone, and applies to all of the ship's figures, including residue.
-- A survey is refused with 422 if cargo moves the wrong way, a loading moves none, or a receiver has
-  no parcel. Entering a call again replaces it, and the earlier survey isn't kept.
-- To be closed, a voyage needs calls numbered from 1 with no gap, the same ship's tanks at each, and
-  a delivery for every parcel. A receiver who got nothing needs a delivery of zero.
-- A closing's body is checked first, so a bad one gets 400 even if the voyage has no doubt, is
-  incomplete or is already closed. One with a reason and no `accept` accepts nothing, and `{}` gets
-  400.
-- A tank that's repeated with two different sets of readings is named, and counted, once for each.
-- A large difference has no least size, so 10 liters against 9 is one. The message lists them in
-  sailing order, each with the figure that was measured first before the other.
-- The reason for accepting doubts is shown only in the report. Who gave it isn't stored, and it's
-  dropped when the voyage is reopened.
-- A claim's body is checked before its id. An unknown receiver is refused before a taken reference.
-- A claim's `received_on` isn't compared with the voyage's dates, or with today's.
-- A rejected claim is `settled`, with 0 paid. Until it's voided, it keeps its reference, and its
-  receiver can't be dropped.
-- An offer holds nothing back. Each of a receiver's open claims is offered from the same balance.
-- A settlement's reason is kept even if none was needed.
-- Claims and payments go by the receiver's name, so they stay with it if the bills are changed or
-  reordered. One voyage's overpayment isn't set against another's balance.
-- Every reading needs a temperature that the table covers, even for an empty tank.
-- A table can't be changed. To correct one, add another and move the voyages to it.
-- The allowance is a percentage of the bill of lading, rounded up to a whole liter. One receiver's
-  gain isn't set against another's shortage.
+- An earlier voyage that was never closed brings `earlier_voyage_open` too.
+
+### Shares and what's payable
 - When a difference is shared, odd liters go to the largest remainders, and in a tie to the receiver
   who is listed first. A gain is shared as a loss of the same size would be. A receiver who shares
   in a difference has a weight of at least one liter.
-- Names are compared exactly. A vessel's or a table's is unique, and so is a voyage's reference for
-  its vessel.
-- Temperatures have up to 2 decimal places, percentages 3 and a table's factors 5. More are refused.
-  An interpolated factor is rounded to 5, and a bias to 4.
-- The limits are 256 KiB for a request, 50 calls and 100 receivers for a voyage, and a billion liters
-  for a tank or a bill. A table's factors are above 0 and at most 2, at up to 1,000 °C.
+- Oil that a receiver leaves aboard is their shortage under `other_receivers`, even if it's then
+  lost at sea or stays as residue. That's listed at the call of their last delivery.
+- The allowance is rounded up to a whole liter. One receiver's gain isn't set against another's
+  shortage.
+- A gain at one stage that counts is set against a loss at another, and likewise among the stages
+  that are excluded. So `excluded_liters` can be negative.
+
+### Claims
+- A claim is for at least 1 liter. Its `received_on` isn't compared with the voyage's dates, or with
+  today's.
+- A claim's body is checked before its id. Next, an unknown receiver gets 422 `unknown_receiver`,
+  and then a taken reference gets 409 `reference_taken`.
+- New terms that would drop or rename a receiver get 409 `receiver_has_claim`, until all of their
+  claims are void. A rejected claim is `settled`, so it still holds its receiver and its reference.
+- An offer holds nothing back. Each of a receiver's open claims is offered from the same balance.
+- Claims and payments go by the receiver's name, so they stay with it if the bills are changed or
+  reordered. One voyage's overpayment isn't set against another's balance.
+- A settlement records who made it and when, and keeps its reason even if none was needed.
+- A void claim's settlement and kept report can still be read. Voiding it again gets 409
+  `claim_void`, and asking for the report of a claim that was never settled gets 409 `not_settled`.

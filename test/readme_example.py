@@ -17,8 +17,8 @@ def run_example():
     example = "".join(re.findall(r"```sh\n(.*?)```", README, re.DOTALL))
     example = example.replace("127.0.0.1:8080", os.environ["URL"])
 
-    # A refusal stops the example, and each reply ends its line.
-    strict = 'curl() { command curl --fail-with-body -w "\\n" "$@"; }\n'
+    # A refusal stops the example.
+    strict = 'curl() { command curl --fail-with-body "$@"; }\n'
     done = subprocess.run(
         ["bash", "-e", "-c", strict + example], env=ENVIRONMENT, capture_output=True, text=True, timeout=120
     )
