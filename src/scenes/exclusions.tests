@@ -4,7 +4,6 @@ import /src/main { with_old_rows, with_server }
 import /src/rules/contract { ExcludedStages, Parcel }
 import /src/rules/gauging { Liters }
 import /src/rules/samples { gauged, parcel }
-import /src/rules/survey { Loading }
 import ./helpers/replies { excluded_and_payable, expect_refusal, payable_paid_balance }
 import ./helpers/requests {
   SentClaim, SentTerms, accepting, add_claim, add_voyage, admin, because, discharge, discharge_into,

@@ -5,7 +5,7 @@ import /src/main { with_server }
 import /src/rules/samples { gauged, parcel }
 import ./helpers/replies { expect_refusal, payable_paid_balance }
 import ./helpers/requests {
-  SentClaim, SentTerms, add_claim, because, discharge_into, enter, loading, pay, sail, set_up, to,
+  SentClaim, SentTerms, add_claim, because, discharge_into, loading, pay, sail, set_up, to,
 }
 import ./helpers/sample_voyages { Receiver }
 
